@@ -1,0 +1,75 @@
+// These tests run the real main on a simulated network, disk and clock.
+import time
+import server/scenarios { checkpoint, move_clock, send_sigterm, stored_rows, write_bytes }
+
+with scenarios
+
+// A time on the day of the tests, such as at("10:30").
+fn at(time_of_day: Str) -> Text { "2030-05-01T{time_of_day}:00Z" }
+
+fn set_clock(time_of_day: Str) {
+  move_clock((time.parse(at(time_of_day)) else panic("not a time")) - Clock.now())
+}
+
+// Starts the server, and runs `scenario` against it at nine in the morning.
+fn with_server(scenario: fn()) {
+  scenarios.run(main, settings: ["--listen", "127.0.0.1:8090"], () => {
+    set_clock("09:00")
+    scenario()
+  })
+}
+
+// Sends a line on the named connection, which stays open. Returns what arrives within a second.
+fn send(connection: Str, line: Str) -> Text {
+  write_bytes(connection, "{line}\n", 1s).bytes().utf8_lossy()
+}
+
+test "publishing a service again replaces it" {
+  with_server(() => {
+    expect send("office", "PUBLISH lee rose/12 {at("10:00")} {at("11:00")} 50 gate") == "OK\n"
+    expect send("office", "PUBLISH lee rose/12 {at("10:30")} {at("11:30")} 50") == "OK\n"
+    expect stored_rows("services").size == 1
+  })
+}
+
+test "a service that's rejected is told why, and isn't saved" {
+  with_server(() => {
+    times = "{at("10:00")} {at("11:00")}"
+    for (arguments, reason) in [
+      ("lee rose/12 {times}", "syntax"),
+      ("lee rose {times} 50", "syntax"),
+      ("lee rose/ {times} 50", "syntax"),
+      ("l.e rose/12 {times} 50", "syntax"),
+      ("lee rose/12 {times} 141", "syntax"),
+      ("lee rose/12 {times} -1", "syntax"),
+      ("lee rose/12 {times} 50{" gate".repeat(33)}", "syntax"),
+      ("lee rose/12 10:00 11:00 50", "syntax"),
+      ("lee rose/12 {at("10:00")} {at("10:00")} 50", "times"),
+      ("lee rose/12 {at("08:00")} {at("09:00")} 50", "past"),
+    ] {
+      expect send("office", "PUBLISH {arguments}") == "ERR {reason}\n"
+    }
+
+    expect stored_rows("services").is_empty()
+  })
+}
+
+test "a line that isn't a command, or is too long, closes the connection" {
+  with_server(() => {
+    for (line, reason) in [("SING", "command"), ("x".repeat(3_000)[..], "long")] {
+      reply = write_bytes(reason, "{line}\nPUBLISH\n", 1s)
+      expect reply.bytes() == "ERR {reason}\n"
+      expect reply.is_closed()
+    }
+  })
+}
+
+test "a shutdown doesn't wait for an idle client" {
+  with_server(() => {
+    expect send("office", "PUBLISH") == "ERR syntax\n"
+    since = checkpoint()
+    send_sigterm()
+    expect since.exit_codes() == [0]
+    expect checkpoint().at - since.at < 1000
+  })
+}

@@ -1,0 +1,3 @@
+// The broker's whole-number model of noise.
+
+pub type Decibels = Int where 0 <= it <= 140

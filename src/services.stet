@@ -1,0 +1,10 @@
+// A burial service, as the records office publishes it.
+import ./names { Name }
+import ./noise { Decibels }
+
+// The sections that the procession passes on its way to the grave.
+pub type Route = List<Name> where it.size <= 32
+
+pub data Plot { section: Name, grave: Name }
+
+pub data Service { plot: Plot, route: Route, start: Moment, end: Moment, limit: Decibels }

@@ -1,0 +1,65 @@
+// Handles one connection. A change gets its reply only once it's on disk.
+import error
+import net
+import server/listener
+import server/rules
+import ./protocol
+import ./rejection { Rejection }
+import ./state { database }
+
+const max_line_size = 2_048
+
+pub const options: listener.Options = listener.Options {
+  request_read_timeout: 30s,
+  shutdown_timeout: 4s,
+  files_per_connection: 0,
+}
+
+pub fn handle_connection(edit connection: listener.Connection) {
+  loop {
+    connection.mark_idle()  // A shutdown doesn't wait for a connection that is between requests.
+    line = connection.read_line(max_line_size).utf8_lossy()
+    if not answer(edit connection, () => run_office_command(line)) { return }
+  }
+}
+
+// Runs a command and sends its reply. Returns whether the connection should stay open.
+fn answer(
+  edit connection: listener.Connection,
+  run: fn() -> Text fails Rejection | error.Error,
+) -> Bool {
+  reply = run() catch e {
+    match e {
+      // The client may be speaking another protocol, so its later lines mustn't run as commands.
+      Rejection(:command) => {
+        connection.send("ERR command\n")
+        return false
+      }
+      Rejection(reason) => "ERR {reason.name}\n"
+      error.Error(failure) => {
+        Log.line("can't save a change: {failure}")
+        "ERR down\n"
+      }
+    }
+  }
+
+  connection.send(reply)
+  true
+}
+
+fn run_office_command(line: Str) -> Text {
+  match protocol.parse_office_command(line) {
+    :publish(id, service) =>
+      database.change(rules.no_caller(), (state, tx) => state.publish(id, service, tx.now))
+  }
+
+  "OK\n"
+}
+
+pub fn send_goodbye(socket: net.Conn, reason: listener.EndReason) {
+  match reason {
+    :full => _ = Net.write(socket, "ERR busy\n")
+    :too_long => _ = Net.write(socket, "ERR long\n")
+    :draining | :idle | :stopped(_) | :closed | :aborted => {}
+  }
+}
