@@ -1,29 +1,34 @@
-// quiet --listen HOST:PORT [--data DIR]
+// quiet --listen HOST:PORT --distances FILE [--audible DB] [--data DIR]
 //
 // A broker that keeps a cemetery's grounds crews quiet near burial services. README.md has the
 // protocol.
 
 import cli
+import io
 import net
 import system
 import tasks
 import server/listener
 import server/saved_state
+import ./noise { Decibels }
+import ./site { Site }
 import ./state { database }
 import ./talk
 
 data Options is cli.Cli {
-  listen: net.Address,  // where the office and the crews connect
-  data: cli.File?,      // the folder that holds the services and crews (data by default)
+  listen: net.Address,     // where the office and the crews connect
+  distances: cli.File,     // a CSV table of the meters between sections
+  audible: Decibels = 35,  // the faintest noise that is heard
+  data: cli.File?,         // the folder that holds the services and crews (data by default)
 }
 
-fn serve(address: net.Address) {
+fn serve(address: net.Address, site: Site) {
   has_listened = listener.serve(
     address.host,
     address.port,
     talk.options,
     port => Console.line("listening on {address.line_with_port(port)}"),
-    connection => talk.handle_connection(edit connection),
+    connection => talk.handle_connection(edit connection, site),
     talk.send_goodbye,
   )
   if not has_listened { tasks.quit(1) }
@@ -32,8 +37,9 @@ fn serve(address: net.Address) {
 fn main() {
   system.private_file_modes()  // so that this machine's other users can't read what it saves
   options = cli.read<Options>("quiet")
+  site = Site.read(io.read_text(options.distances.path()), options.audible)
   data: Path = options.data?.path() else "data"
   with saved_state.Store = database.open_in(data, saved_state.Options {}) {
-    database.upkeep().run(() => serve(options.listen))
+    database.upkeep().run(() => serve(options.listen, site))
   }
 }

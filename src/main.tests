@@ -4,6 +4,16 @@ import server/scenarios { checkpoint, move_clock, send_sigterm, stored_rows, wri
 
 with scenarios
 
+// From 100 m, a machine of 90 dB makes 50 dB. From 1000 m it makes 30 dB, and isn't heard.
+const distances = """
+  meters, gate, rose, lily,  oak,  elm
+  gate,     10, 1000, 1000,  100, 2000
+  rose,   1000,   10,  100, 1000, 2000
+  lily,   1000,  100,   10,  900, 1900
+  oak,     100, 1000,  900,   10, 1000
+  elm,    2000, 2000, 1900, 1000,   10
+  """
+
 // A time on the day of the tests, such as at("10:30").
 fn at(time_of_day: Str) -> Text { "2030-05-01T{time_of_day}:00Z" }
 
@@ -13,7 +23,8 @@ fn set_clock(time_of_day: Str) {
 
 // Starts the server, and runs `scenario` against it at nine in the morning.
 fn with_server(scenario: fn()) {
-  scenarios.run(main, settings: ["--listen", "127.0.0.1:8090"], () => {
+  settings = ["--listen", "127.0.0.1:8090", "--distances", "site.csv"]
+  scenarios.run(main, settings: settings, files: [("site.csv", distances)], () => {
     set_clock("09:00")
     scenario()
   })
@@ -44,6 +55,8 @@ test "a service that's rejected is told why, and isn't saved" {
       ("lee rose/12 {times} -1", "syntax"),
       ("lee rose/12 {times} 50{" gate".repeat(33)}", "syntax"),
       ("lee rose/12 10:00 11:00 50", "syntax"),
+      ("lee moon/12 {times} 50", "section"),
+      ("lee rose/12 {times} 50 gate moon", "section"),
       ("lee rose/12 {at("10:00")} {at("10:00")} 50", "times"),
       ("lee rose/12 {at("08:00")} {at("09:00")} 50", "past"),
     ] {

@@ -8,3 +8,6 @@ pub type Route = List<Name> where it.size <= 32
 pub data Plot { section: Name, grave: Name }
 
 pub data Service { plot: Plot, route: Route, start: Moment, end: Moment, limit: Decibels }
+
+// The sections where the mourners will be.
+pub fn Service.sections(self) -> List<Name> { @route + [@plot.section] }

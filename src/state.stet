@@ -4,6 +4,7 @@ import server/store
 import ./names { Name }
 import ./rejection { Rejection }
 import ./services { Service }
+import ./site { Site }
 
 const max_services = 1_000
 
@@ -20,7 +21,8 @@ pub State is saved_state.Stored {
 pub const database = saved_state.Database<State>.new()
 
 // Adds a service, or replaces the one that has this id.
-pub fn State.publish(edit self, id: Name, service: Service, now: Moment) {
+pub fn State.publish(edit self, site: Site, id: Name, service: Service, now: Moment) {
+  if service.sections().any(name => site.find(name) is none) { fail Rejection.section }
   if service.end <= service.start { fail Rejection.times }
 
   // Otherwise a mistyped date would end a service that's under way.

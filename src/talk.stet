@@ -5,6 +5,7 @@ import server/listener
 import server/rules
 import ./protocol
 import ./rejection { Rejection }
+import ./site { Site }
 import ./state { database }
 
 const max_line_size = 2_048
@@ -15,11 +16,11 @@ pub const options: listener.Options = listener.Options {
   files_per_connection: 0,
 }
 
-pub fn handle_connection(edit connection: listener.Connection) {
+pub fn handle_connection(edit connection: listener.Connection, site: Site) {
   loop {
     connection.mark_idle()  // A shutdown doesn't wait for a connection that is between requests.
     line = connection.read_line(max_line_size).utf8_lossy()
-    if not answer(edit connection, () => run_office_command(line)) { return }
+    if not answer(edit connection, () => run_office_command(site, line)) { return }
   }
 }
 
@@ -47,10 +48,10 @@ fn answer(
   true
 }
 
-fn run_office_command(line: Str) -> Text {
+fn run_office_command(site: Site, line: Str) -> Text {
   match protocol.parse_office_command(line) {
     :publish(id, service) =>
-      database.change(rules.no_caller(), (state, tx) => state.publish(id, service, tx.now))
+      database.change(rules.no_caller(), (state, tx) => state.publish(site, id, service, tx.now))
   }
 
   "OK\n"
