@@ -1,7 +1,7 @@
 // quiet --listen HOST:PORT --distances FILE [--audible DB] [--data DIR]
 //
 // A broker that keeps a cemetery's grounds crews quiet near burial services. README.md has the
-// protocol.
+// protocol. OFFICE_TOKENS and CREW_TOKENS each hold `name:token` pairs.
 
 import cli
 import io
@@ -10,6 +10,7 @@ import system
 import tasks
 import server/listener
 import server/saved_state
+import ./access { Access }
 import ./noise { Decibels }
 import ./site { Site }
 import ./state { database }
@@ -22,13 +23,13 @@ data Options is cli.Cli {
   data: cli.File?,         // the folder that holds the services and crews (data by default)
 }
 
-fn serve(address: net.Address, site: Site) {
+fn serve(address: net.Address, site: Site, access: Access) {
   has_listened = listener.serve(
     address.host,
     address.port,
     talk.options,
     port => Console.line("listening on {address.line_with_port(port)}"),
-    connection => talk.handle_connection(edit connection, site),
+    connection => talk.handle_connection(edit connection, site, access),
     talk.send_goodbye,
   )
   if not has_listened { tasks.quit(1) }
@@ -37,9 +38,10 @@ fn serve(address: net.Address, site: Site) {
 fn main() {
   system.private_file_modes()  // so that this machine's other users can't read what it saves
   options = cli.read<Options>("quiet")
+  access = Access.from_env()
   site = Site.read(io.read_text(options.distances.path()), options.audible)
   data: Path = options.data?.path() else "data"
   with saved_state.Store = database.open_in(data, saved_state.Options {}) {
-    database.upkeep().run(() => serve(options.listen, site))
+    database.upkeep().run(() => serve(options.listen, site, access))
   }
 }

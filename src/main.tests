@@ -1,6 +1,8 @@
 // These tests run the real main on a simulated network, disk and clock.
 import time
-import server/scenarios { checkpoint, move_clock, send_sigterm, stored_rows, write_bytes }
+import server/scenarios {
+  checkpoint, close, move_clock, send_sigterm, start, stored_rows, write_bytes,
+}
 
 with scenarios
 
@@ -21,11 +23,21 @@ fn set_clock(time_of_day: Str) {
   move_clock((time.parse(at(time_of_day)) else panic("not a time")) - Clock.now())
 }
 
-// Starts the server, and runs `scenario` against it at nine in the morning.
+const settings = [
+  "--listen",
+  "127.0.0.1:8090",
+  "--distances",
+  "site.csv",
+  "OFFICE_TOKENS=records:token-for-testing-office",
+  "CREW_TOKENS=ann:token-for-testing-ann,bo:token-for-testing-bo,cy:token-for-testing-cy",
+]
+
+// Starts the server, and runs `scenario` against it at nine in the morning, with the office signed
+// in.
 fn with_server(scenario: fn()) {
-  settings = ["--listen", "127.0.0.1:8090", "--distances", "site.csv"]
   scenarios.run(main, settings: settings, files: [("site.csv", distances)], () => {
     set_clock("09:00")
+    sign_in_office()
     scenario()
   })
 }
@@ -33,6 +45,68 @@ fn with_server(scenario: fn()) {
 // Sends a line on the named connection, which stays open. Returns what arrives within a second.
 fn send(connection: Str, line: Str) -> Text {
   write_bytes(connection, "{line}\n", 1s).bytes().utf8_lossy()
+}
+
+fn sign_in_office() {
+  expect send("office", "OFFICE token-for-testing-office") == "OK\n"
+}
+
+// Signs in on a connection that's named after the crew, and returns what it's sent.
+fn sign_in(crew: Str) -> Text { send(crew, "CREW token-for-testing-{crew}") }
+
+test "a client that doesn't begin with a token of its own kind is disconnected" {
+  with_server(() => {
+    for line in [
+      "CREW guess",
+      "CREW token-for-testing-office",
+      "OFFICE token-for-testing-ann",
+      "",
+    ] {
+      reply = write_bytes("stranger", "{line}\nAT rose 90\n", 1s)
+      expect reply.bytes() == "ERR token\n"
+      expect reply.is_closed()
+      close("stranger")
+    }
+
+    expect stored_rows("crews").is_empty()
+  })
+}
+
+test "a crew can't publish a service, and the office can't speak for a crew" {
+  with_server(() => {
+    expect sign_in("ann") == "OK\n"
+    expect send("ann", "PUBLISH lee rose/12 {at("10:00")} {at("11:00")} 50") == "ERR command\n"
+    expect send("office", "AT rose 90") == "ERR command\n"
+    expect stored_rows("services").is_empty() and stored_rows("crews").is_empty()
+  })
+}
+
+test "the server doesn't start with a shared token, or a crew's name that can't be sent" {
+  with_server(() => {
+    send_sigterm()
+    since = checkpoint()
+    start([
+      each("CREW_TOKENS=ann:token-for-testing-office", "CREW_TOKENS=a/b:token-for-testing-ab"),
+    ])
+    expect since.exit_codes() == [2]
+  })
+}
+
+test "a crew subscribes, moves and signs off" {
+  with_server(() => {
+    expect sign_in("ann") == "OK\n"
+    expect send("ann", "AT moon 90") == "ERR section\n"
+    for line in ["AT", "AT rose loud", "AT rose 141", "AT rose{" 90".repeat(17)}", "LEAVE now"] {
+      expect send("ann", line) == "ERR syntax\n"
+    }
+
+    expect send("ann", "LEAVE") == "ERR missing\n"
+    expect send("ann", "AT rose 90 85") == "OK\n"
+    expect send("ann", "AT oak") == "OK\n"
+    expect stored_rows("crews").size == 1
+    expect send("ann", "LEAVE") == "OK\n"
+    expect stored_rows("crews").is_empty()
+  })
 }
 
 test "publishing a service again replaces it" {
@@ -70,9 +144,11 @@ test "a service that's rejected is told why, and isn't saved" {
 test "a line that isn't a command, or is too long, closes the connection" {
   with_server(() => {
     for (line, reason) in [("SING", "command"), ("x".repeat(3_000)[..], "long")] {
-      reply = write_bytes(reason, "{line}\nPUBLISH\n", 1s)
+      reply = write_bytes("office", "{line}\nPUBLISH\n", 1s)
       expect reply.bytes() == "ERR {reason}\n"
       expect reply.is_closed()
+      close("office")
+      sign_in_office()
     }
   })
 }

@@ -1,11 +1,14 @@
 // Parses the lines that clients send. README.md lists the commands.
 import time
 import ./names { Name }
-import ./noise { Decibels }
+import ./noise { Decibels, Machines }
 import ./rejection { Rejection }
 import ./services { Plot, Route, Service }
 
 pub type OfficeCommand = publish(id: Name, service: Service)
+
+// A crew's commands name no crew. They're always about the one that signed in.
+pub type CrewCommand = at(section: Name, machines: Machines) | leave
 
 pub fn parse_office_command(line: Str) -> OfficeCommand {
   words = line.words().list()
@@ -18,6 +21,19 @@ pub fn parse_office_command(line: Str) -> OfficeCommand {
       limit: parse_decibels(limit),
     })
     ["PUBLISH", ..] => fail Rejection.syntax
+    else => fail Rejection.command
+  }
+}
+
+pub fn parse_crew_command(line: Str) -> CrewCommand {
+  words = line.words().list()
+  match words {
+    ["AT", section, ..] => :at(
+      parse_name(section),
+      Machines.of(words[2..].map(word => parse_decibels(word))) else fail Rejection.syntax,
+    )
+    ["LEAVE"] => :leave
+    ["AT" | "LEAVE", ..] => fail Rejection.syntax
     else => fail Rejection.command
   }
 }

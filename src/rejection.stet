@@ -1,8 +1,11 @@
 // Why a request was rejected. The client gets "ERR" and the case's name.
 pub type Rejection =
-  | command  // There's no such command.
+  | token    // The first line didn't sign the client in.
+  | busy     // The client's address has tried too many wrong tokens.
+  | command  // There's no such command for this kind of client.
   | syntax   // An argument is missing, extra, malformed or out of range.
   | section  // The distance table has no such section.
+  | missing  // There's no such service or crew.
   | times    // The service wouldn't end after it starts.
   | past     // The service would have ended already.
   | full     // The broker holds as many services or crews as it can.

@@ -3,6 +3,8 @@ import error
 import net
 import server/listener
 import server/rules
+import ./access { Access }
+import ./names { Name }
 import ./protocol
 import ./rejection { Rejection }
 import ./site { Site }
@@ -16,9 +18,32 @@ pub const options: listener.Options = listener.Options {
   files_per_connection: 0,
 }
 
-pub fn handle_connection(edit connection: listener.Connection, site: Site) {
+pub fn handle_connection(edit connection: listener.Connection, site: Site, access: Access) {
+  connection.mark_idle()  // A shutdown doesn't wait for a connection that is between requests.
+  line = connection.read_line(max_line_size).utf8_lossy()
+  caller = access.sign_in(connection.socket, line) catch reason {
+    return connection.send("ERR {reason.name}\n")
+  }
+
+  connection.send("OK\n")
+  connection.idle_timeout = forever  // A client may only listen. TCP keepalive drops a dead one.
+  match caller {
+    :office => serve_office(edit connection, site)
+    :crew(name) => serve_crew(edit connection, site, name)
+  }
+}
+
+fn serve_crew(edit connection: listener.Connection, site: Site, name: Name) {
   loop {
-    connection.mark_idle()  // A shutdown doesn't wait for a connection that is between requests.
+    connection.mark_idle()
+    line = connection.read_line(max_line_size).utf8_lossy()
+    if not answer(edit connection, () => run_crew_command(site, name, line)) { return }
+  }
+}
+
+fn serve_office(edit connection: listener.Connection, site: Site) {
+  loop {
+    connection.mark_idle()
     line = connection.read_line(max_line_size).utf8_lossy()
     if not answer(edit connection, () => run_office_command(site, line)) { return }
   }
@@ -53,6 +78,16 @@ fn run_office_command(site: Site, line: Str) -> Text {
     :publish(id, service) =>
       database.change(rules.no_caller(), (state, tx) => state.publish(site, id, service, tx.now))
   }
+
+  "OK\n"
+}
+
+fn run_crew_command(site: Site, name: Name, line: Str) -> Text {
+  command = protocol.parse_crew_command(line)
+  database.change(rules.no_caller(), (state, _) => match command {
+    :at(section, machines) => state.place_crew(site, name, section, machines)
+    :leave => state.remove_crew(name)
+  })
 
   "OK\n"
 }
