@@ -8,6 +8,7 @@ import io
 import net
 import system
 import tasks
+import server/config
 import server/listener
 import server/saved_state
 import ./access { Access }
@@ -42,6 +43,10 @@ fn main() {
   site = Site.read(io.read_text(options.distances.path()), options.audible)
   data: Path = options.data?.path() else "data"
   with saved_state.Store = database.open_in(data, saved_state.Options {}) {
+    if database.state().unknown_section(site) is some(name) {
+      fail config.exit_error(2, "the distance table lacks {name}, which a service or a crew uses")
+    }
+
     database.upkeep().run(() => serve(options.listen, site, access))
   }
 }

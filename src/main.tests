@@ -1,7 +1,7 @@
 // These tests run the real main on a simulated network, disk and clock.
 import time
 import server/scenarios {
-  checkpoint, close, move_clock, send_sigterm, start, stored_rows, write_bytes,
+  checkpoint, close, move_clock, send_sigterm, start, stored_rows, write_file, write_bytes,
 }
 
 with scenarios
@@ -47,12 +47,27 @@ fn send(connection: Str, line: Str) -> Text {
   write_bytes(connection, "{line}\n", 1s).bytes().utf8_lossy()
 }
 
+fn receive(connection: Str) -> Text { write_bytes(connection, "", 1s).bytes().utf8_lossy() }
+
 fn sign_in_office() {
   expect send("office", "OFFICE token-for-testing-office") == "OK\n"
 }
 
 // Signs in on a connection that's named after the crew, and returns what it's sent.
 fn sign_in(crew: Str) -> Text { send(crew, "CREW token-for-testing-{crew}") }
+
+// Signs a crew in, and says where it is. Returns what follows the OK.
+fn subscribe(crew: Str, place: Str) -> Text {
+  expect sign_in(crew) == "OK\n"
+  send(crew, "AT {place}").strip_prefix("OK\n") else panic("the crew was rejected")
+}
+
+// Publishes a service with a limit of 50 dB, and returns the line that announces it.
+fn publish(id: Str, plot: Str, from: Str, until: Str, route: [Str] = []) -> Text {
+  details = "{id} {plot} {at(from)} {at(until)} 50{route.map(section => " {section}").join("")}"
+  expect send("office", "PUBLISH {details}") == "OK\n"
+  "SERVICE {details}\n"
+}
 
 test "a client that doesn't begin with a token of its own kind is disconnected" {
   with_server(() => {
@@ -77,7 +92,7 @@ test "a crew can't publish a service, and the office can't speak for a crew" {
     expect sign_in("ann") == "OK\n"
     expect send("ann", "PUBLISH lee rose/12 {at("10:00")} {at("11:00")} 50") == "ERR command\n"
     expect send("office", "AT rose 90") == "ERR command\n"
-    expect stored_rows("services").is_empty() and stored_rows("crews").is_empty()
+    expect stored_rows("bookings").is_empty() and stored_rows("crews").is_empty()
   })
 }
 
@@ -113,7 +128,7 @@ test "publishing a service again replaces it" {
   with_server(() => {
     expect send("office", "PUBLISH lee rose/12 {at("10:00")} {at("11:00")} 50 gate") == "OK\n"
     expect send("office", "PUBLISH lee rose/12 {at("10:30")} {at("11:30")} 50") == "OK\n"
-    expect stored_rows("services").size == 1
+    expect stored_rows("bookings").size == 1
   })
 }
 
@@ -137,7 +152,7 @@ test "a service that's rejected is told why, and isn't saved" {
       expect send("office", "PUBLISH {arguments}") == "ERR {reason}\n"
     }
 
-    expect stored_rows("services").is_empty()
+    expect stored_rows("bookings").is_empty()
   })
 }
 
@@ -160,5 +175,61 @@ test "a shutdown doesn't wait for an idle client" {
     send_sigterm()
     expect since.exit_codes() == [0]
     expect checkpoint().at - since.at < 1000
+  })
+}
+
+// ## Announcements
+
+test "a service is announced only to crews that would be heard at the grave or on the route" {
+  with_server(() => {
+    for (crew, place) in [("ann", "lily 90"), ("bo", "oak 90"), ("cy", "elm 90")] {
+      _ = subscribe(crew, place)
+    }
+
+    announcement = publish("lee", "rose/12", "10:00", "11:00", ["gate"])
+    expect receive("ann") == announcement
+    expect receive("bo") == announcement
+    expect receive("cy") == ""
+
+    // From 2000 m, 100 dB isn't heard, but two such machines are.
+    expect send("cy", "AT elm 100") == "OK\n"
+    expect send("cy", "AT elm 100 100") == "OK\n{announcement}"
+  })
+}
+
+test "a crew is told when a service changes, moves out of earshot or is called off" {
+  with_server(() => {
+    first = publish("lee", "rose/12", "10:00", "11:00")
+    expect subscribe("ann", "lily 90") == first
+
+    later = publish("lee", "rose/12", "10:30", "11:30")
+    expect receive("ann") == later
+    expect send("ann", "AT elm 90") == "OK\nCLEAR lee\n"
+    expect send("ann", "AT lily 90") == "OK\n{later}"
+
+    _ = publish("lee", "elm/3", "10:30", "11:30")
+    expect receive("ann") == "CLEAR lee\n"
+
+    other = publish("kim", "lily/1", "12:00", "13:00")
+    expect receive("ann") == other
+    expect send("office", "END kim") == "OK\n"
+    expect receive("ann") == "CLEAR kim\n"
+    expect send("office", "END kim") == "ERR missing\n"
+  })
+}
+
+test "the server doesn't start with a table that lacks a section in use" {
+  with_server(() => {
+    if each(true, false) {
+      _ = subscribe("ann", "lily 90")
+    } else {
+      _ = publish("lee", "rose/12", "10:00", "11:00", ["gate"])
+    }
+
+    send_sigterm()
+    write_file("site.csv", ",rose\nrose,10\n")
+    since = checkpoint()
+    start([])
+    expect since.exit_codes() == [2]
   })
 }

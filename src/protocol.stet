@@ -5,7 +5,7 @@ import ./noise { Decibels, Machines }
 import ./rejection { Rejection }
 import ./services { Plot, Route, Service }
 
-pub type OfficeCommand = publish(id: Name, service: Service)
+pub type OfficeCommand = publish(id: Name, service: Service) | end(id: Name)
 
 // A crew's commands name no crew. They're always about the one that signed in.
 pub type CrewCommand = at(section: Name, machines: Machines) | leave
@@ -20,7 +20,8 @@ pub fn parse_office_command(line: Str) -> OfficeCommand {
       end: parse_time(end),
       limit: parse_decibels(limit),
     })
-    ["PUBLISH", ..] => fail Rejection.syntax
+    ["END", id] => :end(parse_name(id))
+    ["PUBLISH" | "END", ..] => fail Rejection.syntax
     else => fail Rejection.command
   }
 }

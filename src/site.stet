@@ -61,6 +61,11 @@ fn parse_meters(cell: Str) -> Meters? { Meters.of(try cell.trim().parse_digits(1
 
 pub fn Site.find(self, name: Str) -> Section? { @sections.get(name) }
 
+// For a name in a saved row. Those are checked as they're saved, and again at each start.
+pub fn Site.section(self, name: Name) -> Section {
+  @find(name) else panic("a saved section is in the distance table")
+}
+
 pub fn Site.distance(self, from: Section, to: Section) -> Meters { @distances[from][to] }
 
 pub spec fn Site.modeled_noise(self, loudness: Energy, from: Section, at: Section) -> Int {

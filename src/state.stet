@@ -11,8 +11,14 @@ import ./site { Site }
 const max_services = 1_000
 const max_crews = 500
 
+// Counts the changes to the services, so that a feed can tell which ones are news.
+pub type Revision = Int
+
+pub data Booking { service: Service, revision: Revision }
+
 pub type State {
-  pub readonly services: store.Table<Name, Service> = store.Table(max_rows: max_services),
+  pub readonly revision: Revision = 0,
+  pub readonly bookings: store.Table<Name, Booking> = store.Table(max_rows: max_services),
   pub readonly crews: store.Table<Name, Crew> = store.Table(max_rows: max_crews),
 }
 
@@ -31,8 +37,15 @@ pub fn State.publish(edit self, site: Site, id: Name, service: Service, now: Mom
 
   // Otherwise a mistyped date would end a service that's under way.
   if service.end <= now { fail Rejection.past }
-  if @services.size() >= max_services and not @services.has(id) { fail Rejection.full }
-  @services.put(id, service)
+  if @bookings.size() >= max_services and not @bookings.has(id) { fail Rejection.full }
+  @revision += 1
+  @bookings.put(id, Booking { service, revision: @revision })
+}
+
+pub fn State.end_service(edit self, id: Name) {
+  if not @bookings.has(id) { fail Rejection.missing }
+  @revision += 1
+  @bookings.remove(id)
 }
 
 // Records where a crew is, and which machines it has.
@@ -45,4 +58,11 @@ pub fn State.place_crew(edit self, site: Site, name: Name, section: Name, machin
 pub fn State.remove_crew(edit self, name: Name) {
   if not @crews.has(name) { fail Rejection.missing }
   @crews.remove(name)
+}
+
+// Returns a section that a saved row names and the distance table lacks.
+pub fn State.unknown_section(self, site: Site) -> Name? {
+  in_use = @crews.all().values().map(crew => crew.section)
+    + @bookings.all().values().flat_map(booking => booking.service.sections())
+  in_use.first_where(name => site.find(name) is none)
 }

@@ -4,6 +4,7 @@ import net
 import server/listener
 import server/rules
 import ./access { Access }
+import ./feed { Feed }
 import ./names { Name }
 import ./protocol
 import ./rejection { Rejection }
@@ -34,10 +35,16 @@ pub fn handle_connection(edit connection: listener.Connection, site: Site, acces
 }
 
 fn serve_crew(edit connection: listener.Connection, site: Site, name: Name) {
+  var feed = Feed(name)
   loop {
+    connection.send(feed.update(site, database.state()))
+    news = database.watch(state => feed.is_behind(state)) catch _ {
+      fail listener.EndReason.aborted
+    }
+
     connection.mark_idle()
-    line = connection.read_line(max_line_size).utf8_lossy()
-    if not answer(edit connection, () => run_crew_command(site, name, line)) { return }
+    line = connection.read_line_or(max_line_size, news.key, () => news.is_due()) else continue
+    if not answer(edit connection, () => run_crew_command(site, name, line.utf8_lossy())) { return }
   }
 }
 
@@ -74,10 +81,11 @@ fn answer(
 }
 
 fn run_office_command(site: Site, line: Str) -> Text {
-  match protocol.parse_office_command(line) {
-    :publish(id, service) =>
-      database.change(rules.no_caller(), (state, tx) => state.publish(site, id, service, tx.now))
-  }
+  command = protocol.parse_office_command(line)
+  database.change(rules.no_caller(), (state, tx) => match command {
+    :publish(id, service) => state.publish(site, id, service, tx.now)
+    :end(id) => state.end_service(id)
+  })
 
   "OK\n"
 }
