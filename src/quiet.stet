@@ -1,0 +1,218 @@
+// Decides which crews pause and which may work, given the spots that have to be kept quiet.
+import ./noise { Energy }
+import ./site { Section, Site }
+
+// A section where there are mourners, and the most noise that may be heard there.
+pub data Spot { section: Section, limit: Energy }
+
+// A crew, as a source of noise.
+pub data Source { section: Section, loudness: Energy, is_paused: Bool }
+
+// ## The terms of the rules
+
+// What a crew's machines would add at a section, if they were running.
+pub spec fn share(site: Site, crew: Source, at: Section) -> Int {
+  site.modeled_noise(crew.loudness, crew.section, at)
+}
+
+// The combined noise of the crews that are left working.
+pub spec fn total(site: Site, crews: [Source], at: Section) -> Int {
+  crews.sum(crew => if crew.is_paused { 0 } else { share(site, crew, at) })
+}
+
+pub spec fn is_quiet(site: Site, spots: [Spot], crews: [Source]) -> Bool {
+  every spot in spots { total(site, crews, spot.section) <= spot.limit }
+}
+
+// Whether a spot would go over its limit if this paused crew started again.
+pub spec fn is_needed(site: Site, spot: Spot, crews: [Source], crew: Source) -> Bool {
+  total(site, crews, spot.section) + share(site, crew, spot.section) > spot.limit
+}
+
+// Whether two lists have the same crews, in the same places and with the same machines.
+pub spec fn are_same_crews(before: [Source], after: [Source]) -> Bool {
+  after.size == before.size and every i in 0..before.size {
+    after[i].section == before[i].section and after[i].loudness == before[i].loudness
+  }
+}
+
+// ## Pausing and releasing
+
+// Pauses crews until every spot is within its limit, and releases each one that no spot needs.
+pub fn settle(site: Site, spots: [Spot], edit crews: List<Source>) {
+  claim are_same_crews(old crews, crews)
+  claim is_quiet(site, spots, crews)
+  claim every crew in crews {
+    if crew.is_paused {
+      any spot in spots { is_needed(site, spot, crews, crew) }
+    }
+  }
+
+  // A crew that's at work isn't stopped to make room for one that's paused.
+  claim if is_quiet(site, spots, old crews) {
+    every i in 0..crews.size {
+      if crews[i].is_paused { (old crews)[i].is_paused }
+    }
+  }
+
+  for at, spot in spots {
+    invariant are_same_crews(old crews, crews) and is_quiet(site, spots[..at], crews)
+    invariant if is_quiet(site, spots, old crews) { crews == old crews }
+
+    pause_loudest(site, spot, edit crews)
+  }
+
+  release_unneeded(site, spots, edit crews)
+}
+
+pub fn working_noise(site: Site, crews: [Source], at: Section) -> Int {
+  claim result == total(site, crews, at)
+
+  var sum = 0
+  for done, crew in crews {
+    invariant sum == total(site, crews[..done], at)
+
+    if not crew.is_paused { sum += site.noise(crew.loudness, crew.section, at) }
+  }
+
+  sum
+}
+
+fn pause_loudest(site: Site, spot: Spot, edit crews: List<Source>) {
+  claim are_same_crews(old crews, crews)
+  claim total(site, crews, spot.section) <= spot.limit
+  claim every at: Section { total(site, crews, at) <= total(site, old crews, at) }
+  claim if total(site, old crews, spot.section) <= spot.limit { crews == old crews }
+
+  // Each crew that this pauses is at least as loud at the spot as each one that it leaves working.
+  claim are_loudest_paused(site, spot.section, old crews, crews)
+
+  while working_noise(site, crews, spot.section) > spot.limit {
+    invariant are_same_crews(old crews, crews)
+    invariant every at: Section { total(site, crews, at) <= total(site, old crews, at) }
+    invariant if total(site, old crews, spot.section) <= spot.limit { crews == old crews }
+    invariant are_loudest_paused(site, spot.section, old crews, crews)
+
+    loudest = loudest_working(site, crews, spot.section) else panic("somebody makes the noise")
+    crews[loudest].is_paused = true
+  }
+}
+
+spec fn are_loudest_paused(site: Site, at: Section, before: [Source], after: [Source]) -> Bool {
+  after.size == before.size and every i in 0..after.size {
+    if after[i].is_paused and not before[i].is_paused {
+      every other in after {
+        if not other.is_paused { share(site, other, at) <= share(site, after[i], at) }
+      }
+    }
+  }
+}
+
+// Of crews that are equally loud, this returns the first.
+fn loudest_working(site: Site, crews: [Source], at: Section) -> Size? {
+  claim if result is some(i) {
+    i < crews.size and not crews[i].is_paused and every other in crews {
+      if not other.is_paused { share(site, other, at) <= share(site, crews[i], at) }
+    }
+  }
+
+  var loudest: Size? = none, most = 0
+  for i, crew in crews {
+    invariant if loudest is some(best) {
+      best < i and not crews[best].is_paused and most == share(site, crews[best], at)
+    }
+
+    invariant every other in crews[..i] { other.is_paused or share(site, other, at) <= most }
+
+    if crew.is_paused { continue }
+    heard = site.noise(crew.loudness, crew.section, at)
+    if heard > most { (loudest, most) = (i, heard) }
+  }
+
+  loudest
+}
+
+// The quietest crews are released first, so it's the loudest that go on waiting.
+fn release_unneeded(site: Site, spots: [Spot], edit crews: List<Source>) {
+  proved require is_quiet(site, spots, crews)
+  claim are_same_crews(old crews, crews)
+  claim is_quiet(site, spots, crews)
+  claim every i in 0..crews.size {
+    if crews[i].is_paused { (old crews)[i].is_paused }
+  }
+
+  claim every crew in crews {
+    if crew.is_paused {
+      any spot in spots { is_needed(site, spot, crews, crew) }
+    }
+  }
+
+  order = quietest_first(site, spots, crews)
+  var headroom = Headroom(site, spots, crews)
+  for done, next in order {
+    invariant are_same_crews(old crews, crews) and is_quiet(site, spots, crews)
+    invariant headroom.spots == spots
+    invariant every s in 0..spots.size { headroom.used[s] == total(site, crews, spots[s].section) }
+    invariant every i in 0..crews.size {
+      if crews[i].is_paused { (old crews)[i].is_paused }
+    }
+
+    invariant every i in order[..done] {
+      if crews[i].is_paused {
+        any spot in spots { is_needed(site, spot, crews, crews[i]) }
+      }
+    }
+
+    crew = crews[next]
+    if crew.is_paused and headroom.admit(site, crew.loudness, crew.section) {
+      crews[next].is_paused = false
+    }
+  }
+}
+
+// Returns the crews' positions, ordered by the most that each would add at any one spot.
+fn quietest_first(site: Site, spots: [Spot], crews: [Source]) -> List<Size> {
+  claim every i in result { i < crews.size }
+  claim every i in 0..crews.size { result.has(i) }
+
+  peaks = crews.map(crew => {
+    spots.map(spot => site.noise(crew.loudness, crew.section, spot.section)).max() else 0
+  })
+
+  List.filled_by(crews.size, i => Size(i)).sorted_by(i => peaks[i])
+}
+
+// ## Headroom
+
+// How much of each spot's limit is used.
+pub type Headroom { pub readonly spots: List<Spot>, pub readonly used: List<Int> }
+  where used.size == spots.size
+
+pub fn Headroom.new(site: Site, spots: [Spot], crews: [Source]) -> Headroom {
+  claim result.spots == spots
+  claim every s in 0..spots.size { result.used[s] == total(site, crews, spots[s].section) }
+
+  Headroom { spots: copy spots, used: spots.map(spot => working_noise(site, crews, spot.section)) }
+}
+
+// Counts some more noise, if every spot where it's heard has room for it. Returns whether it did.
+pub fn Headroom.admit(edit self, site: Site, loudness: Energy, from: Section) -> Bool {
+  claim @spots == old @spots
+  claim result == every s in 0..@spots.size {
+    added = site.modeled_noise(loudness, from, @spots[s].section)
+    added == 0 or (old @used)[s] + added <= @spots[s].limit
+  }
+
+  claim every s in 0..@spots.size {
+    added = site.modeled_noise(loudness, from, @spots[s].section)
+    @used[s] == (old @used)[s] + if result { added } else { 0 }
+  }
+
+  for s, spot in @spots {
+    added = site.noise(loudness, from, spot.section)
+    if added > 0 and @used[s] + added > spot.limit { return false }
+  }
+
+  for s in 0..@spots.size { @used[s] += site.noise(loudness, from, @spots[s].section) }
+  true
+}

@@ -1,0 +1,56 @@
+// Everything is heard. Within a section all of a noise arrives, and next door a quarter of it.
+fn two_sections() -> Site {
+  Site.read(",a,b\na,1,2\nb,2,1\n", 0) catch _ { panic("a bad table") }
+}
+
+fn working(section: Section, loudness: Energy) -> Source {
+  Source { section, loudness, is_paused: false }
+}
+
+fn paused(section: Section, loudness: Energy) -> Source {
+  Source { section, loudness, is_paused: true }
+}
+
+// Returns the loudness of each crew that's paused afterward.
+fn paused_by(spots: [Spot], crews: [Source]) -> List<Energy> {
+  var settled = copy crews
+  settle(two_sections(), spots, edit settled)
+  settled.filter(crew => crew.is_paused).map(crew => crew.loudness)
+}
+
+const in_a = Spot { section: 0, limit: 100 }
+const in_b = Spot { section: 1, limit: 100 }
+
+test "the loudest crews pause, until the total is at the limit or under it" {
+  expect paused_by([in_a], []) == []
+  expect paused_by([in_a], [working(0, 40), working(0, 60)]) == []
+  expect paused_by([in_a], [working(0, 40), working(0, 61)]) == [61]
+  expect paused_by([in_a], [working(0, 70), working(0, 50), working(0, 60)]) == [70, 60]
+}
+
+test "a crew's share is what arrives at the spot, and not how loud its machines are" {
+  expect paused_by([in_a], [working(1, 200), working(0, 60)]) == [60]
+}
+
+test "of two crews that are equally loud, the first pauses" {
+  expect paused_by([in_a], [working(1, 240), working(0, 60)]) == [240]
+}
+
+test "a crew isn't left paused for one spot when a pause for another has made room" {
+  // In a, they make 60 and 50. In b, the second makes 200, and has to pause anyway.
+  expect paused_by([in_a, in_b], [working(0, 60), working(1, 200)]) == [200]
+}
+
+test "a crew is released only when every spot can bear it" {
+  expect paused_by([in_a, in_b], [paused(0, 500)]) == [500]
+  expect paused_by([in_b], [paused(0, 500)]) == [500]
+  expect paused_by([], [paused(0, 500)]) == []
+}
+
+test "when there's room for one of two paused crews, the quieter is released" {
+  expect paused_by([in_a], [paused(0, 70), paused(0, 50)]) == [70]
+}
+
+test "a paused crew doesn't displace a louder one that's working within the limit" {
+  expect paused_by([in_a], [working(0, 90), paused(0, 20)]) == [20]
+}
