@@ -1,13 +1,25 @@
 // A grounds crew, as the broker knows it.
 import ./names { Name }
 import ./noise { Machines }
+import ./quiet { Source }
 import ./services { Service }
 import ./site { Site }
 
-pub data Crew { section: Name, machines: Machines }
+pub type Order = work | pause
+
+pub data Crew { section: Name, machines: Machines, order: Order = :work }
+
+pub fn Crew.as_source(self, site: Site) -> Source {
+  Source {
+    section: site.section(@section),
+    loudness: noise.loudness_of(@machines),
+    is_paused: @order is :pause,
+  }
+}
 
 // Whether the crew's machines, if they were running, would be heard at the grave or on the route.
 pub fn Crew.would_be_heard(self, site: Site, service: Service) -> Bool {
-  (loudness, from) = (noise.loudness_of(@machines), site.section(@section))
-  service.sections().any(name => site.noise(loudness, from, site.section(name)) > 0)
+  source = @as_source(site)
+  service.sections()
+    .any(name => site.noise(source.loudness, source.section, site.section(name)) > 0)
 }

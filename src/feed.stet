@@ -12,6 +12,7 @@ pub type Feed {
   crew: Crew? = none,                      // the crew's row at the last update
   revision: Revision = 0,                  // the services' revision at the last update
   announced: Map<Name, Revision> = Map(),  // the services that the crew knows of
+  order_line: Text? = none,                // the last order that it was sent
 }
 
 pub fn Feed.new(name: Name) -> Feed { Feed { name } }
@@ -22,10 +23,26 @@ pub fn Feed.is_behind(self, state: State) -> Bool {
 
 // Returns the lines that bring the crew up to date.
 pub fn Feed.update(edit self, site: Site, state: State) -> Text {
-  if not @is_behind(state) { return "" }
   @crew = state.crews.get(@name)
   @revision = state.revision
-  @update_services(site, state)
+
+  // The services come first, so that a crew knows what it's pausing for.
+  @update_services(site, state) + @update_order()
+}
+
+// Has the next update send the crew's order, even if it hasn't changed.
+pub fn Feed.repeat_order(edit self) { @order_line = none }
+
+fn Feed.update_order(edit self) -> Text {
+  previous = replace(edit @order_line, @crew.map(crew => order_line(crew)))
+  if @order_line == previous { "" } else { @order_line else "GONE\n" }
+}
+
+fn order_line(crew: Crew) -> Text {
+  match crew.order {
+    :work => "WORK {crew.section}\n"
+    :pause => "PAUSE {crew.section}\n"
+  }
 }
 
 fn Feed.update_services(edit self, site: Site, state: State) -> Text {

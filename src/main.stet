@@ -1,4 +1,4 @@
-// quiet --listen HOST:PORT --distances FILE [--audible DB] [--data DIR]
+// quiet --listen HOST:PORT --distances FILE [--audible DB] [--lead 5m] [--data DIR]
 //
 // A broker that keeps a cemetery's grounds crews quiet near burial services. README.md has the
 // protocol. OFFICE_TOKENS and CREW_TOKENS each hold `name:token` pairs.
@@ -16,11 +16,13 @@ import ./noise { Decibels }
 import ./site { Site }
 import ./state { database }
 import ./talk
+import ./timer
 
 data Options is cli.Cli {
   listen: net.Address,     // where the office and the crews connect
   distances: cli.File,     // a CSV table of the meters between sections
   audible: Decibels = 35,  // the faintest noise that is heard
+  lead: Duration = 5m,     // how long before a service the crews are asked to pause
   data: cli.File?,         // the folder that holds the services and crews (data by default)
 }
 
@@ -32,6 +34,7 @@ fn serve(address: net.Address, site: Site, access: Access) {
     port => Console.line("listening on {address.line_with_port(port)}"),
     connection => talk.handle_connection(edit connection, site, access),
     talk.send_goodbye,
+    background: () => timer.run(site),
   )
   if not has_listened { tasks.quit(1) }
 }
@@ -40,13 +43,14 @@ fn main() {
   system.private_file_modes()  // so that this machine's other users can't read what it saves
   options = cli.read<Options>("quiet")
   access = Access.from_env()
-  site = Site.read(io.read_text(options.distances.path()), options.audible)
+  site = Site.read(io.read_text(options.distances.path()), options.audible, options.lead)
   data: Path = options.data?.path() else "data"
   with saved_state.Store = database.open_in(data, saved_state.Options {}) {
-    if database.state().unknown_section(site) is some(name) {
+    if database.state().unknown_section(site, Clock.now()) is some(name) {
       fail config.exit_error(2, "the distance table lacks {name}, which a service or a crew uses")
     }
 
+    state.refresh(site)  // The table, the settings or the time may have changed since the last run.
     database.upkeep().run(() => serve(options.listen, site, access))
   }
 }

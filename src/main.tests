@@ -1,7 +1,9 @@
 // These tests run the real main on a simulated network, disk and clock.
+import tasks
 import time
 import server/scenarios {
-  checkpoint, close, move_clock, send_sigterm, start, stored_rows, write_file, write_bytes,
+  checkpoint, close, kill, move_clock, power_loss, set_disk_fault, wait, send_sigterm, start,
+  stored_rows, write_file, write_bytes,
 }
 
 with scenarios
@@ -21,6 +23,7 @@ fn at(time_of_day: Str) -> Text { "2030-05-01T{time_of_day}:00Z" }
 
 fn set_clock(time_of_day: Str) {
   move_clock((time.parse(at(time_of_day)) else panic("not a time")) - Clock.now())
+  wait(1s)  // The server looks at the clock once a second.
 }
 
 const settings = [
@@ -116,10 +119,10 @@ test "a crew subscribes, moves and signs off" {
     }
 
     expect send("ann", "LEAVE") == "ERR missing\n"
-    expect send("ann", "AT rose 90 85") == "OK\n"
-    expect send("ann", "AT oak") == "OK\n"
+    expect send("ann", "AT rose 90 85") == "OK\nWORK rose\n"
+    expect send("ann", "AT oak") == "OK\nWORK oak\n"
     expect stored_rows("crews").size == 1
-    expect send("ann", "LEAVE") == "OK\n"
+    expect send("ann", "LEAVE") == "OK\nGONE\n"
     expect stored_rows("crews").is_empty()
   })
 }
@@ -192,20 +195,20 @@ test "a service is announced only to crews that would be heard at the grave or o
     expect receive("cy") == ""
 
     // From 2000 m, 100 dB isn't heard, but two such machines are.
-    expect send("cy", "AT elm 100") == "OK\n"
-    expect send("cy", "AT elm 100 100") == "OK\n{announcement}"
+    expect send("cy", "AT elm 100") == "OK\nWORK elm\n"
+    expect send("cy", "AT elm 100 100") == "OK\n{announcement}WORK elm\n"
   })
 }
 
 test "a crew is told when a service changes, moves out of earshot or is called off" {
   with_server(() => {
     first = publish("lee", "rose/12", "10:00", "11:00")
-    expect subscribe("ann", "lily 90") == first
+    expect subscribe("ann", "lily 90") == "{first}WORK lily\n"
 
     later = publish("lee", "rose/12", "10:30", "11:30")
     expect receive("ann") == later
-    expect send("ann", "AT elm 90") == "OK\nCLEAR lee\n"
-    expect send("ann", "AT lily 90") == "OK\n{later}"
+    expect send("ann", "AT elm 90") == "OK\nCLEAR lee\nWORK elm\n"
+    expect send("ann", "AT lily 90") == "OK\n{later}WORK lily\n"
 
     _ = publish("lee", "elm/3", "10:30", "11:30")
     expect receive("ann") == "CLEAR lee\n"
@@ -231,5 +234,159 @@ test "the server doesn't start with a table that lacks a section in use" {
     since = checkpoint()
     start([])
     expect since.exit_codes() == [2]
+  })
+}
+
+// ## Pauses
+
+test "the loudest crew pauses from five minutes before a service until it ends" {
+  with_server(() => {
+    _ = publish("lee", "rose/12", "10:00", "11:00")
+    _ = subscribe("ann", "lily 88")
+    _ = subscribe("bo", "lily 87")
+
+    set_clock("09:54")
+    expect receive("ann") == ""
+    set_clock("09:55")
+    expect receive("ann") == "PAUSE lily\n"
+    expect receive("bo") == ""
+
+    set_clock("11:00")
+    expect receive("ann") == "CLEAR lee\nWORK lily\n"
+    expect receive("bo") == "CLEAR lee\n"
+    expect stored_rows("bookings").is_empty()
+  })
+}
+
+test "a pause follows a service that's brought forward, runs late or is put off" {
+  with_server(() => {
+    _ = publish("lee", "rose/12", "10:00", "11:00", ["gate"])
+    _ = subscribe("ann", "oak 95")
+
+    early = publish("lee", "rose/12", "09:00", "09:30", ["gate"])
+    expect receive("ann") == "{early}PAUSE oak\n"
+
+    late = publish("lee", "rose/12", "09:00", "09:45", ["gate"])
+    set_clock("09:40")
+    expect receive("ann") == late
+
+    put_off = publish("lee", "rose/12", "14:00", "15:00", ["gate"])
+    expect receive("ann") == "{put_off}WORK oak\n"
+  })
+}
+
+test "a crew stays paused until the last service that needs its silence has ended" {
+  with_server(() => {
+    _ = publish("kim", "rose/1", "09:00", "10:00")
+    _ = publish("lee", "lily/2", "10:05", "11:00")
+    expect subscribe("ann", "lily 95").ends_with("PAUSE lily\n")
+
+    set_clock("10:00")
+    expect receive("ann") == "CLEAR kim\n"
+    expect send("office", "END lee") == "OK\n"
+    expect receive("ann") == "CLEAR lee\nWORK lily\n"
+  })
+}
+
+test "where two services meet, the lower limit holds" {
+  with_server(() => {
+    _ = publish("lee", "rose/12", "09:00", "10:00")
+    expect subscribe("ann", "lily 90").ends_with("WORK lily\n")
+    id = each("kim", "ong")
+    expect send("office", "PUBLISH {id} rose/1 {at("09:00")} {at("10:00")} 49") == "OK\n"
+    expect receive("ann").ends_with("PAUSE lily\n")
+  })
+}
+
+test "a crew that loses its connection still counts, until it signs off" {
+  with_server(() => {
+    announcement = publish("lee", "rose/12", "09:00", "10:00")
+    expect subscribe("bo", "lily 87") == "{announcement}WORK lily\n"
+    close("bo")
+    expect subscribe("ann", "lily 88") == "{announcement}PAUSE lily\n"
+
+    expect sign_in("bo") == "OK\n{announcement}WORK lily\n"
+    expect send("bo", "LEAVE") == "OK\nCLEAR lee\nGONE\n"
+    expect receive("ann") == "WORK lily\n"
+  })
+}
+
+test "a service that has ended doesn't come back if the clock is set back" {
+  with_server(() => {
+    _ = publish("lee", "rose/12", "09:00", "10:00")
+    _ = subscribe("ann", "lily 95")
+    set_clock("10:00")
+    set_clock("09:30")
+    expect receive("ann") == "CLEAR lee\nWORK lily\n"
+  })
+}
+
+test "of crews that arrive at once where there's room for one, only one is left working" {
+  with_server(() => {
+    _ = publish("lee", "rose/12", "09:00", "10:00")
+    crews = ["ann", "bo", "cy"]
+    for crew in crews { expect sign_in(crew) == "OK\n" }
+
+    replies = simulate(only: [], () => tasks.map(crews, crew => send(crew, "AT lily 89")))
+    told = List.filled_by(3, i => replies[i] + receive(crews[i]))
+    expect told.count(lines => lines.ends_with("WORK lily\n")) == 1
+    expect told.count(lines => lines.ends_with("PAUSE lily\n")) == 2
+  })
+}
+
+// ## Failures
+
+test "a pause outlasts a power failure, and ends if its service ended in the meantime" {
+  with_server(() => {
+    announcement = publish("lee", "rose/12", "09:00", "10:00")
+    _ = subscribe("bo", "lily 87")
+    _ = subscribe("ann", "lily 88")
+
+    power_loss()
+    close("ann")
+    start([])
+    expect sign_in("ann") == "OK\n{announcement}PAUSE lily\n"
+
+    kill()
+    close("ann")
+    set_clock("10:00")
+    start([])
+    expect sign_in("ann") == "OK\nWORK lily\n"
+  })
+}
+
+test "whatever fails, a service and its pause are saved together, and a confirmed one is kept" {
+  with_server(() => {
+    _ = subscribe("ann", "lily 95")
+    close("ann")
+    details = "lee rose/12 {at("09:00")} {at("18:00")} 50"
+    reply = simulate(() => send("office", "PUBLISH {details}"))
+
+    told = sign_in("ann")
+    was_saved = told == "OK\nSERVICE {details}\nPAUSE lily\n"
+    expect was_saved or (told == "OK\nWORK lily\n" and reply != "OK\n")
+  })
+}
+
+test "a change that can't be saved is reported, and releases nobody" {
+  with_server(() => {
+    _ = publish("lee", "rose/12", "09:00", "10:00")
+    _ = subscribe("ann", "lily 95")
+    set_disk_fault(:full)
+    expect send("office", "PUBLISH lee rose/12 {at("14:00")} {at("15:00")} 50") == "ERR down\n"
+    expect receive("ann") == ""
+  })
+}
+
+test "if a pause is due and can't be saved, the server stops, so the crews aren't misled" {
+  with_server(() => {
+    _ = publish("lee", "rose/12", "10:00", "11:00")
+    _ = subscribe("ann", "lily 95")
+    since = checkpoint()
+    set_disk_fault(each(:error, :slow(10m)))
+    set_clock("09:55")
+    wait(15s)
+    expect since.exit_codes() == [1]
+    expect write_bytes("ann", "", 1s).is_closed()
   })
 }

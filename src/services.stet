@@ -11,3 +11,6 @@ pub data Service { plot: Plot, route: Route, start: Moment, end: Moment, limit: 
 
 // The sections where the mourners will be.
 pub fn Service.sections(self) -> List<Name> { @route + [@plot.section] }
+
+// A service is current from `lead` before it starts, which gives the crews time to stop.
+pub fn Service.is_current(self, lead: Duration, now: Moment) -> Bool { @start - lead <= now < @end }

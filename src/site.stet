@@ -1,4 +1,4 @@
-// The cemetery's sections, and how far apart they are.
+// The cemetery's sections, how far apart they are, and its settings.
 import csv
 import ./names { Name }
 import ./noise { Decibels, Energy, Meters }
@@ -14,6 +14,7 @@ pub type Site {
   sections: Map<Name, Section>,
   distances: List<List<Meters>>,  // by where the noise is made, and then by where it's heard
   audible: Energy,
+  pub readonly lead: Duration,  // how long before a service its quiet begins
 }
 
 pub data BadTable { reason: Text }
@@ -24,7 +25,7 @@ BadTable is Shown {
 
 // Reads a square table of meters. Its first row and its first column name the same sections, in the
 // same order.
-pub fn Site.read(table: Str, audible: Decibels) -> Site {
+pub fn Site.read(table: Str, audible: Decibels, lead: Duration = 0s) -> Site {
   rows = csv.rows(table, ',') catch e { fail BadTable { reason: "{e}" } }
   header = rows.first() else fail BadTable { reason: "it's empty" }
   names = header[1..].map(cell => read_name(cell))
@@ -40,7 +41,7 @@ pub fn Site.read(table: Str, audible: Decibels) -> Site {
 
   if rows.size != header.size { fail BadTable { reason: "it needs one row for each column" } }
   distances = List.filled_by(names.size, from => read_row(rows[from + 1], names[from], names.size))
-  Site { names, sections, distances, audible: noise.energy_of(audible) }
+  Site { names, sections, distances, audible: noise.energy_of(audible), lead }
 }
 
 fn read_name(cell: Str) -> Name {

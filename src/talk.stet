@@ -2,14 +2,13 @@
 import error
 import net
 import server/listener
-import server/rules
 import ./access { Access }
 import ./feed { Feed }
 import ./names { Name }
-import ./protocol
+import ./protocol { CrewCommand }
 import ./rejection { Rejection }
 import ./site { Site }
-import ./state { database }
+import ./state { change, database }
 
 const max_line_size = 2_048
 
@@ -44,7 +43,14 @@ fn serve_crew(edit connection: listener.Connection, site: Site, name: Name) {
 
     connection.mark_idle()
     line = connection.read_line_or(max_line_size, news.key, () => news.is_due()) else continue
-    if not answer(edit connection, () => run_crew_command(site, name, line.utf8_lossy())) { return }
+    stays_open = answer(edit connection, () => {
+      command = protocol.parse_crew_command(line.utf8_lossy())
+      reply = run_crew_command(site, name, command)
+      if command is :at(_, _) { feed.repeat_order() }
+      reply
+    })
+
+    if not stays_open { return }
   }
 }
 
@@ -82,17 +88,16 @@ fn answer(
 
 fn run_office_command(site: Site, line: Str) -> Text {
   command = protocol.parse_office_command(line)
-  database.change(rules.no_caller(), (state, tx) => match command {
-    :publish(id, service) => state.publish(site, id, service, tx.now)
+  change(site, (state, now) => match command {
+    :publish(id, service) => state.publish(site, id, service, now)
     :end(id) => state.end_service(id)
   })
 
   "OK\n"
 }
 
-fn run_crew_command(site: Site, name: Name, line: Str) -> Text {
-  command = protocol.parse_crew_command(line)
-  database.change(rules.no_caller(), (state, _) => match command {
+fn run_crew_command(site: Site, name: Name, command: CrewCommand) -> Text {
+  change(site, (state, _) => match command {
     :at(section, machines) => state.place_crew(site, name, section, machines)
     :leave => state.remove_crew(name)
   })

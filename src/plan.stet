@@ -1,0 +1,95 @@
+// Turns the published services and the time into a decision for every crew. The claims on `decide`
+// are the broker's main rules.
+import ./noise { Energy, energy_of }
+import ./quiet { Source, Spot, share, total }
+import ./services { Service }
+import ./site { Section, Site }
+
+// Whether a section holds a service's grave, or is on its route.
+spec fn is_visited(site: Site, service: Service, at: Section) -> Bool {
+  site.find(service.plot.section) == at or any name in service.route { site.find(name) == at }
+}
+
+pub fn decide(site: Site, services: [Service], now: Moment, edit crews: List<Source>) {
+  claim quiet.are_same_crews(old crews, crews)
+
+  // **Quiet.** The crews left working are within each current service's limit, at its grave and all
+  // along its route. That counts any crew that has just been released.
+  claim every service in services {
+    every at: Section {
+      if service.start - site.lead <= now < service.end and is_visited(site, service, at) {
+        total(site, crews, at) <= energy_of(service.limit)
+      }
+    }
+  }
+
+  // **No idle crews.** A crew is paused only if it would take a current service over its limit.
+  claim every crew in crews {
+    if crew.is_paused {
+      any service in services {
+        service.start - site.lead <= now < service.end and any at: Section {
+          is_visited(site, service, at)
+            and total(site, crews, at) + share(site, crew, at) > energy_of(service.limit)
+        }
+      }
+    }
+  }
+
+  current = services.filter(service => service.is_current(site.lead, now))
+  quiet.settle(site, spots_of(site, current), edit crews)
+}
+
+// Returns a spot for each section that these services visit, with the lowest of their limits there.
+fn spots_of(site: Site, services: [Service]) -> List<Spot> {
+  claim every service in services {
+    every at: Section {
+      if is_visited(site, service, at) {
+        any spot in result {
+          spot.section == at and spot.limit <= energy_of(service.limit)
+        }
+      }
+    }
+  }
+
+  claim every spot in result {
+    any service in services {
+      is_visited(site, service, spot.section) and spot.limit == energy_of(service.limit)
+    }
+  }
+
+  var limits = Map<Section, Energy>()
+  for done, service in services {
+    invariant every earlier in services[..done] {
+      every at: Section {
+        if is_visited(site, earlier, at) {
+          limits.get(at) is some(limit) and limit <= energy_of(earlier.limit)
+        }
+      }
+    }
+
+    invariant every at, limit in limits {
+      any earlier in services {
+        is_visited(site, earlier, at) and limit == energy_of(earlier.limit)
+      }
+    }
+
+    lower_limits(edit limits, visited(site, service), energy_of(service.limit))
+  }
+
+  limits.map((section, limit) => Spot { section, limit })
+}
+
+fn visited(site: Site, service: Service) -> List<Section> {
+  claim every at: Section { result.has(at) == is_visited(site, service, at) }
+
+  service.sections().map(name => site.section(name))
+}
+
+fn lower_limits(edit limits: Map<Section, Energy>, sections: [Section], limit: Energy) {
+  claim every at: Section {
+    before = (old limits).get(at)
+    limits.get(at) == if sections.has(at) { min(before else limit, limit) } else { before }
+  }
+
+  for at in sections { limits[at] = min(limits.get(at) else limit, limit) }
+}

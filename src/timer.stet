@@ -1,0 +1,35 @@
+// Brings the crews' orders up to date as services begin and end.
+import tasks
+import ./site { Site }
+import ./state { database }
+
+const patience = 10s  // How long new orders may take to be saved.
+
+// This polls, and doesn't sleep until the next service, so that it notices if the clock is set.
+pub fn run(site: Site) {
+  while tasks.sleep(1s) is :woke {
+    if database.state().is_out_of_date(site, Clock.now()) {
+      // A deadline wouldn't do here, since it doesn't interrupt a write to a disk that hangs.
+      tasks.cancel_when(() => refresh_until_saved(site), quit_if_late)
+    }
+  }
+}
+
+fn refresh_until_saved(site: Site) {
+  loop {
+    state.refresh(site) catch e {
+      Log.line("can't save the crews' new orders: {e}")
+      if tasks.sleep(1s) is :woke { continue }
+    }
+
+    return
+  }
+}
+
+// A crew would take silence for permission to go on, but it can see a closed connection.
+fn quit_if_late() {
+  if tasks.sleep(patience) is :woke {
+    Log.line("stopping, since the crews' new orders weren't saved within {patience}")
+    tasks.quit(1)
+  }
+}
