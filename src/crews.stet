@@ -5,7 +5,7 @@ import ./quiet { Source }
 import ./services { Service }
 import ./site { Site }
 
-pub type Order = work | pause
+pub type Order = work | pause(suggestions: List<Name>)
 
 pub data Crew { section: Name, machines: Machines, order: Order = :work }
 
@@ -13,7 +13,7 @@ pub fn Crew.as_source(self, site: Site) -> Source {
   Source {
     section: site.section(@section),
     loudness: noise.loudness_of(@machines),
-    is_paused: @order is :pause,
+    is_paused: @order is :pause(_),
   }
 }
 

@@ -41,7 +41,8 @@ fn Feed.update_order(edit self) -> Text {
 fn order_line(crew: Crew) -> Text {
   match crew.order {
     :work => "WORK {crew.section}\n"
-    :pause => "PAUSE {crew.section}\n"
+    :pause(suggestions) if suggestions.is_empty() => "PAUSE {crew.section}\n"
+    :pause(suggestions) => "PAUSE {crew.section} TRY {suggestions.join(" ")}\n"
   }
 }
 

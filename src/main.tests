@@ -248,7 +248,7 @@ test "the loudest crew pauses from five minutes before a service until it ends" 
     set_clock("09:54")
     expect receive("ann") == ""
     set_clock("09:55")
-    expect receive("ann") == "PAUSE lily\n"
+    expect receive("ann") == "PAUSE lily TRY oak gate elm\n"
     expect receive("bo") == ""
 
     set_clock("11:00")
@@ -264,7 +264,7 @@ test "a pause follows a service that's brought forward, runs late or is put off"
     _ = subscribe("ann", "oak 95")
 
     early = publish("lee", "rose/12", "09:00", "09:30", ["gate"])
-    expect receive("ann") == "{early}PAUSE oak\n"
+    expect receive("ann") == "{early}PAUSE oak TRY elm\n"
 
     late = publish("lee", "rose/12", "09:00", "09:45", ["gate"])
     set_clock("09:40")
@@ -279,7 +279,7 @@ test "a crew stays paused until the last service that needs its silence has ende
   with_server(() => {
     _ = publish("kim", "rose/1", "09:00", "10:00")
     _ = publish("lee", "lily/2", "10:05", "11:00")
-    expect subscribe("ann", "lily 95").ends_with("PAUSE lily\n")
+    expect subscribe("ann", "lily 95").ends_with("PAUSE lily TRY oak gate elm\n")
 
     set_clock("10:00")
     expect receive("ann") == "CLEAR kim\n"
@@ -294,7 +294,7 @@ test "where two services meet, the lower limit holds" {
     expect subscribe("ann", "lily 90").ends_with("WORK lily\n")
     id = each("kim", "ong")
     expect send("office", "PUBLISH {id} rose/1 {at("09:00")} {at("10:00")} 49") == "OK\n"
-    expect receive("ann").ends_with("PAUSE lily\n")
+    expect receive("ann").ends_with("PAUSE lily TRY oak gate elm\n")
   })
 }
 
@@ -303,7 +303,7 @@ test "a crew that loses its connection still counts, until it signs off" {
     announcement = publish("lee", "rose/12", "09:00", "10:00")
     expect subscribe("bo", "lily 87") == "{announcement}WORK lily\n"
     close("bo")
-    expect subscribe("ann", "lily 88") == "{announcement}PAUSE lily\n"
+    expect subscribe("ann", "lily 88") == "{announcement}PAUSE lily TRY oak gate elm\n"
 
     expect sign_in("bo") == "OK\n{announcement}WORK lily\n"
     expect send("bo", "LEAVE") == "OK\nCLEAR lee\nGONE\n"
@@ -330,7 +330,43 @@ test "of crews that arrive at once where there's room for one, only one is left 
     replies = simulate(only: [], () => tasks.map(crews, crew => send(crew, "AT lily 89")))
     told = List.filled_by(3, i => replies[i] + receive(crews[i]))
     expect told.count(lines => lines.ends_with("WORK lily\n")) == 1
-    expect told.count(lines => lines.ends_with("PAUSE lily\n")) == 2
+    expect told.count(lines => lines.ends_with("PAUSE lily TRY oak gate elm\n")) == 2
+  })
+}
+
+// ## Suggestions
+
+test "a crew that takes a suggestion is released, and one that goes somewhere too near isn't" {
+  with_server(() => {
+    announcement = publish("lee", "rose/12", "09:00", "10:00")
+    expect subscribe("ann", "rose 95") == "{announcement}PAUSE rose TRY gate oak elm\n"
+    expect send("ann", "AT lily 95") == "OK\nPAUSE lily TRY oak gate elm\n"
+    expect send("ann", "AT elm 95") == "OK\nCLEAR lee\nWORK elm\n"
+  })
+}
+
+test "suggestions avoid a service that will begin during the pause, but not a later one" {
+  with_server(() => {
+    _ = publish("lee", "rose/12", "09:00", "10:00")
+    _ = subscribe("ann", "lily 90 90")
+    _ = publish("kim", "gate/1", "10:04", "11:00")
+    expect receive("ann") == "PAUSE lily TRY elm\n"
+    _ = publish("kim", "gate/1", "10:05", "11:00")
+    expect receive("ann") == "PAUSE lily TRY oak gate elm\n"
+  })
+}
+
+test "crews that all take a suggestion at once are all released" {
+  with_server(() => {
+    // From gate or oak each would make 48 dB at the grave, so only one of them can go there.
+    _ = publish("lee", "rose/12", "09:00", "10:00")
+    expect subscribe("ann", "rose 108").ends_with("PAUSE rose TRY gate elm\n")
+    expect subscribe("bo", "rose 108").ends_with("PAUSE rose TRY elm\n")
+    expect receive("ann") == ""
+
+    trips = [("ann", "gate"), ("bo", "elm")]
+    replies = simulate(only: [], () => tasks.map(trips, ((crew, to)) => send(crew, "AT {to} 108")))
+    expect replies[0].ends_with("WORK gate\n") and replies[1].ends_with("WORK elm\n")
   })
 }
 
@@ -345,7 +381,7 @@ test "a pause outlasts a power failure, and ends if its service ended in the mea
     power_loss()
     close("ann")
     start([])
-    expect sign_in("ann") == "OK\n{announcement}PAUSE lily\n"
+    expect sign_in("ann") == "OK\n{announcement}PAUSE lily TRY oak gate elm\n"
 
     kill()
     close("ann")
@@ -363,7 +399,7 @@ test "whatever fails, a service and its pause are saved together, and a confirme
     reply = simulate(() => send("office", "PUBLISH {details}"))
 
     told = sign_in("ann")
-    was_saved = told == "OK\nSERVICE {details}\nPAUSE lily\n"
+    was_saved = told == "OK\nSERVICE {details}\nPAUSE lily TRY oak gate elm\n"
     expect was_saved or (told == "OK\nWORK lily\n" and reply != "OK\n")
   })
 }

@@ -1,5 +1,6 @@
 // Turns the published services and the time into a decision for every crew. The claims on `decide`
-// are the broker's main rules.
+// and `suggest` are the broker's main rules.
+import ./moves { Offer }
 import ./noise { Energy, energy_of }
 import ./quiet { Source, Spot, share, total }
 import ./services { Service }
@@ -37,6 +38,67 @@ pub fn decide(site: Site, services: [Service], now: Moment, edit crews: List<Sou
 
   current = services.filter(service => service.is_current(site.lead, now))
   quiet.settle(site, spots_of(site, current), edit crews)
+}
+
+// Whether a service needs quiet at some time from now until the last current one ends.
+spec fn is_protected(site: Site, services: [Service], service: Service, now: Moment) -> Bool {
+  now < service.end and any other in services {
+    other.start - site.lead <= now < other.end and service.start - site.lead < other.end
+  }
+}
+
+// Returns an offer for each crew, in the same order.
+pub fn suggest(site: Site, services: [Service], now: Moment, crews: [Source]) -> List<Offer> {
+  claim result.size == crews.size and every i in 0..crews.size { result[i].crew == crews[i] }
+  claim every service in services {
+    every at: Section {
+      if is_protected(site, services, service, now) and is_visited(site, service, at) {
+        added = moves.reserved(site, result, at)
+        added == 0 or total(site, crews, at) + added <= energy_of(service.limit)
+      }
+    }
+  }
+
+  last_end = last_current_end(site, services, now)
+  protected = services.filter(service => now < service.end and service.start - site.lead < last_end)
+  moves.offer(site, spots_of(site, protected), crews)
+}
+
+// Returns `now` if no service is current.
+fn last_current_end(site: Site, services: [Service], now: Moment) -> Moment {
+  claim every service in services {
+    if service.start - site.lead <= now < service.end { service.end <= result }
+  }
+
+  var last = now
+  for service in services {
+    if service.is_current(site.lead, now) and service.end > last { last = service.end }
+  }
+
+  last
+}
+
+// **Safe moves.** Whichever crews take their suggestions and start work, no service is pushed over
+// its limit. One that hasn't begun may be over it already, and then it gets no louder.
+pub proof fn suggested_moves_are_safe(
+  site: Site,
+  services: [Service],
+  now: Moment,
+  before: [Source],
+  after: [Source],
+  service: Service,
+  at: Section,
+) {
+  require services.has(service) and is_protected(site, services, service, now)
+  require is_visited(site, service, at)
+  claim if moves.follows(suggest(site, services, now, before), after) {
+    total(site, after, at) <= max(energy_of(service.limit), total(site, before, at))
+  }
+
+  offers = suggest(site, services, now, before)
+  if moves.follows(offers, after) {
+    moves.moves_add_no_more_than_is_reserved(site, before, offers, after, at)
+  }
 }
 
 // Returns a spot for each section that these services visit, with the lowest of their limits there.

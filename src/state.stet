@@ -105,9 +105,11 @@ fn State.decide_orders(edit self, site: Site, now: Moment) {
   rows = @crews.all().to_list()
   var sources = rows.map(((_, crew)) => crew.as_source(site))
   plan.decide(site, services, now, edit sources)
+  offers = plan.suggest(site, services, now, sources)
 
   for i, (name, crew) in rows {
-    order: Order = if sources[i].is_paused { :pause } else { :work }
+    suggestions = offers[i].sections.map(section => site.names[section])
+    order: Order = if sources[i].is_paused { :pause(suggestions) } else { :work }
     if order != crew.order { @crews.put(name, Crew { ..crew, order }) }
   }
 }
