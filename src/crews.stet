@@ -5,7 +5,8 @@ import ./quiet { Source }
 import ./services { Service }
 import ./site { Site }
 
-pub type Order = work | pause(suggestions: List<Name>)
+// `has_stopped` is whether the crew has confirmed this pause.
+pub type Order = work | pause(suggestions: List<Name>, has_stopped: Bool)
 
 pub data Crew { section: Name, machines: Machines, order: Order = :work }
 
@@ -13,7 +14,7 @@ pub fn Crew.as_source(self, site: Site) -> Source {
   Source {
     section: site.section(@section),
     loudness: noise.loudness_of(@machines),
-    is_paused: @order is :pause(_),
+    is_paused: @order is :pause(_, _),
   }
 }
 

@@ -1,9 +1,8 @@
 // What one crew's connection is sent without asking. A feed remembers what it has said and sends
 // the difference, so a slow client skips ahead, and a new connection is told everything afresh.
-import time
 import ./crews { Crew }
 import ./names { Name }
-import ./services { Service }
+import ./protocol { order_line, service_line }
 import ./site { Site }
 import ./state { Revision, State }
 
@@ -38,14 +37,6 @@ fn Feed.update_order(edit self) -> Text {
   if @order_line == previous { "" } else { @order_line else "GONE\n" }
 }
 
-fn order_line(crew: Crew) -> Text {
-  match crew.order {
-    :work => "WORK {crew.section}\n"
-    :pause(suggestions) if suggestions.is_empty() => "PAUSE {crew.section}\n"
-    :pause(suggestions) => "PAUSE {crew.section} TRY {suggestions.join(" ")}\n"
-  }
-}
-
 fn Feed.update_services(edit self, site: Site, state: State) -> Text {
   var lines = "", in_earshot = Map<Name, Revision>()
   if @crew is some(crew) {
@@ -53,7 +44,7 @@ fn Feed.update_services(edit self, site: Site, state: State) -> Text {
       (id, booking) = (row.key(), row.value())
       if not crew.would_be_heard(site, booking.service) { continue }
       in_earshot[id] = booking.revision
-      if @announced.get(id) != booking.revision { lines.add(announcement(id, booking.service)) }
+      if @announced.get(id) != booking.revision { lines.add(service_line(id, booking.service)) }
     }
   }
 
@@ -63,11 +54,4 @@ fn Feed.update_services(edit self, site: Site, state: State) -> Text {
 
   @announced = in_earshot
   lines
-}
-
-fn announcement(id: Name, service: Service) -> Text {
-  var line = "SERVICE {id} {service.plot.section}/{service.plot.grave}"
-  line.add(" {time.Timestamp.of(service.start)} {time.Timestamp.of(service.end)} {service.limit}")
-  for section in service.route { line.add(" {section}") }
-  line + "\n"
 }

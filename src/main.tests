@@ -370,6 +370,45 @@ test "crews that all take a suggestion at once are all released" {
   })
 }
 
+// ## The office's view
+
+test "the office sees which crews have yet to confirm a pause" {
+  with_server(() => {
+    expect send("office", "CREWS") == "OK 0\n"
+    _ = subscribe("ann", "lily 95 80")
+    _ = subscribe("bo", "elm 90")
+    expect send("ann", "STOPPED") == "ERR working\n"
+
+    announcement = publish("lee", "rose/12", "09:00", "10:00")
+    expect send("office", "SERVICES") == "OK 1\n{announcement}"
+    expect send("office", "CREWS") == "OK 2\nCREW ann asked lily 95 80\nCREW bo working elm 90\n"
+
+    _ = receive("ann")
+    expect send("ann", "STOPPED") == "OK\n"
+    _ = publish("kim", "gate/1", "09:30", "10:00")
+    expect send("office", "CREWS").contains("CREW ann stopped lily")
+
+    // Each pause has to be confirmed afresh.
+    expect send("office", "END lee") == "OK\n"
+    _ = publish("lee", "rose/12", "09:00", "10:00")
+    expect send("office", "CREWS").contains("CREW ann asked lily")
+  })
+}
+
+test "the office can remove a crew that went home without signing off" {
+  with_server(() => {
+    _ = publish("lee", "rose/12", "09:00", "10:00")
+    _ = subscribe("bo", "lily 87")
+    _ = subscribe("ann", "lily 88")
+    expect send("office", "REMOVE bo") == "OK\n"
+    expect receive("ann") == "WORK lily\n"
+    expect receive("bo") == "CLEAR lee\nGONE\n"
+    expect send("office", "REMOVE bo") == "ERR missing\n"
+    expect send("bo", "STOPPED") == "ERR missing\n"
+    expect send("bo", "REMOVE ann") == "ERR command\n"
+  })
+}
+
 // ## Failures
 
 test "a pause outlasts a power failure, and ends if its service ended in the meantime" {

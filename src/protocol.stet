@@ -1,14 +1,23 @@
-// Parses the lines that clients send. README.md lists the commands.
+// Parses the lines that clients send, and writes the ones that describe a service or a crew.
+// README.md lists the commands.
 import time
+import ./crews { Crew }
 import ./names { Name }
 import ./noise { Decibels, Machines }
 import ./rejection { Rejection }
 import ./services { Plot, Route, Service }
 
-pub type OfficeCommand = publish(id: Name, service: Service) | end(id: Name)
+// ## Reading
+
+pub type OfficeCommand =
+  | publish(id: Name, service: Service)
+  | end(id: Name)
+  | remove(crew: Name)
+  | list_services
+  | list_crews
 
 // A crew's commands name no crew. They're always about the one that signed in.
-pub type CrewCommand = at(section: Name, machines: Machines) | leave
+pub type CrewCommand = at(section: Name, machines: Machines) | stopped | leave
 
 pub fn parse_office_command(line: Str) -> OfficeCommand {
   words = line.words().list()
@@ -21,7 +30,10 @@ pub fn parse_office_command(line: Str) -> OfficeCommand {
       limit: parse_decibels(limit),
     })
     ["END", id] => :end(parse_name(id))
-    ["PUBLISH" | "END", ..] => fail Rejection.syntax
+    ["REMOVE", crew] => :remove(parse_name(crew))
+    ["SERVICES"] => :list_services
+    ["CREWS"] => :list_crews
+    ["PUBLISH" | "END" | "REMOVE" | "SERVICES" | "CREWS", ..] => fail Rejection.syntax
     else => fail Rejection.command
   }
 }
@@ -33,8 +45,9 @@ pub fn parse_crew_command(line: Str) -> CrewCommand {
       parse_name(section),
       Machines.of(words[2..].map(word => parse_decibels(word))) else fail Rejection.syntax,
     )
+    ["STOPPED"] => :stopped
     ["LEAVE"] => :leave
-    ["AT" | "LEAVE", ..] => fail Rejection.syntax
+    ["AT" | "STOPPED" | "LEAVE", ..] => fail Rejection.syntax
     else => fail Rejection.command
   }
 }
@@ -51,4 +64,34 @@ fn parse_decibels(word: Str) -> Decibels {
 fn parse_plot(word: Str) -> Plot {
   (section, grave) = word.cut('/')
   Plot { section: parse_name(section), grave: parse_name(grave else fail Rejection.syntax) }
+}
+
+// ## Writing
+
+pub fn service_line(id: Name, service: Service) -> Text {
+  var line = "SERVICE {id} {service.plot.section}/{service.plot.grave}"
+  line.add(" {time.Timestamp.of(service.start)} {time.Timestamp.of(service.end)} {service.limit}")
+  for section in service.route { line.add(" {section}") }
+  line + "\n"
+}
+
+pub fn order_line(crew: Crew) -> Text {
+  match crew.order {
+    :work => "WORK {crew.section}\n"
+    :pause(suggestions, _) if suggestions.is_empty() => "PAUSE {crew.section}\n"
+    :pause(suggestions, _) => "PAUSE {crew.section} TRY {suggestions.join(" ")}\n"
+  }
+}
+
+// A crew as the office sees it.
+pub fn crew_line(name: Name, crew: Crew) -> Text {
+  status = match crew.order {
+    :work => "working"
+    :pause(_, false) => "asked"
+    :pause(_, true) => "stopped"
+  }
+
+  var line = "CREW {name} {status} {crew.section}"
+  for level in crew.machines { line.add(" {level}") }
+  line + "\n"
 }

@@ -6,6 +6,7 @@ pub type Rejection =
   | syntax   // An argument is missing, extra, malformed or out of range.
   | section  // The distance table has no such section.
   | missing  // There's no such service or crew.
+  | working  // The crew hasn't been asked to pause.
   | times    // The service wouldn't end after it starts.
   | past     // The service would have ended already.
   | full     // The broker holds as many services or crews as it can.

@@ -85,6 +85,12 @@ pub fn State.place_crew(edit self, site: Site, name: Name, section: Name, machin
   @crews.put(name, Crew { section, machines, order: @crews.get(name)?.order else :work })
 }
 
+pub fn State.confirm_pause(edit self, name: Name) {
+  edit crew = @crews.get_to_edit(name) else fail Rejection.missing
+  :pause(suggestions, _) = crew.order else fail Rejection.working
+  crew.order = :pause(suggestions, true)
+}
+
 pub fn State.remove_crew(edit self, name: Name) {
   if not @crews.has(name) { fail Rejection.missing }
   @crews.remove(name)
@@ -109,7 +115,8 @@ fn State.decide_orders(edit self, site: Site, now: Moment) {
 
   for i, (name, crew) in rows {
     suggestions = offers[i].sections.map(section => site.names[section])
-    order: Order = if sources[i].is_paused { :pause(suggestions) } else { :work }
+    has_stopped = crew.order is :pause(_, true)
+    order: Order = if sources[i].is_paused { :pause(suggestions, has_stopped) } else { :work }
     if order != crew.order { @crews.put(name, Crew { ..crew, order }) }
   }
 }

@@ -5,7 +5,7 @@ import server/listener
 import ./access { Access }
 import ./feed { Feed }
 import ./names { Name }
-import ./protocol { CrewCommand }
+import ./protocol { CrewCommand, crew_line, service_line }
 import ./rejection { Rejection }
 import ./site { Site }
 import ./state { change, database }
@@ -87,18 +87,26 @@ fn answer(
 }
 
 fn run_office_command(site: Site, line: Str) -> Text {
-  command = protocol.parse_office_command(line)
-  change(site, (state, now) => match command {
-    :publish(id, service) => state.publish(site, id, service, now)
-    :end(id) => state.end_service(id)
-  })
+  match protocol.parse_office_command(line) {
+    :publish(id, service) => change(site, (state, now) => state.publish(site, id, service, now))
+    :end(id) => change(site, (state, _) => state.end_service(id))
+    :remove(crew) => change(site, (state, _) => state.remove_crew(crew))
+    :list_services => return listing(
+      database.state().bookings.all().map(row => service_line(row.key(), row.value().service))
+    )
+    :list_crews =>
+      return listing(database.state().crews.all().map(row => crew_line(row.key(), row.value())))
+  }
 
   "OK\n"
 }
 
+fn listing(lines: [Text]) -> Text { "OK {lines.size}\n{lines.join("")}" }
+
 fn run_crew_command(site: Site, name: Name, command: CrewCommand) -> Text {
   change(site, (state, _) => match command {
     :at(section, machines) => state.place_crew(site, name, section, machines)
+    :stopped => state.confirm_pause(name)
     :leave => state.remove_crew(name)
   })
 
