@@ -311,6 +311,15 @@ test "a crew that loses its connection still counts, until it signs off" {
   })
 }
 
+test "a service that the clock jumps over is cleared" {
+  with_server(() => {
+    _ = publish("lee", "rose/12", "10:00", "11:00")
+    _ = subscribe("ann", "lily 95")
+    set_clock("12:00")
+    expect receive("ann") == "CLEAR lee\n"
+  })
+}
+
 test "a service that has ended doesn't come back if the clock is set back" {
   with_server(() => {
     _ = publish("lee", "rose/12", "09:00", "10:00")

@@ -16,6 +16,7 @@ pub const options: listener.Options = listener.Options {
   request_read_timeout: 30s,
   shutdown_timeout: 4s,
   files_per_connection: 0,
+  memory_per_connection: 256 << 10,  // A crew's feed may remember every service.
 }
 
 pub fn handle_connection(edit connection: listener.Connection, site: Site, access: Access) {
@@ -36,7 +37,7 @@ pub fn handle_connection(edit connection: listener.Connection, site: Site, acces
 fn serve_crew(edit connection: listener.Connection, site: Site, name: Name) {
   var feed = Feed(name)
   loop {
-    connection.send(feed.update(site, database.state()))
+    send_news(edit connection, site, edit feed)
     news = database.watch(state => feed.is_behind(state)) catch _ {
       fail listener.EndReason.aborted
     }
@@ -52,6 +53,12 @@ fn serve_crew(edit connection: listener.Connection, site: Site, name: Name) {
 
     if not stays_open { return }
   }
+}
+
+// The lines can take a megabyte. This frees them before the connection waits for its client.
+fn send_news(edit connection: listener.Connection, site: Site, edit feed: Feed) {
+  lines = feed.update(site, database.state())
+  connection.send(lines)
 }
 
 fn serve_office(edit connection: listener.Connection, site: Site) {

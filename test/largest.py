@@ -1,0 +1,134 @@
+#!/usr/bin/env python3
+"""Runs the built broker at its quotas over real sockets, kills it, and starts it again.
+
+The test runner sets PROGRAM and PORT, and starts this in an empty folder.
+"""
+import datetime
+import os
+import socket
+import subprocess
+import time
+
+SECTIONS, CREWS, SERVICES, ROUTE = 500, 500, 1000, 32
+ADDRESS = ("127.0.0.1", int(os.environ["PORT"]))
+NOW = datetime.datetime.now(datetime.timezone.utc).replace(microsecond=0)
+
+
+def long_name(number):
+    return f"{number:032}"
+
+
+def write_distances():
+    """The sections lie along a path, 100 m apart."""
+    with open("distances.csv", "w") as table:
+        print("", *map(long_name, range(SECTIONS)), sep=",", file=table)
+        for row in range(SECTIONS):
+            meters = (max(100 * abs(row - column), 10) for column in range(SECTIONS))
+            print(long_name(row), *meters, sep=",", file=table)
+
+
+def start_server():
+    tokens = {
+        "OFFICE_TOKENS": f"records:office-{long_name(0)}",
+        "CREW_TOKENS": ",".join(f"{long_name(n)}:crew-{long_name(n)}" for n in range(CREWS)),
+    }
+    command = [os.environ["PROGRAM"], "--listen", "%s:%d" % ADDRESS, "--distances", "distances.csv"]
+    server = subprocess.Popen(command, env=os.environ | tokens, stdout=subprocess.PIPE)
+    assert server.stdout.readline().startswith(b"listening on")
+    return server
+
+
+class Client:
+    def __init__(self, kind, number=0):
+        self.stream = socket.create_connection(ADDRESS, timeout=60).makefile("rw")
+        assert self.ask(f"{kind} {kind.lower()}-{long_name(number)}") == "OK"
+
+    def read(self):
+        line = self.stream.readline()
+        assert line, "the connection closed"
+        return line.rstrip("\n")
+
+    def ask(self, line):
+        print(line, file=self.stream, flush=True)
+        return self.read()
+
+    def listing(self, command):
+        return [self.read() for _ in range(int(self.ask(command).removeprefix("OK ")))]
+
+    def read_until(self, verb):
+        lines = [self.read()]
+        while not lines[-1].startswith(verb):
+            lines.append(self.read())
+        return lines
+
+
+def publish(office, number, hours_from_now, first_section):
+    start = NOW + datetime.timedelta(hours=hours_from_now)
+    end = start + datetime.timedelta(hours=1)
+    route = " ".join(long_name(first_section + step) for step in range(ROUTE))
+    plot = f"{long_name(first_section)}/{long_name(number)}"
+    return office.ask(
+        f"PUBLISH {long_name(number)} {plot} {start.isoformat()} {end.isoformat()} 50 {route}"
+    )
+
+
+def fill(office):
+    """Books every service for tomorrow, and puts every crew where it would be heard at all of them."""
+    for number in range(SERVICES):
+        assert publish(office, number, 24, number % 200) == "OK"
+    assert publish(office, SERVICES, 24, 0) == "ERR full"
+
+    for number in range(CREWS):
+        crew = Client("CREW", number)
+        assert crew.ask(f"AT {long_name(number % 200)}" + " 120" * 16) == "OK"
+        assert len(crew.read_until("WORK")) == SERVICES + 1
+
+
+def check_largest(server):
+    office = Client("OFFICE")
+    fill(office)
+    crews = [Client("CREW", number) for number in range(CREWS)]
+    for crew in crews:
+        crew.read_until("WORK")
+
+    began = time.monotonic()
+    assert publish(office, 0, 0, 0) == "OK"
+    for crew in crews:
+        assert crew.read().startswith(f"SERVICE {long_name(0)} ")
+    print(f"telling every crew took {time.monotonic() - began:.2f} s")
+
+    orders = office.listing("CREWS")
+    assert len(orders) == CREWS
+
+    # Of these crews, the last section has two, and only one of them fits within 50 dB.
+    assert [line.split()[3] for line in orders if " working " in line] == [long_name(199)]
+    for crew, line in zip(crews, orders):
+        assert " working " in line or crew.read().startswith("PAUSE ")
+
+    server.kill()
+    server.wait()
+    return orders
+
+
+def check_restart(server, orders):
+    office = Client("OFFICE")
+    assert office.listing("CREWS") == orders
+    assert len(office.listing("SERVICES")) == SERVICES
+
+    crew = Client("CREW")
+    assert len(crew.read_until("PAUSE")) == SERVICES + 1
+    assert office.ask(f"END {long_name(0)}") == "OK"
+    assert crew.read_until("WORK") == [f"CLEAR {long_name(0)}", f"WORK {long_name(0)}"]
+
+    server.terminate()
+    assert server.wait(timeout=20) == 0
+
+
+write_distances()
+server = start_server()
+try:
+    orders = check_largest(server)
+    server = start_server()
+    check_restart(server, orders)
+finally:
+    server.kill()
