@@ -13,3 +13,16 @@
 5. The loudest crews are asked to pause first, and nobody is kept idle who could work within every limit.
 6. A dropped connection or a restart never loses a service or ends a pause.
 7. Only the records office can change a service, and a crew can speak only for itself.
+
+## Other rules
+- Of crews that are equally loud, the one whose name sorts first is paused. Crews also take turns at suggestions in the order of their names.
+- When there's room for only some of the paused crews, the quietest are released. A paused crew never displaces one that's working within the limits, even a louder one.
+- A pause goes with a crew when it moves, and so does its `STOPPED`, until it's released.
+- Each suggestion reserves its noise as though it were taken, so a crew may be offered fewer sections than would suit it alone. Suggestions change as crews and services do, and a new `PAUSE` line replaces the old ones.
+- A section that holds a protected service's grave or route is never suggested, however high the limit.
+- A service is announced as soon as it's published, however far off it is.
+- A service whose end has already passed can't be published, so that a mistyped date doesn't end one that's under way.
+- Orders follow the machine's clock to within about a second. A service that has ended is removed, and doesn't come back if the clock is set back.
+- If a service begins or ends and the new orders can't be saved within ten seconds, the broker exits with 1, so that crews don't take its silence for permission.
+- The broker exits with 2 at startup if the distance table lacks a section that a crew or an unfinished service uses. Start it with the old table, and move or remove them first.
+- A crew may have several connections, and each is sent the same news. A slow one skips to the latest.
