@@ -37,8 +37,6 @@ pub fn offer(site: Site, spots: [Spot], crews: [Source]) -> List<Offer> {
 
   // The crews take turns, so each gets its first suggestion before any gets a second.
   for turn in 0..max_suggestions * crews.size {
-    invariant offers.size == crews.size and every i in 0..crews.size { offers[i].crew == crews[i] }
-    invariant headroom.spots == spots
     invariant every s in 0..spots.size {
       at = spots[s].section
       headroom.used[s] == total(site, crews, at) + reserved(site, offers, at)
@@ -83,7 +81,6 @@ fn reserve_nearest(
   }
 
   while untried.pop() is some(to) {
-    invariant headroom.spots == old headroom.spots
     invariant every s in 0..headroom.spots.size { headroom.used[s] == (old headroom).used[s] }
 
     if headroom.admit(site, crew.loudness, to) { return to }

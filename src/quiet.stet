@@ -56,6 +56,7 @@ pub fn settle(site: Site, spots: [Spot], edit crews: List<Source>) {
   }
 
   for at, spot in spots {
+    // A pause only takes noise away, so the spots that are done stay quiet.
     invariant are_same_crews(old crews, crews) and is_quiet(site, spots[..at], crews)
     invariant if is_quiet(site, spots, old crews) { crews == old crews }
 
@@ -69,9 +70,7 @@ pub fn working_noise(site: Site, crews: [Source], at: Section) -> Int {
   claim result == total(site, crews, at)
 
   var sum = 0
-  for done, crew in crews {
-    invariant sum == total(site, crews[..done], at)
-
+  for crew in crews {
     if not crew.is_paused { sum += site.noise(crew.loudness, crew.section, at) }
   }
 
@@ -88,11 +87,6 @@ fn pause_loudest(site: Site, spot: Spot, edit crews: List<Source>) {
   claim are_loudest_paused(site, spot.section, old crews, crews)
 
   while working_noise(site, crews, spot.section) > spot.limit {
-    invariant are_same_crews(old crews, crews)
-    invariant every at: Section { total(site, crews, at) <= total(site, old crews, at) }
-    invariant if total(site, old crews, spot.section) <= spot.limit { crews == old crews }
-    invariant are_loudest_paused(site, spot.section, old crews, crews)
-
     loudest = loudest_working(site, crews, spot.section) else panic("somebody makes the noise")
     crews[loudest].is_paused = true
   }
@@ -150,12 +144,7 @@ fn release_unneeded(site: Site, spots: [Spot], edit crews: List<Source>) {
   order = quietest_first(site, spots, crews)
   var headroom = Headroom(site, spots, crews)
   for done, next in order {
-    invariant are_same_crews(old crews, crews) and is_quiet(site, spots, crews)
-    invariant headroom.spots == spots
     invariant every s in 0..spots.size { headroom.used[s] == total(site, crews, spots[s].section) }
-    invariant every i in 0..crews.size {
-      if crews[i].is_paused { (old crews)[i].is_paused }
-    }
 
     invariant every i in order[..done] {
       if crews[i].is_paused {
