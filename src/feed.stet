@@ -6,12 +6,15 @@ import ./protocol { order_line, service_line }
 import ./site { Site }
 import ./state { Revision, State }
 
+// What a crew is told when it isn't counted. A new connection starts as if it had been told this.
+const gone_line = "GONE\n"
+
 pub type Feed {
   name: Name,
   crew: Crew? = none,                      // the crew's row at the last update
   revision: Revision = 0,                  // the services' revision at the last update
   announced: Map<Name, Revision> = Map(),  // the services that the crew knows of
-  order_line: Text? = none,                // the last order that it was sent
+  order_line: Text? = gone_line,           // the last order sent, or none to send it again
 }
 
 pub fn Feed.new(name: Name) -> Feed { Feed { name } }
@@ -33,8 +36,8 @@ pub fn Feed.update(edit self, site: Site, state: State) -> Text {
 pub fn Feed.repeat_order(edit self) { @order_line = none }
 
 fn Feed.update_order(edit self) -> Text {
-  previous = replace(edit @order_line, @crew.map(crew => order_line(crew)))
-  if @order_line == previous { "" } else { @order_line else "GONE\n" }
+  line = @crew.map(crew => order_line(crew)) else gone_line
+  if replace(edit @order_line, line) == line { "" } else { line }
 }
 
 fn Feed.update_services(edit self, site: Site, state: State) -> Text {

@@ -418,6 +418,18 @@ test "the office can remove a crew that went home without signing off" {
   })
 }
 
+test "a crew that's removed just as it moves is told where it stands" {
+  with_server(() => {
+    _ = subscribe("ann", "lily 90")
+    set_disk_fault(:slow(100ms))  // so that both changes can be saved before ann is sent any news
+    lines = [("ann", "AT oak 90"), ("office", "REMOVE ann")]
+    replies = simulate(only: [], () => tasks.map(lines, ((who, line)) => send(who, line)))
+
+    told = replies[0] + receive("ann")
+    expect told.ends_with(if stored_rows("crews").is_empty() { "GONE\n" } else { "WORK oak\n" })
+  })
+}
+
 // ## Failures
 
 test "a pause outlasts a power failure, and ends if its service ended in the meantime" {

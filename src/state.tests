@@ -217,6 +217,21 @@ test "through a random day, what the crews are told keeps every rule" {
   })
 }
 
+// ## Feeds
+
+test "a crew that's removed before its order is repeated is told that it's gone" {
+  site = path()
+  var state = State {}, feed = Feed("ann")
+  expect feed.update(site, state) == ""
+  state.place_crew(site, "ann", "0", [90])
+  expect feed.update(site, state) == "WORK 0\n"
+
+  feed.repeat_order()
+  state.remove_crew("ann")
+  expect feed.update(site, state) == "GONE\n"
+  expect feed.update(site, state) == ""
+}
+
 // ## Quotas
 
 test "a full broker takes no new service or crew, but still takes changes to those that it has" {
