@@ -1,14 +1,14 @@
 // Plays random days against the state and the feeds. The lines that the crews are sent are judged
 // by a plain model, which shares no arithmetic with the broker.
 import sim
-import time
 import ./feed { Feed }
 import ./services { Plot }
 
-// Six sections lie along a path, 100 m apart, and each is 10 m across.
+// Six sections lie along a path, 100 m apart, and each is 10 m across. Against the wind they count
+// as twice as far, so a row that's mistaken for a column gives a wrong answer.
 const section_count = 6
 
-fn meters(from: Int, to: Int) -> Int { max(100 * (from - to).abs(), 10) }
+fn meters(from: Int, to: Int) -> Int { max(max(100 * (to - from), 200 * (from - to)), 10) }
 
 fn path() -> Site {
   var table = "{List.filled_by(section_count, to => ",{to}").join("")}\n"
@@ -35,13 +35,38 @@ table Limit | level: Int | energy: Int {
   usual     | 50         | 100_000
 }
 
-data Funeral { sections: List<Int>, start: Int, end: Int, limit: Limit }
+// The first of the sections holds the grave, and the rest are the route.
+data Funeral { sections: List<Int>, grave: Int, start: Int, end: Int, limit: Limit }
 
-// Where a crew really is, and what it has been told.
+fn Funeral.line(self, id: Str) -> Text {
+  route = @sections[1..].map(section => " {section}").join("")
+  "SERVICE {id} {@sections[0]}/{@grave} {clock(@start)} {clock(@end)} {@limit.level}{route}"
+}
+
+fn clock(minutes: Int) -> Text {
+  "1970-01-01T{(minutes / 60).zero_pad(2)}:{(minutes % 60).zero_pad(2)}:00Z"
+}
+
+// One connection of a crew, and what it has been told.
+type Phone { feed: Feed, announced: Map<Text, Text> = Map(), order: Text = "GONE" }
+
+fn Phone.new(index: Int) -> Phone { Phone { feed: Feed(name_of(index)) } }
+
+fn Phone.listen(edit self, site: Site, state: State) {
+  lines = @feed.update(site, state)
+  for line in lines.lines() {
+    match line.words().list() {
+      ["SERVICE", id, ..] => @announced[id] = line
+      ["CLEAR", id] => expect @announced.swap_remove(id) is not none
+      else => @order = line
+    }
+  }
+}
+
+// Where a crew really is, and the order that it follows.
 data Team {
   section: Int? = none,
   machines: List<Machine> = [],
-  announced: Map<Text, Text> = Map(),
   is_paused: Bool = false,
   suggestions: List<Int> = [],
 }
@@ -54,18 +79,18 @@ fn Team.noise_at(self, at: Int) -> Int {
   if arriving >= 1_000 { arriving } else { 0 }
 }
 
-fn Team.hear(edit self, line: Str) {
-  words = line.words().list()
-  match words {
-    ["SERVICE", id, _, _, end, ..] => @announced[id] = end
-    ["CLEAR", id] => expect @announced.swap_remove(id) is not none
-    ["WORK", _] | ["GONE"] => (@is_paused, @suggestions) = (false, [])
-    ["PAUSE", ..] => {
-      @is_paused = true
-      @suggestions = words[2..].filter_map(word => word.to_int())
-    }
+fn Team.follow(edit self, order: Str) {
+  words = order.words().list()
+  (section, is_paused, suggestions): (Int?, Bool, List<Int>) = match words {
+    ["GONE"] => (none, false, [])
+    ["WORK", at] => (at.to_int(), false, [])
+    ["PAUSE", at] => (at.to_int(), true, [])
+    ["PAUSE", at, "TRY", _, ..] => (at.to_int(), true, words[3..].filter_map(word => word.to_int()))
     else => panic("an unknown line")
   }
+
+  expect section == @section
+  (@is_paused, @suggestions) = (is_paused, suggestions)
 }
 
 fn Model.noise_at(self, at: Int) -> Int {
@@ -97,26 +122,35 @@ fn Model.with_team_working(self, index: Int, section: Int?) -> Model {
   changed
 }
 
-fn Model.check(self) {
+// The line for each funeral where a team would be heard.
+fn Model.announcements_for(self, team: Team) -> Map<Text, Text> {
+  in_earshot = @funerals.filter((_, funeral) => funeral.sections.any(at => team.noise_at(at) > 0))
+  Map.of_pairs(in_earshot.map((id, funeral) => (copy id, funeral.line(id))))
+}
+
+// Whether a funeral would be too loud even if every team that's louder there than this one paused.
+fn Model.has_to_reach(self, team: Team) -> Bool {
+  @current().any(funeral => funeral.sections.any(at => {
+    no_louder = @teams.filter(other => other.noise_at(at) <= team.noise_at(at))
+    Model { ..self, teams: no_louder }.noise_at(at) > funeral.limit.energy
+  }))
+}
+
+// `before` has the teams where they are now, under their earlier orders.
+fn Model.check(self, before: Model) {
   expect @is_quiet()
 
   for index, team in @teams {
-    in_earshot = @funerals.filter((_, funeral) => funeral.sections.any(at => team.noise_at(at) > 0))
-    expect team.announced.size == in_earshot.size
-    for id, funeral in in_earshot {
-      expect time.parse(team.announced.get(id) else "") == minute(funeral.end)
-    }
-
-    if team.is_paused {
-      expect not @with_team_working(index, team.section).is_quiet()
-    }
+    if not team.is_paused { continue }
+    expect not @with_team_working(index, team.section).is_quiet()
+    expect before.teams[index].is_paused or before.has_to_reach(team)
   }
 
   for choice in 0..3 {
     expect @with_suggestions_taken(choice).is_no_worse_than(self)
   }
 
-  @check_suggestions_are_not_withheld()
+  expect @teams.map(team => team.suggestions) == @expected_suggestions()
 }
 
 fn Model.with_suggestions_taken(self, choice: Int) -> Model {
@@ -129,16 +163,32 @@ fn Model.with_suggestions_taken(self, choice: Int) -> Model {
   moved
 }
 
-// The first paused crew has first pick, so it's offered the nearest section that would do.
-fn Model.check_suggestions_are_not_withheld(self) {
-  index = @teams.find_where(team => team.is_paused) else return
-  from = @teams[index].section else panic("a paused crew is somewhere")
-  possible = List.filled_by(section_count, to => to).filter(to => {
-    not @coming().any(funeral => funeral.sections.has(to))
-      and @with_team_working(index, to).is_no_worse_than(self)
-  })
+// The paused teams take three turns each at picking the nearest section that would do. Each pick
+// then counts as one more team at work.
+fn Model.expected_suggestions(self) -> List<List<Int>> {
+  var picks = List.filled(@teams.size, List<Int>()), reserved = copy self
+  for _ in 0..3 {
+    for index, team in @teams {
+      if not team.is_paused { continue }
+      from = team.section else panic("a paused crew is somewhere")
+      possible = List.filled_by(section_count, to => to).filter(to => {
+        to != from
+          and not picks[index].has(to)
+          and not @coming().any(funeral => funeral.sections.has(to))
+          and reserved.with_another_team(team, to).is_no_worse_than(reserved)
+      })
 
-  expect @teams[index].suggestions.first() == possible.min_by(to => meters(from, to))
+      nearest = possible.min_by(to => meters(from, to)) else continue
+      picks[index].push(nearest)
+      reserved = reserved.with_another_team(team, nearest)
+    }
+  }
+
+  picks
+}
+
+fn Model.with_another_team(self, like: Team, section: Int) -> Model {
+  Model { ..self, teams: @teams + [Team { section, machines: like.machines }] }
 }
 
 // ## Random days
@@ -149,11 +199,12 @@ fn name_of(number: Int) -> Name { Name.of("{number}") else panic("digits are a n
 
 fn publish_any(edit state: State, edit model: Model, site: Site) {
   id = name_of(Sim.below(3))
-  sections = List.filled_by(1 + Sim.below(2), _ => Sim.below(section_count))
+  sections = List.filled_by(1 + Sim.below(3), _ => Sim.below(section_count))
   start = model.now + Sim.below(5)
-  funeral = Funeral { sections, start, end: start + 1 + Sim.below(6), limit: any_of(Limit.all) }
+  end = start + 1 + Sim.below(6)
+  funeral = Funeral { sections, grave: Sim.below(9), start, end, limit: any_of(Limit.all) }
   service = Service {
-    plot: Plot { section: name_of(sections[0]), grave: "1" },
+    plot: Plot { section: name_of(sections[0]), grave: name_of(funeral.grave) },
     route: sections[1..].map(section => name_of(section)),
     start: minute(funeral.start),
     end: minute(funeral.end),
@@ -203,16 +254,25 @@ test "through a random day, what the crews are told keeps every rule" {
   site = path()
   simulate(() => {
     var state = State {}, model = Model { teams: List.filled(4, Team {}) }
-    var feeds = List.filled_by(4, index => Feed(name_of(index)))
+    var phones = List.filled_by(4, index => Phone(index)), slow_phone = Phone(0)
     for _ in 0..60 {
       take_any_step(edit state, edit model, site)
-      for index, edit feed in feeds {
-        if not feed.is_behind(state) { continue }
-        lines = feed.update(site, state)
-        for line in lines.lines() { model.teams[index].hear(line) }
+      before = copy model
+      for index, edit phone in phones {
+        if phone.feed.is_behind(state) { phone.listen(site, state) }
+        model.teams[index].follow(phone.order)
+        expect phone.announced == model.announcements_for(model.teams[index])
       }
 
-      model.check()
+      model.check(before)
+
+      // A second connection misses some changes, or starts afresh, and still ends up the same.
+      if Sim.below(20) == 0 { slow_phone = Phone(0) }
+      if Sim.below(20) == 0 { slow_phone.feed.repeat_order() }
+      if Sim.below(4) == 0 {
+        slow_phone.listen(site, state)
+        expect slow_phone.announced == phones[0].announced and slow_phone.order == phones[0].order
+      }
     }
   })
 }
