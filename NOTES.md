@@ -4,6 +4,7 @@
 - **Is the noise along a route added into one total?** We add up the crews at each section that the mourners pass, and hold each section to the limit by itself. One total would make a long route stricter than a short one. The whole route and the grave are kept quiet for the whole service, since nobody tells the broker where the procession is.
 - **Does a crew that loses its connection still count?** We say yes, since its mower doesn't stop when its phone does. It counts until it signs off or the office removes it.
 - **Which services must a suggested move respect?** We take those that are current, and those that will become current before the last of them ends. With every future booking, there would be nowhere left to suggest.
+- **Who counts as loudest when several sections are kept quiet?** For a pause, it's whoever adds most at the section that's over its limit. For a release, the quietest is whoever adds least at the section where they add most, even if that section has room to spare. So a crew can be left waiting while one that's louder at the crowded section is released.
 
 ## Rules that must always hold
 1. During a service, the crews left working are never, together, louder than its limit at the grave or anywhere on its route.

@@ -36,6 +36,19 @@ pub fn decide(site: Site, services: [Service], now: Moment, edit crews: List<Sou
     }
   }
 
+  // **The loudest first.** A working crew is asked to pause only if a current service would still
+  // be over its limit somewhere, with every crew that's louder there paused.
+  claim every i in 0..crews.size {
+    if crews[i].is_paused and not (old crews)[i].is_paused {
+      any service in services {
+        service.start - site.lead <= now < service.end and any at: Section {
+          is_visited(site, service, at)
+            and quiet.total_from(site, old crews, at, i) > energy_of(service.limit)
+        }
+      }
+    }
+  }
+
   current = services.filter(service => service.is_current(site.lead, now))
   quiet.settle(site, spots_of(site, current), edit crews)
 }

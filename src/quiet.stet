@@ -36,6 +36,25 @@ pub spec fn are_same_crews(before: [Source], after: [Source]) -> Bool {
   }
 }
 
+// Whether crew `i` is asked to pause before crew `j`, for a spot in this section. The louder crew
+// comes first, and in a tie the one that's listed first.
+spec fn pauses_before(site: Site, crews: [Source], at: Section, i: Int, j: Int) -> Bool {
+  if not (0 <= i < crews.size and 0 <= j < crews.size) { return false }
+  (first, second) = (share(site, crews[i], at), share(site, crews[j], at))
+  first > second or (first == second and i < j)
+}
+
+// The noise that would be left if every crew that's asked before crew `i` paused.
+pub spec fn total_from(site: Site, crews: [Source], at: Section, i: Int) -> Int {
+  range_list(0, crews.size).sum(j => {
+    if crews[j].is_paused or pauses_before(site, crews, at, j, i) {
+      0
+    } else {
+      share(site, crews[j], at)
+    }
+  })
+}
+
 // ## Pausing and releasing
 
 // Pauses crews until every spot is within its limit, and releases each one that no spot needs.
@@ -55,11 +74,28 @@ pub fn settle(site: Site, spots: [Spot], edit crews: List<Source>) {
     }
   }
 
+  // A crew is asked to pause only if pausing all the louder ones wouldn't be enough at some spot.
+  claim every i in 0..crews.size {
+    if crews[i].is_paused and not (old crews)[i].is_paused {
+      any spot in spots { total_from(site, old crews, spot.section, i) > spot.limit }
+    }
+  }
+
   for at, spot in spots {
     // A pause only takes noise away, so the spots that are done stay quiet.
     invariant are_same_crews(old crews, crews) and is_quiet(site, spots[..at], crews)
     invariant if is_quiet(site, spots, old crews) { crews == old crews }
 
+    invariant only_pauses(old crews, crews)
+    invariant every i in 0..crews.size {
+      if crews[i].is_paused and not (old crews)[i].is_paused {
+        any earlier in spots {
+          total_from(site, old crews, earlier.section, i) > earlier.limit
+        }
+      }
+    }
+
+    proof pauses_lower_total_from(site, old crews, crews, spot.section)
     pause_loudest(site, spot, edit crews)
   }
 
@@ -85,10 +121,31 @@ fn pause_loudest(site: Site, spot: Spot, edit crews: List<Source>) {
 
   // Each crew that this pauses is at least as loud at the spot as each one that it leaves working.
   claim are_loudest_paused(site, spot.section, old crews, crews)
+  claim only_pauses(old crews, crews)
+  claim every i in 0..crews.size {
+    if crews[i].is_paused and not (old crews)[i].is_paused {
+      total_from(site, old crews, spot.section, i) > spot.limit
+    }
+  }
 
   while working_noise(site, crews, spot.section) > spot.limit {
     loudest = loudest_working(site, crews, spot.section) else panic("somebody makes the noise")
+    proof pauses_lower_total_from(site, old crews, crews, spot.section)
+    prove total_from(site, crews, spot.section, loudest) == total(site, crews, spot.section)
     crews[loudest].is_paused = true
+  }
+}
+
+spec fn only_pauses(before: [Source], after: [Source]) -> Bool {
+  are_same_crews(before, after) and every i in 0..before.size {
+    if before[i].is_paused { after[i].is_paused }
+  }
+}
+
+proof fn pauses_lower_total_from(site: Site, before: [Source], after: [Source], at: Section) {
+  require only_pauses(before, after)
+  claim every i in 0..before.size {
+    total_from(site, after, at, i) <= total_from(site, before, at, i)
   }
 }
 
@@ -110,6 +167,12 @@ fn loudest_working(site: Site, crews: [Source], at: Section) -> Size? {
     }
   }
 
+  claim if result is some(i) {
+    every other in crews[..i] {
+      other.is_paused or share(site, other, at) < share(site, crews[i], at)
+    }
+  }
+
   var loudest: Size? = none, most = 0
   for i, crew in crews {
     invariant if loudest is some(best) {
@@ -117,6 +180,10 @@ fn loudest_working(site: Site, crews: [Source], at: Section) -> Size? {
     }
 
     invariant every other in crews[..i] { other.is_paused or share(site, other, at) <= most }
+
+    invariant if loudest is some(best) {
+      every other in crews[..best] { other.is_paused or share(site, other, at) < most }
+    }
 
     if crew.is_paused { continue }
     heard = site.noise(crew.loudness, crew.section, at)

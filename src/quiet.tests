@@ -54,3 +54,10 @@ test "when there's room for one of two paused crews, the quieter is released" {
 test "a paused crew doesn't displace a louder one that's working within the limit" {
   expect paused_by([in_a], [working(0, 90), paused(0, 20)]) == [20]
 }
+
+test "the quieter of two paused crews is the one that adds less at the spot where it adds most" {
+  // In a, they make 70 and 60. In b, which has room for both, the second makes 240.
+  lax_b = Spot { section: 1, limit: 1_000 }
+  expect paused_by([in_a], [paused(0, 70), paused(1, 240)]) == [70]
+  expect paused_by([in_a, lax_b], [paused(0, 70), paused(1, 240)]) == [240]
+}

@@ -136,6 +136,22 @@ fn Model.has_to_reach(self, team: Team) -> Bool {
   }))
 }
 
+fn Model.peak_of(self, team: Team) -> Int {
+  @current().flat_map(funeral => funeral.sections.map(at => team.noise_at(at))).max() else 0
+}
+
+// The day as it would be if no team that's louder than this one had been released since `before`.
+fn Model.without_louder_releases(self, before: Model, team: Team) -> Model {
+  var changed = copy self
+  for index, other in before.teams {
+    if other.is_paused and @peak_of(other) > @peak_of(team) {
+      changed.teams[index].is_paused = true
+    }
+  }
+
+  changed
+}
+
 // `before` has the teams where they are now, under their earlier orders.
 fn Model.check(self, before: Model) {
   expect @is_quiet()
@@ -144,6 +160,8 @@ fn Model.check(self, before: Model) {
     if not team.is_paused { continue }
     expect not @with_team_working(index, team.section).is_quiet()
     expect before.teams[index].is_paused or before.has_to_reach(team)
+    fairest = @without_louder_releases(before, team)
+    expect not fairest.with_team_working(index, team.section).is_quiet()
   }
 
   for choice in 0..3 {
