@@ -25,10 +25,61 @@ pub spec fn is_spared(site: Site, spot: Spot, crews: [Source], offers: [Offer]) 
   added == 0 or total(site, crews, spot.section) + added <= spot.limit
 }
 
+// Whether a section is somewhere else in the cemetery, where there are no mourners.
+spec fn is_open(site: Site, spots: [Spot], crew: Source, to: Section) -> Bool {
+  to < site.names.size and to != crew.section and every spot in spots { spot.section != to }
+}
+
+// Whether an offer has up to three different sections, nearest first, and none for a working crew.
+pub spec fn Offer.is_in_order(self, site: Site) -> Bool {
+  @sections.size <= (if @crew.is_paused { 3 } else { 0 }) and every j in 0..@sections.size {
+    every i in 0..j {
+      @sections[i] != @sections[j]
+        and site.meters(@crew.section, @sections[i]) <= site.meters(@crew.section, @sections[j])
+    }
+  }
+}
+
+// Whether an offer has this section, or else has three that are at least as near.
+pub spec fn Offer.covers(self, site: Site, to: Section) -> Bool {
+  @sections.has(to)
+    or (@sections.size == 3 and every offered in @sections {
+      site.meters(@crew.section, offered) <= site.meters(@crew.section, to)
+    })
+}
+
+// Whether a spot could bear a crew's work in section `to`, on top of all of the offers.
+spec fn could_bear(
+  site: Site,
+  spot: Spot,
+  crews: [Source],
+  offers: [Offer],
+  crew: Source,
+  to: Section,
+) -> Bool {
+  at = spot.section
+  added = site.modeled_noise(crew.loudness, to, at)
+  added == 0 or total(site, crews, at) + reserved(site, offers, at) + added <= spot.limit
+}
+
 // Returns an offer for each crew, which is empty if it's working or there's nowhere for it to go.
 pub fn offer(site: Site, spots: [Spot], crews: [Source]) -> List<Offer> {
   claim result.size == crews.size and every i in 0..crews.size { result[i].crew == crews[i] }
   claim every spot in spots { is_spared(site, spot, crews, result) }
+  claim every offer in result {
+    offer.is_in_order(site) and every to in offer.sections { is_open(site, spots, offer.crew, to) }
+  }
+
+  // Nothing is withheld: a section is passed over only for nearer ones, or for lack of room.
+  claim every offer in result {
+    every to: Section {
+      if offer.crew.is_paused
+          and is_open(site, spots, offer.crew, to)
+          and not offer.covers(site, to) {
+        any spot in spots { not could_bear(site, spot, crews, result, offer.crew, to) }
+      }
+    }
+  }
 
   free = sections_without_mourners(site, spots)
   var untried = crews.map(crew => farthest_first(site, free, crew))
@@ -36,16 +87,24 @@ pub fn offer(site: Site, spots: [Spot], crews: [Source]) -> List<Offer> {
   var headroom = Headroom(site, spots, crews)
 
   // The crews take turns, so each gets its first suggestion before any gets a second.
-  for turn in 0..max_suggestions * crews.size {
-    invariant every s in 0..spots.size {
-      at = spots[s].section
-      headroom.used[s] == total(site, crews, at) + reserved(site, offers, at)
-        and is_spared(site, spots[s], crews, offers)
+  for round in 0..max_suggestions {
+    invariant headroom.spots == spots and untried.size == crews.size and offers.size == crews.size
+    invariant is_tally(site, headroom, crews, offers)
+    invariant every i in 0..crews.size {
+      offers[i].crew == crews[i] and has_searched(site, headroom, offers[i], untried[i], round)
     }
 
-    next = turn % crews.size
-    if reserve_nearest(site, edit headroom, crews[next], edit untried[next]) is some(to) {
-      add_section(site, edit offers, next, to)
+    for next in 0..crews.size {
+      invariant headroom.spots == spots and untried.size == crews.size and offers.size == crews.size
+      invariant is_tally(site, headroom, crews, offers)
+      invariant every i in 0..crews.size {
+        turns = if i < next { round + 1 } else { round }
+        offers[i].crew == crews[i] and has_searched(site, headroom, offers[i], untried[i], turns)
+      }
+
+      if reserve_nearest(site, edit headroom, crews[next], edit untried[next]) is some(to) {
+        add_section(site, edit offers, next, to)
+      }
     }
   }
 
@@ -53,12 +112,26 @@ pub fn offer(site: Site, spots: [Spot], crews: [Source]) -> List<Offer> {
 }
 
 fn sections_without_mourners(site: Site, spots: [Spot]) -> List<Section> {
+  claim every at: Section {
+    result.has(at) == (at < site.names.size and every spot in spots { spot.section != at })
+  }
+
+  claim has_no_repeats(result)
+
   taken = Set.of(spots.map(spot => spot.section))
   List.filled_by(site.names.size, at => Section(at)).filter(at => not taken.has(at))
 }
 
 // The sections to try for a crew. Of two that are equally far, the table's first is tried first.
 fn farthest_first(site: Site, free: [Section], crew: Source) -> List<Section> {
+  proved require has_no_repeats(free)
+  claim every to: Section {
+    result.has(to) == (crew.is_paused and free.has(to) and to != crew.section)
+  }
+
+  claim has_no_repeats(result)
+  claim is_farthest_first(site, crew.section, result)
+
   if not crew.is_paused { return [] }
   var others = free.filter(to => to != crew.section)
   others.sort_by_int(to => site.distance(crew.section, to))
@@ -80,8 +153,23 @@ fn reserve_nearest(
       and (added == 0 or headroom.used[s] <= spot.limit)
   }
 
+  claim untried.is_prefix_of(old untried)
+  claim if result is some(to) {
+    untried.size < old untried.size and (old untried)[untried.size] == to
+  } else {
+    untried.size == 0
+  }
+
+  claim every to in old untried {
+    untried.has(to) or result == to or not (old headroom).has_room(site, crew.loudness, to)
+  }
+
   while untried.pop() is some(to) {
     invariant every s in 0..headroom.spots.size { headroom.used[s] == (old headroom).used[s] }
+    invariant untried.is_prefix_of(old untried)
+    invariant every k in untried.size..old untried.size {
+      not (old headroom).has_room(site, crew.loudness, (old untried)[k])
+    }
 
     if headroom.admit(site, crew.loudness, to) { return to }
   }
@@ -93,12 +181,71 @@ fn add_section(site: Site, edit offers: List<Offer>, index: Size, to: Section) {
   require index < offers.size
   claim offers.size == old offers.size
   claim every i in 0..offers.size { offers[i].crew == (old offers)[i].crew }
+  claim every i in 0..offers.size {
+    offers[i].sections
+      == if i == index { (old offers)[i].sections + [to] } else { (old offers)[i].sections }
+  }
+
   claim every at: Section {
     reserved(site, offers, at)
       == reserved(site, old offers, at) + site.modeled_noise(offers[index].crew.loudness, to, at)
   }
 
   offers[index].sections.push(to)
+}
+
+// ## What's true during the search
+
+// Whether the headroom counts just the working crews and the offers, and the offers fit.
+spec fn is_tally(site: Site, headroom: Headroom, crews: [Source], offers: [Offer]) -> Bool {
+  every s in 0..headroom.spots.size {
+    at = headroom.spots[s].section
+    headroom.used[s] == total(site, crews, at) + reserved(site, offers, at)
+      and is_spared(site, headroom.spots[s], crews, offers)
+  }
+}
+
+spec fn has_no_repeats(sections: [Section]) -> Bool {
+  every j in 0..sections.size {
+    every i in 0..j { sections[i] != sections[j] }
+  }
+}
+
+spec fn is_farthest_first(site: Site, from: Section, sections: [Section]) -> Bool {
+  every j in 0..sections.size {
+    every i in 0..j {
+      site.meters(from, sections[i]) >= site.meters(from, sections[j])
+    }
+  }
+}
+
+// How far the search for one crew has got, after it has had some turns.
+spec fn has_searched(
+  site: Site,
+  headroom: Headroom,
+  offer: Offer,
+  untried: [Section],
+  turns: Int,
+) -> Bool {
+  (crew, offered) = (offer.crew, offer.sections)
+  offer.is_in_order(site)
+    and offered.size <= turns
+    and (offered.size == turns or untried.size == 0)
+    and has_no_repeats(untried)
+    and is_farthest_first(site, crew.section, untried)
+    and every to in offered { is_open(site, headroom.spots, crew, to) }
+    and every to in untried {
+      crew.is_paused and is_open(site, headroom.spots, crew, to) and every nearer in offered {
+        nearer != to and site.meters(crew.section, nearer) <= site.meters(crew.section, to)
+      }
+    }
+    and every to: Section {
+      if crew.is_paused
+          and is_open(site, headroom.spots, crew, to)
+          and headroom.has_room(site, crew.loudness, to) {
+        offered.has(to) or untried.has(to)
+      }
+    }
 }
 
 // ## Taking the suggestions

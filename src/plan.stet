@@ -60,6 +60,13 @@ spec fn is_protected(site: Site, services: [Service], service: Service, now: Mom
   }
 }
 
+// Whether a section is somewhere else in the cemetery, and no protected service visits it.
+spec fn is_open(site: Site, services: [Service], now: Moment, crew: Source, to: Section) -> Bool {
+  to < site.names.size and to != crew.section and every service in services {
+    not (is_protected(site, services, service, now) and is_visited(site, service, to))
+  }
+}
+
 // Returns an offer for each crew, in the same order.
 pub fn suggest(site: Site, services: [Service], now: Moment, crews: [Source]) -> List<Offer> {
   claim result.size == crews.size and every i in 0..crews.size { result[i].crew == crews[i] }
@@ -68,6 +75,33 @@ pub fn suggest(site: Site, services: [Service], now: Moment, crews: [Source]) ->
       if is_protected(site, services, service, now) and is_visited(site, service, at) {
         added = moves.reserved(site, result, at)
         added == 0 or total(site, crews, at) + added <= energy_of(service.limit)
+      }
+    }
+  }
+
+  // **Sensible moves.** Only a paused crew is offered sections: up to three, nearest first, and
+  // never its own or one with mourners.
+  claim every offer in result {
+    offer.is_in_order(site)
+      and every to in offer.sections { is_open(site, services, now, offer.crew, to) }
+  }
+
+  // **Nothing withheld.** An open section is passed over only for three that are at least as near,
+  // or because a protected service couldn't bear it on top of what has been offered.
+  claim every offer in result {
+    every to: Section {
+      if offer.crew.is_paused
+          and is_open(site, services, now, offer.crew, to)
+          and not offer.covers(site, to) {
+        any service in services {
+          is_protected(site, services, service, now) and any at: Section {
+            added = site.modeled_noise(offer.crew.loudness, to, at)
+            is_visited(site, service, at)
+              and added > 0
+              and total(site, crews, at) + moves.reserved(site, result, at) + added
+                > energy_of(service.limit)
+          }
+        }
       }
     }
   }
@@ -81,6 +115,10 @@ pub fn suggest(site: Site, services: [Service], now: Moment, crews: [Source]) ->
 fn last_current_end(site: Site, services: [Service], now: Moment) -> Moment {
   claim every service in services {
     if service.start - site.lead <= now < service.end { service.end <= result }
+  }
+
+  claim result == now or any service in services {
+    service.start - site.lead <= now < service.end and service.end == result
   }
 
   var last = now

@@ -251,14 +251,17 @@ pub fn Headroom.new(site: Site, spots: [Spot], crews: [Source]) -> Headroom {
   Headroom { spots: copy spots, used: spots.map(spot => working_noise(site, crews, spot.section)) }
 }
 
+pub spec fn Headroom.has_room(self, site: Site, loudness: Energy, from: Section) -> Bool {
+  every s in 0..@spots.size {
+    added = site.modeled_noise(loudness, from, @spots[s].section)
+    added == 0 or @used[s] + added <= @spots[s].limit
+  }
+}
+
 // Counts some more noise, if every spot where it's heard has room for it. Returns whether it did.
 pub fn Headroom.admit(edit self, site: Site, loudness: Energy, from: Section) -> Bool {
   claim @spots == old @spots
-  claim result == every s in 0..@spots.size {
-    added = site.modeled_noise(loudness, from, @spots[s].section)
-    added == 0 or (old @used)[s] + added <= @spots[s].limit
-  }
-
+  claim result == (old self).has_room(site, loudness, from)
   claim every s in 0..@spots.size {
     added = site.modeled_noise(loudness, from, @spots[s].section)
     @used[s] == (old @used)[s] + if result { added } else { 0 }

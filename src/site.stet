@@ -67,7 +67,16 @@ pub fn Site.section(self, name: Name) -> Section {
   @find(name) else panic("a saved section is in the distance table")
 }
 
-pub fn Site.distance(self, from: Section, to: Section) -> Meters { @distances[from][to] }
+// A spec needs a value for every input. The code panics on a section that isn't in the table.
+pub spec fn Site.meters(self, from: Section, to: Section) -> Int {
+  if from < @distances.size and to < @distances[from].size { @distances[from][to] } else { 0 }
+}
+
+pub fn Site.distance(self, from: Section, to: Section) -> Meters {
+  claim result == @meters(from, to)
+
+  @distances[from][to]
+}
 
 pub spec fn Site.modeled_noise(self, loudness: Energy, from: Section, at: Section) -> Int {
   claim 0 <= result <= loudness
