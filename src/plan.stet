@@ -1,5 +1,5 @@
-// Turns the published services and the time into a decision for every crew. The claims on `decide`
-// and `suggest` are the broker's main rules.
+// Turns the published services and the time into a decision for every crew. The spec functions that
+// `decide` and `suggest` claim are the broker's main rules.
 import ./moves { Offer }
 import ./noise { Energy, energy_of }
 import ./quiet { Source, Spot, share, total }
@@ -7,25 +7,27 @@ import ./services { Service }
 import ./site { Section, Site }
 
 // Whether a section holds a service's grave, or is on its route.
-spec fn is_visited(site: Site, service: Service, at: Section) -> Bool {
+pub spec fn is_visited(site: Site, service: Service, at: Section) -> Bool {
   site.find(service.plot.section) == at or any name in service.route { site.find(name) == at }
 }
 
-pub fn decide(site: Site, services: [Service], now: Moment, edit crews: List<Source>) {
-  claim quiet.are_same_crews(old crews, crews)
+// ## Pauses
 
-  // **Quiet.** The crews left working are within each current service's limit, at its grave and all
-  // along its route. That counts any crew that has just been released.
-  claim every service in services {
+// The crews left working are within each current service's limit, at its grave and all along its
+// route. That counts any crew that has just been released.
+pub spec fn keeps_quiet(site: Site, services: [Service], now: Moment, crews: [Source]) -> Bool {
+  every service in services {
     every at: Section {
       if service.start - site.lead <= now < service.end and is_visited(site, service, at) {
         total(site, crews, at) <= energy_of(service.limit)
       }
     }
   }
+}
 
-  // **No idle crews.** A crew is paused only if it would take a current service over its limit.
-  claim every crew in crews {
+// A crew is paused only if it would take a current service over its limit.
+pub spec fn idles_nobody(site: Site, services: [Service], now: Moment, crews: [Source]) -> Bool {
+  every crew in crews {
     if crew.is_paused {
       any service in services {
         service.start - site.lead <= now < service.end and any at: Section {
@@ -35,26 +37,43 @@ pub fn decide(site: Site, services: [Service], now: Moment, edit crews: List<Sou
       }
     }
   }
+}
 
-  // **The loudest first.** A working crew is asked to pause only if a current service would still
-  // be over its limit somewhere, with every crew that's louder there paused.
-  claim every i in 0..crews.size {
-    if crews[i].is_paused and not (old crews)[i].is_paused {
+// A working crew is asked to pause only if a current service would still be over its limit
+// somewhere, with every crew that's louder there paused.
+pub spec fn pauses_loudest_first(
+  site: Site,
+  services: [Service],
+  now: Moment,
+  before: [Source],
+  after: [Source],
+) -> Bool {
+  after.size == before.size and every i in 0..after.size {
+    if after[i].is_paused and not before[i].is_paused {
       any service in services {
         service.start - site.lead <= now < service.end and any at: Section {
           is_visited(site, service, at)
-            and quiet.total_from(site, old crews, at, i) > energy_of(service.limit)
+            and quiet.total_from(site, before, at, i) > energy_of(service.limit)
         }
       }
     }
   }
+}
+
+pub fn decide(site: Site, services: [Service], now: Moment, edit crews: List<Source>) {
+  claim quiet.are_same_crews(old crews, crews)
+  claim keeps_quiet(site, services, now, crews)
+  claim idles_nobody(site, services, now, crews)
+  claim pauses_loudest_first(site, services, now, old crews, crews)
 
   current = services.filter(service => service.is_current(site.lead, now))
   quiet.settle(site, spots_of(site, current), edit crews)
 }
 
+// ## Suggestions
+
 // Whether a service needs quiet at some time from now until the last current one ends.
-spec fn is_protected(site: Site, services: [Service], service: Service, now: Moment) -> Bool {
+pub spec fn is_protected(site: Site, services: [Service], service: Service, now: Moment) -> Bool {
   now < service.end and any other in services {
     other.start - site.lead <= now < other.end and service.start - site.lead < other.end
   }
@@ -67,44 +86,71 @@ spec fn is_open(site: Site, services: [Service], now: Moment, crew: Source, to: 
   }
 }
 
-// Returns an offer for each crew, in the same order.
-pub fn suggest(site: Site, services: [Service], now: Moment, crews: [Source]) -> List<Offer> {
-  claim result.size == crews.size and every i in 0..crews.size { result[i].crew == crews[i] }
-  claim every service in services {
-    every at: Section {
-      if is_protected(site, services, service, now) and is_visited(site, service, at) {
-        added = moves.reserved(site, result, at)
-        added == 0 or total(site, crews, at) + added <= energy_of(service.limit)
+// At each protected service, the offers go unheard, or else all of them together fit in its limit.
+pub spec fn spares_services(
+  site: Site,
+  services: [Service],
+  now: Moment,
+  crews: [Source],
+  offers: [Offer],
+) -> Bool {
+  offers.size == crews.size
+    and every i in 0..crews.size { offers[i].crew == crews[i] }
+    and every service in services {
+      every at: Section {
+        if is_protected(site, services, service, now) and is_visited(site, service, at) {
+          added = moves.reserved(site, offers, at)
+          added == 0 or total(site, crews, at) + added <= energy_of(service.limit)
+        }
       }
     }
-  }
+}
 
-  // **Sensible moves.** Only a paused crew is offered sections: up to three, nearest first, and
-  // never its own or one with mourners.
-  claim every offer in result {
+// Only a paused crew is offered sections: up to three, nearest first, and never its own or one with
+// mourners.
+pub spec fn offers_open_sections(
+  site: Site,
+  services: [Service],
+  now: Moment,
+  offers: [Offer],
+) -> Bool {
+  every offer in offers {
     offer.is_in_order(site)
       and every to in offer.sections { is_open(site, services, now, offer.crew, to) }
   }
+}
 
-  // **Nothing withheld.** An open section is passed over only for three that are at least as near,
-  // or because a protected service couldn't bear it on top of what has been offered.
-  claim every offer in result {
+// An open section is passed over only for three that are at least as near, or because a protected
+// service couldn't bear it on top of what has been offered.
+pub spec fn withholds_nothing(
+  site: Site,
+  services: [Service],
+  now: Moment,
+  crews: [Source],
+  offers: [Offer],
+) -> Bool {
+  every offer in offers {
     every to: Section {
       if offer.crew.is_paused
           and is_open(site, services, now, offer.crew, to)
           and not offer.covers(site, to) {
         any service in services {
           is_protected(site, services, service, now) and any at: Section {
+            used = total(site, crews, at) + moves.reserved(site, offers, at)
             added = site.modeled_noise(offer.crew.loudness, to, at)
-            is_visited(site, service, at)
-              and added > 0
-              and total(site, crews, at) + moves.reserved(site, result, at) + added
-                > energy_of(service.limit)
+            is_visited(site, service, at) and added > 0 and used + added > energy_of(service.limit)
           }
         }
       }
     }
   }
+}
+
+// Returns an offer for each crew, in the same order.
+pub fn suggest(site: Site, services: [Service], now: Moment, crews: [Source]) -> List<Offer> {
+  claim spares_services(site, services, now, crews, result)
+  claim offers_open_sections(site, services, now, result)
+  claim withholds_nothing(site, services, now, crews, result)
 
   last_end = last_current_end(site, services, now)
   protected = services.filter(service => now < service.end and service.start - site.lead < last_end)
@@ -129,28 +175,27 @@ fn last_current_end(site: Site, services: [Service], now: Moment) -> Moment {
   last
 }
 
-// **Safe moves.** Whichever crews take their suggestions and start work, no service is pushed over
-// its limit. One that hasn't begun may be over it already, and then it gets no louder.
+// Whichever crews take their suggestions and start work, no service is pushed over its limit. One
+// that hasn't begun may be over it already, and then it gets no louder.
 pub proof fn suggested_moves_are_safe(
   site: Site,
   services: [Service],
   now: Moment,
   before: [Source],
+  offers: [Offer],
   after: [Source],
   service: Service,
   at: Section,
 ) {
+  require spares_services(site, services, now, before, offers) and moves.follows(offers, after)
   require services.has(service) and is_protected(site, services, service, now)
   require is_visited(site, service, at)
-  claim if moves.follows(suggest(site, services, now, before), after) {
-    total(site, after, at) <= max(energy_of(service.limit), total(site, before, at))
-  }
+  claim total(site, after, at) <= max(energy_of(service.limit), total(site, before, at))
 
-  offers = suggest(site, services, now, before)
-  if moves.follows(offers, after) {
-    moves.moves_add_no_more_than_is_reserved(site, before, offers, after, at)
-  }
+  moves.moves_add_no_more_than_is_reserved(site, before, offers, after, at)
 }
+
+// ## Spots
 
 // Returns a spot for each section that these services visit, with the lowest of their limits there.
 fn spots_of(site: Site, services: [Service]) -> List<Spot> {
