@@ -10,7 +10,39 @@ pub type Order = work | pause(suggestions: List<Name>, has_stopped: Bool)
 
 pub data Crew { section: Name, machines: Machines, order: Order = :work }
 
+pub spec fn Crew.is_paused(self) -> Bool { @order is not :work }
+
+pub spec fn Crew.suggestions(self) -> [Name] {
+  if @order is :pause(suggestions, _) { suggestions } else { [] }
+}
+
+// Whether the distance table has every section that the row names.
+pub spec fn Crew.is_on(self, site: Site) -> Bool {
+  site.find(@section) is not none and every name in @suggestions() { site.find(name) is not none }
+}
+
+// Whether this is `earlier` with at most a new order. A pause stays confirmed for as long as it
+// lasts, and the broker never confirms one itself.
+pub spec fn Crew.is_reordered(self, earlier: Crew) -> Bool {
+  @section == earlier.section
+    and @machines == earlier.machines
+    and (@order is :pause(_, true)) == (@is_paused() and earlier.order is :pause(_, true))
+}
+
+// The crew as the rules see it. This means nothing unless its section is in the table.
+pub spec fn Crew.modeled(self, site: Site) -> Source {
+  claim result.is_paused == @is_paused()
+
+  Source {
+    section: site.find(@section) else 0,
+    loudness: @machines.sum(level => noise.energy_of(level)),
+    is_paused: @is_paused(),
+  }
+}
+
 pub fn Crew.as_source(self, site: Site) -> Source {
+  claim site.find(@section) is not none and result == @modeled(site)
+
   Source {
     section: site.section(@section),
     loudness: noise.loudness_of(@machines),

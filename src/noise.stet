@@ -15,7 +15,12 @@ pub type Machines = List<Decibels> where it.size <= max_machines
 // A hundred times the energy of 0 dB to 9 dB.
 const first_decade = [100, 126, 158, 200, 251, 316, 398, 501, 631, 794]
 
-pub fn energy_of(level: Decibels) -> Energy { first_decade[level % 10] * 10.pow(level / 10) / 100 }
+pub fn energy_of(level: Decibels) -> Energy {
+  claim 1 <= result <= max_energy
+  claim never panics
+
+  first_decade[level % 10] * 10.pow(level / 10) / 100
+}
 
 // The energy of all of a crew's machines, one meter away.
 pub fn loudness_of(machines: Machines) -> Energy { machines.sum(level => energy_of(level)) }

@@ -16,6 +16,8 @@ pub type Site {
   audible: Energy,
   pub readonly lead: Duration,  // how long before a service its quiet begins
 }
+  // Looking up a section's name gives that section.
+  claim every section, name in @names { @sections.get(name) == section }
 
 pub data BadTable { reason: Text }
 

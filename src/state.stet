@@ -2,9 +2,10 @@
 import server/rules
 import server/saved_state
 import server/store
-import ./crews { Crew, Order }
+import ./crews { Crew }
 import ./names { Name }
 import ./noise { Machines }
+import ./orders
 import ./plan
 import ./rejection { Rejection }
 import ./services { Service }
@@ -109,15 +110,9 @@ pub fn State.is_out_of_date(self, site: Site, now: Moment) -> Bool {
 fn State.decide_orders(edit self, site: Site, now: Moment) {
   services = @advance_services(site, now)
   rows = @crews.all().to_list()
-  var sources = rows.map(((_, crew)) => crew.as_source(site))
-  plan.decide(site, services, now, edit sources)
-  offers = plan.suggest(site, services, now, sources)
-
+  decided = orders.decide(site, services, now, rows.map(row => row.1))
   for i, (name, crew) in rows {
-    suggestions = offers[i].sections.map(section => site.names[section])
-    has_stopped = crew.order is :pause(_, true)
-    order: Order = if sources[i].is_paused { :pause(suggestions, has_stopped) } else { :work }
-    if order != crew.order { @crews.put(name, Crew { ..crew, order }) }
+    if decided[i] != crew { @crews.put(name, decided[i]) }
   }
 }
 

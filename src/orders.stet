@@ -1,0 +1,67 @@
+// Gives each crew's row the order that the planner decides for it. The planner works with positions
+// in lists, and a row has names, so this is where the rules are carried over to what's saved.
+import ./crews { Crew, Order }
+import ./moves { Offer }
+import ./plan
+import ./quiet { Source }
+import ./services { Service }
+import ./site { Site }
+
+pub spec fn sources_of(site: Site, crews: [Crew]) -> [Source] {
+  crews.map(crew => crew.modeled(site))
+}
+
+pub spec fn offers_of(site: Site, crews: [Crew]) -> [Offer] {
+  claim result.size == crews.size
+
+  crews.map(crew => Offer {
+    crew: crew.modeled(site),
+    sections: crew.suggestions().map(name => site.find(name) else 0),
+  })
+}
+
+// Whether these crews' orders keep the planner's rules.
+pub spec fn keep_rules(site: Site, services: [Service], now: Moment, crews: [Crew]) -> Bool {
+  (sources, offers) = (sources_of(site, crews), offers_of(site, crews))
+  every crew in crews { crew.is_on(site) }
+    and plan.keeps_quiet(site, services, now, sources)
+    and plan.idles_nobody(site, services, now, sources)
+    and plan.spares_services(site, services, now, sources, offers)
+    and plan.offers_open_sections(site, services, now, offers)
+    and plan.withholds_nothing(site, services, now, sources, offers)
+}
+
+// Returns the same crews, with their new orders.
+pub fn decide(site: Site, services: [Service], now: Moment, crews: [Crew]) -> List<Crew> {
+  claim result.size == crews.size and every i in 0..crews.size { result[i].is_reordered(crews[i]) }
+  claim keep_rules(site, services, now, result)
+  claim plan.pauses_loudest_first(
+    site,
+    services,
+    now,
+    sources_of(site, crews),
+    sources_of(site, result),
+  )
+
+  var sources = crews.map(crew => crew.as_source(site))
+  prove sources == sources_of(site, crews)
+  plan.decide(site, services, now, edit sources)
+  offers = plan.suggest(site, services, now, sources)
+  decided = List.filled_by(crews.size, i => with_offer(site, crews[i], offers[i]))
+  prove sources_of(site, decided) == sources
+  prove offers_of(site, decided) == offers
+  decided
+}
+
+fn with_offer(site: Site, crew: Crew, offer: Offer) -> Crew {
+  claim result.is_reordered(crew) and result.is_paused() == offer.crew.is_paused
+  claim every name in result.suggestions() { site.find(name) is not none }
+  claim if offer.crew.is_paused {
+    result.suggestions().map(name => site.find(name) else 0) == offer.sections
+  }
+
+  suggestions = offer.sections.map(section => site.names[section])
+  has_stopped = crew.order is :pause(_, true)
+  order: Order = if offer.crew.is_paused { :pause(suggestions, has_stopped) } else { :work }
+  Crew { ..crew, order }
+}
