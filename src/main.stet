@@ -18,6 +18,10 @@ import ./state { database }
 import ./talk
 import ./timer
 
+// Nothing is saved but by `state.save`, which is proved to leave the orders within the rules.
+claim never uses saved_state.Database.change except [state.save]
+claim never uses saved_state.Database.write
+
 data Options is cli.Cli {
   listen: net.Address,     // where the office and the crews connect
   distances: cli.File,     // a CSV table of the meters between sections

@@ -37,18 +37,24 @@ pub State is saved_state.Stored {
 
 pub const database = saved_state.Database<State>.new()
 
-// Every change goes through here, so it's saved together with the orders that follow from it.
+// Applies a command.
 pub fn change(site: Site, apply: pure fn(edit State, Moment) fails Rejection uses nothing) {
-  database.change(rules.no_caller(), (state, tx) => {
-    apply(edit state, tx.now)
-    state.decide_orders(site, tx.now)
-  })
+  save(site, (state, tx) => apply(edit state, tx.now))
 }
 
 // Decides the orders again, when only the time or the settings have changed.
-pub fn refresh(site: Site) {
+pub fn refresh(site: Site) { save(site, (_, tx) => tx.allow_when_full()) }
+
+// Every change goes through here, so it's saved together with the orders that follow from it. A
+// claim in main.stet rules out any other way to save.
+fn save<E: Copy + Owned>(
+  site: Site,
+  apply: pure fn(edit State, edit saved_state.Tx) fails E uses nothing,
+) {
   database.change(rules.no_caller(), (state, tx) => {
-    tx.allow_when_full()
+    claim if succeeds { state.is_settled(site, tx.now) }
+
+    apply(edit state, edit tx)
     state.decide_orders(site, tx.now)
   })
 }
@@ -99,27 +105,111 @@ pub fn State.remove_crew(edit self, name: Name) {
 
 // ## Orders
 
+pub spec fn State.service_list(self) -> [Service] { @bookings.entries().map(row => row.1.service) }
+
+pub spec fn State.crew_list(self) -> [Crew] { @crews.entries().map(row => row.1) }
+
+// Whether a service hasn't ended, and is marked as current just if it is at this time.
+spec fn Booking.is_as_of(self, site: Site, now: Moment) -> Bool {
+  now < @service.end and @is_current == (@service.start - site.lead <= now)
+}
+
+pub spec fn State.is_as_of(self, site: Site, now: Moment) -> Bool {
+  every id: Name {
+    if @bookings.row(id) is some(booking) { booking.is_as_of(site, now) }
+  }
+}
+
+// Whether the saved orders keep the planner's rules at this time, for all of the saved services.
+pub spec fn State.is_settled(self, site: Site, now: Moment) -> Bool {
+  @is_as_of(site, now) and orders.keep_rules(site, @service_list(), now, @crew_list())
+}
+
 // Whether a service has begun or ended since the orders were decided.
 pub fn State.is_out_of_date(self, site: Site, now: Moment) -> Bool {
+  claim result == not @is_as_of(site, now)
+
   @bookings.all().any(row => {
     booking = row.value()
     booking.service.end <= now or booking.is_current != booking.service.is_current(site.lead, now)
   })
 }
 
-fn State.decide_orders(edit self, site: Site, now: Moment) {
-  services = @advance_services(site, now)
-  rows = @crews.all().to_list()
-  decided = orders.decide(site, services, now, rows.map(row => row.1))
-  for i, (name, crew) in rows {
-    if decided[i] != crew { @crews.put(name, decided[i]) }
+// The timer misses nothing: until a service begins or ends, the saved orders stay right.
+pub proof fn orders_last(state: State, site: Site, decided: Moment, now: Moment) {
+  require state.is_settled(site, decided) and state.is_as_of(site, now)
+  claim state.is_settled(site, now)
+
+  // The same services are current at both times.
+  prove every service in state.service_list() {
+    decided < service.end
+      and now < service.end
+      and (service.start - site.lead <= decided) == (service.start - site.lead <= now)
   }
 }
 
-// Removes the services that have ended, notes which are current, and returns those that are left.
-fn State.advance_services(edit self, site: Site, now: Moment) -> List<Service> {
-  var left = List<Service>()
-  for (id, booking) in take @bookings.all().to_list() {
+fn State.decide_orders(edit self, site: Site, now: Moment) {
+  claim @is_settled(site, now)
+  claim plan.pauses_loudest_first(
+    site,
+    @service_list(),
+    now,
+    orders.sources_of(site, (old self).crew_list()),
+    orders.sources_of(site, @crew_list()),
+  )
+
+  // Only a service that has ended is lost, and nothing about a crew changes but its order.
+  claim every id: Name {
+    service = (old @bookings).row(id)?.service
+    @bookings.row(id)?.service == if service is some(it) and now < it.end { service } else { none }
+  }
+
+  claim every name: Name {
+    match ((old @crews).row(name), @crews.row(name)) {
+      (some(earlier), some(crew)) => crew.is_reordered(earlier)
+      (earlier, crew) => earlier is none and crew is none
+    }
+  }
+
+  @advance_services(site, now)
+  services = @bookings.all().values().map(booking => booking.service)
+  prove services == @service_list()
+  @replace_crews(orders.decide(site, services, now, @crews.all().values()))
+}
+
+// Takes a row for each crew, in the order of their names, and saves those that have changed.
+fn State.replace_crews(edit self, crews: [Crew]) {
+  proved require crews.size == @crews.entries().size
+  claim identical(@bookings, old @bookings) and @revision == old @revision
+  claim @crew_list() == crews
+  claim @crews.entries().map(row => row.0) == (old @crews).entries().map(row => row.0)
+
+  rows = @crews.all().to_list()
+  for i, (name, crew) in rows {
+    invariant @crews.entries().size == rows.size and every j in 0..rows.size {
+      @crews.entries()[j] == (rows[j].0, if j < i { crews[j] } else { rows[j].1 })
+    }
+
+    if crews[i] != crew { @crews.put(name, crews[i]) }
+  }
+}
+
+// Removes the services that have ended, and notes which are current.
+fn State.advance_services(edit self, site: Site, now: Moment) {
+  claim identical(@crews, old @crews)
+  claim @is_as_of(site, now)
+  claim every id: Name {
+    service = (old @bookings).row(id)?.service
+    @bookings.row(id)?.service == if service is some(it) and now < it.end { service } else { none }
+  }
+
+  rows = @bookings.all().to_list()
+  for done, (id, booking) in rows {
+    // The rows that are done are as of now.
+    invariant every (earlier, _) in rows[..done] {
+      if @bookings.row(earlier) is some(kept) { kept.is_as_of(site, now) }
+    }
+
     if booking.service.end <= now {
       @remove_booking(id)
       continue
@@ -127,10 +217,7 @@ fn State.advance_services(edit self, site: Site, now: Moment) -> List<Service> {
 
     is_current = booking.service.is_current(site.lead, now)
     if is_current != booking.is_current { @bookings.put(id, Booking { ..booking, is_current }) }
-    left.push(booking.service)
   }
-
-  left
 }
 
 // Returns a section that the distance table lacks, if a crew or an unfinished service names one.
