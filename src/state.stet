@@ -32,7 +32,19 @@ pub type State {
 pub State is store.Tables
 
 pub State is saved_state.Stored {
-  fn rules(_before: State, _after: State, edit _tx: saved_state.Tx) {}
+  // The rules about orders need the Site, which isn't saved, so they're claimed in `save`.
+  fn rules(before: State, after: State, edit tx: saved_state.Tx) {
+    kept = tx.keeps_rule("a change to a service gets a new revision", after.counts_changes(before))
+    proved require kept
+  }
+}
+
+// A feed looks only at revisions, so a change that had none would never be announced.
+fn State.counts_changes(self, before: State) -> Bool {
+  @revision >= before.revision and @bookings.all_changes(before.bookings, (_, earlier, booking) => {
+    is_same = booking?.service == earlier?.service and booking?.revision == earlier?.revision
+    is_same or before.revision < (booking?.revision else @revision) <= @revision
+  })
 }
 
 pub const database = saved_state.Database<State>.new()

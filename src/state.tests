@@ -1,6 +1,7 @@
 // Plays random days against the state and the feeds. The lines that the crews are sent are judged
 // by a plain model, which shares no arithmetic with the broker.
 import sim
+import server/saved_state { fake_tx, run_rules }
 import ./feed { Feed }
 import ./services { Plot }
 
@@ -308,6 +309,28 @@ test "a crew that's removed before its order is repeated is told that it's gone"
   state.remove_crew("ann")
   expect feed.update(site, state) == "GONE\n"
   expect feed.update(site, state) == ""
+}
+
+test "a service can't be saved, changed or removed without a new revision" {
+  plot = Plot { section: "0", grave: "1" }
+  service = Service { plot, route: [], start: minute(1), end: minute(2), limit: 50 }
+  var before = State {}
+  before.publish(path(), "lee", service, minute(0))
+
+  var after = copy before
+  match each(0..4) {
+    0 => after.bookings.put("kim", Booking { service, revision: 1 })
+    1 => after.bookings.put("lee", Booking {
+      service: Service { ..service, limit: 40 },
+      revision: 1,
+    })
+    2 => after.bookings.remove("lee")
+    else => after.revision = 0
+  }
+
+  var tx = fake_tx("", minute(0))
+  run_rules(before, after, edit tx)
+  expect tx.broken_rule is not none
 }
 
 // ## Quotas
