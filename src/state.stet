@@ -183,8 +183,9 @@ fn State.decide_orders(edit self, site: Site, now: Moment) {
     }
   }
 
-  @advance_services(site, now)
-  services = @bookings.all().values().map(booking => booking.service)
+  if @is_out_of_date(site, now) { @advance_services(site, now) }
+  var services = List<Service>()
+  for booking in take @bookings.all().values() { services.push(take booking.service) }
   prove services == @service_list()
   @replace_crews(orders.decide(site, services, now, @crews.all().values()))
 }
