@@ -3,6 +3,7 @@
 import time
 import ./crews { Crew }
 import ./names { Name }
+import ./news { News, Notice }
 import ./noise { Decibels, Machines }
 import ./rejection { Rejection }
 import ./services { Plot, Route, Service }
@@ -75,11 +76,21 @@ pub fn service_line(id: Name, service: Service) -> Text {
   line + "\n"
 }
 
-pub fn order_line(crew: Crew) -> Text {
-  match crew.order {
-    :work => "WORK {crew.section}\n"
-    :pause(suggestions, _) if suggestions.is_empty() => "PAUSE {crew.section}\n"
-    :pause(suggestions, _) => "PAUSE {crew.section} TRY {suggestions.join(" ")}\n"
+// The services come first, so that a crew knows what it's pausing for.
+pub fn news_lines(news: News) -> Text {
+  var lines = ""
+  for _, line in news.services { lines.add(line) }
+  for id in news.cleared { lines.add("CLEAR {id}\n") }
+  if news.notice is some(notice) { lines.add(notice_line(notice)) }
+  lines
+}
+
+fn notice_line(notice: Notice) -> Text {
+  match notice {
+    :work(section) => "WORK {section}\n"
+    :pause(section, suggestions) if suggestions.is_empty() => "PAUSE {section}\n"
+    :pause(section, suggestions) => "PAUSE {section} TRY {suggestions.join(" ")}\n"
+    :gone => "GONE\n"
   }
 }
 
