@@ -1,9 +1,10 @@
 // A grounds crew, as the broker knows it.
 import ./names { Name }
 import ./noise { Machines }
-import ./quiet { Source }
+import ./plan { is_visited }
+import ./quiet { Source, share }
 import ./services { Service }
-import ./site { Site }
+import ./site { Section, Site }
 
 // `has_stopped` is whether the crew has confirmed this pause.
 pub type Order = work | pause(suggestions: List<Name>, has_stopped: Bool)
@@ -51,7 +52,15 @@ pub fn Crew.as_source(self, site: Site) -> Source {
 }
 
 // Whether the crew's machines, if they were running, would be heard at the grave or on the route.
+pub spec fn Crew.is_in_earshot(self, site: Site, service: Service) -> Bool {
+  any at: Section {
+    is_visited(site, service, at) and share(site, @modeled(site), at) > 0
+  }
+}
+
 pub fn Crew.would_be_heard(self, site: Site, service: Service) -> Bool {
+  claim result == @is_in_earshot(site, service)
+
   source = @as_source(site)
   service.sections()
     .any(name => site.noise(source.loudness, source.section, site.section(name)) > 0)

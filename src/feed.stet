@@ -5,7 +5,7 @@ import ./names { Name }
 import ./news { News, Notice }
 import ./protocol { service_line }
 import ./site { Site }
-import ./state { Revision, State }
+import ./state { Booking, Revision, State }
 
 pub type Feed {
   name: Name,
@@ -15,24 +15,89 @@ pub type Feed {
   notice: Notice? = :gone,                 // the last order sent, or none to send it again
 }
 
-pub fn Feed.new(name: Name) -> Feed { Feed { name } }
+// A service's booking, if the crew is counted and would be heard there.
+spec fn heard_at(site: Site, state: State, name: Name, id: Name) -> Booking? {
+  (crew, booking) = (try state.crews.row(name), try state.bookings.row(id))
+  if crew.is_in_earshot(site, booking.service) { booking } else { none }
+}
 
+// Whether the crew has been told of just the services in earshot, and of its saved order.
+spec fn Feed.has_told(self, site: Site, state: State) -> Bool {
+  @revision == state.revision
+    and @crew == state.crews.row(@name)
+    and @notice is some(notice)
+    and notice.tells(state.crews.row(@name))
+    and every id: Name {
+      @announced.get(id) == heard_at(site, state, @name, id)?.revision
+    }
+}
+
+// A new connection knows of no service, and takes it that the crew isn't counted.
+pub fn Feed.new(name: Name) -> Feed {
+  claim result.name == name and result.announced.is_empty() and result.notice == :gone
+
+  Feed { name }
+}
+
+// If this is false, the crew has nothing to be told.
 pub fn Feed.is_behind(self, state: State) -> Bool {
+  claim every site: Site {
+    every earlier: State {
+      if not result and @has_told(site, earlier) and state.follows(earlier) {
+        @has_told(site, state)
+      }
+    }
+  }
+
   state.revision != @revision or state.crews.get(@name) != @crew
 }
 
 // Returns the lines that bring the crew up to date.
 pub fn Feed.update(edit self, site: Site, state: State) -> Text {
+  claim @name == old @name and @has_told(site, state)
+
+  // The last order that the crew was sent is the saved one.
+  claim if @notice is some(notice) and notice != old @notice {
+    result.ends_with(protocol.notice_line(notice))
+  }
+
   protocol.news_lines(@catch_up(site, state))
 }
 
 fn Feed.catch_up(edit self, site: Site, state: State) -> News {
+  claim @name == old @name and @has_told(site, state)
+
+  // The news is exactly the difference between what the crew had been told and that.
+  claim result.notice == if @notice == old @notice { none } else { @notice }
+  claim every id: Name {
+    result.cleared.has(id) == ((old @announced).has(id) and not @announced.has(id))
+  }
+
+  claim every id: Name {
+    if heard_at(site, state, @name, id) is some(booking)
+        and (old @announced).get(id) != booking.revision {
+      result.services.get(id) == service_line(id, booking.service)
+    } else {
+      not result.services.has(id)
+    }
+  }
+
   @crew = state.crews.get(@name)
   @revision = state.revision
 
   var services = Map<Name, Text>(), in_earshot = Map<Name, Revision>()
   if @crew is some(crew) {
     for row in state.bookings.all() {
+      invariant every id: Name {
+        booking = if _rest.rows_left().has(id) { none } else { heard_at(site, state, @name, id) }
+        in_earshot.get(id) == booking?.revision
+          and if booking is some(heard) and @announced.get(id) != heard.revision {
+            services.get(id) == service_line(id, heard.service)
+          } else {
+            not services.has(id)
+          }
+      }
+
       (id, booking) = (row.key(), row.value())
       if not crew.would_be_heard(site, booking.service) { continue }
       in_earshot[id] = booking.revision
@@ -49,4 +114,8 @@ fn Feed.catch_up(edit self, site: Site, state: State) -> News {
 }
 
 // Has the next update send the crew's order, even if it hasn't changed.
-pub fn Feed.repeat_order(edit self) { @notice = none }
+pub fn Feed.repeat_order(edit self) {
+  claim identical(self, Feed { ..old self, notice: none })
+
+  @notice = none
+}

@@ -11,7 +11,20 @@ pub data News {
   notice: Notice?,
 }
 
+// Whether a notice says what the crew's row does.
+pub spec fn Notice.tells(self, row: Crew?) -> Bool {
+  crew = row else return self is :gone
+  match self {
+    :work(section) => section == crew.section and not crew.is_paused()
+    :pause(section, suggestions) =>
+      section == crew.section and crew.is_paused() and suggestions == crew.suggestions()
+    :gone => false
+  }
+}
+
 pub fn notice_for(row: Crew?) -> Notice {
+  claim result.tells(row)
+
   crew = row else return :gone
   match crew.order {
     :work => :work(crew.section)

@@ -78,6 +78,8 @@ pub fn service_line(id: Name, service: Service) -> Text {
 
 // The services come first, so that a crew knows what it's pausing for.
 pub fn news_lines(news: News) -> Text {
+  claim if news.notice is some(notice) { result.ends_with(notice_line(notice)) }
+
   var lines = ""
   for _, line in news.services { lines.add(line) }
   for id in news.cleared { lines.add("CLEAR {id}\n") }
@@ -85,7 +87,10 @@ pub fn news_lines(news: News) -> Text {
   lines
 }
 
-fn notice_line(notice: Notice) -> Text {
+pub fn notice_line(notice: Notice) -> Text {
+  claim result.starts_with("WORK") == (notice is :work(_))
+  claim result.starts_with("PAUSE") == (notice is :pause(_, _))
+
   match notice {
     :work(section) => "WORK {section}\n"
     :pause(section, suggestions) if suggestions.is_empty() => "PAUSE {section}\n"

@@ -36,6 +36,7 @@ pub State is saved_state.Stored {
   fn rules(before: State, after: State, edit tx: saved_state.Tx) {
     kept = tx.keeps_rule("a change to a service gets a new revision", after.counts_changes(before))
     proved require kept
+    proved require after.follows(before)
   }
 }
 
@@ -45,6 +46,28 @@ fn State.counts_changes(self, before: State) -> Bool {
     is_same = booking?.service == earlier?.service and booking?.revision == earlier?.revision
     is_same or before.revision < (booking?.revision else @revision) <= @revision
   })
+}
+
+// The same rule, between a state and any earlier one.
+pub spec fn State.follows(self, earlier: State) -> Bool {
+  @revision >= earlier.revision and every id: Name {
+    (was, booking) = (earlier.bookings.row(id), @bookings.row(id))
+    is_same = booking?.service == was?.service and booking?.revision == was?.revision
+    is_same or earlier.revision < (booking?.revision else @revision) <= @revision
+  }
+}
+
+pub proof fn changes_add_up(first: State, second: State, third: State) {
+  require second.follows(first) and third.follows(second)
+  claim third.follows(first)
+}
+
+// So in a store that began empty, a service that has kept its revision hasn't changed.
+pub proof fn a_revision_names_one_service(earlier: State, later: State, id: Name) {
+  require earlier.follows(State {}) and later.follows(earlier)
+  claim if later.bookings.row(id)?.revision == earlier.bookings.row(id)?.revision {
+    later.bookings.row(id)?.service == earlier.bookings.row(id)?.service
+  }
 }
 
 pub const database = saved_state.Database<State>.new()
