@@ -25,6 +25,14 @@ pub fn Access.from_env() -> Access {
 
 // Identifies a client by its first line, which is `OFFICE token` or `CREW token`.
 pub fn Access.sign_in(self, socket: net.Conn, line: Str) -> Caller {
+  // A client is the office only by one of its tokens, and a crew only by its own.
+  claim if succeeds {
+    last auth_throttle.verify_token_text(_, _, tokens) returned :valid(owner) and match result {
+      :office => identical(tokens, @office)
+      :crew(name) => identical(tokens, @crews) and name == owner
+    }
+  }
+
   match line.words().list() {
     ["OFFICE", token] => {
       _ = owner_of(socket, token, @office)

@@ -22,6 +22,10 @@ import ./timer
 claim never uses saved_state.Database.change except [state.save]
 claim never uses saved_state.Database.write
 
+// Nothing is edited but by a command, and talk.stet says who may give which.
+claim never uses state.save except [state.change, state.refresh]
+claim never uses state.change except [talk.run_office_command, talk.run_crew_command]
+
 data Options is cli.Cli {
   listen: net.Address,     // where the office and the crews connect
   distances: cli.File,     // a CSV table of the meters between sections

@@ -98,6 +98,10 @@ fn save<E: Copy + Owned>(
 
 // Adds a service, or replaces the one that has this id.
 pub fn State.publish(edit self, site: Site, id: Name, service: Service, now: Moment) {
+  claim if succeeds {
+    @bookings.row(id)?.service == service and @bookings.differs_only_at(old @bookings, id)
+  }
+
   if service.sections().any(name => site.find(name) is none) { fail Rejection.section }
   if service.end <= service.start { fail Rejection.times }
 
@@ -109,6 +113,10 @@ pub fn State.publish(edit self, site: Site, id: Name, service: Service, now: Mom
 }
 
 pub fn State.end_service(edit self, id: Name) {
+  claim if succeeds {
+    @bookings.row(id) is none and @bookings.differs_only_at(old @bookings, id)
+  }
+
   if not @bookings.has(id) { fail Rejection.missing }
   @remove_booking(id)
 }
@@ -122,15 +130,22 @@ fn State.remove_booking(edit self, id: Name) {
 
 // Records where a crew is, and which machines it has. A pause goes with it, until it's released.
 pub fn State.place_crew(edit self, site: Site, name: Name, section: Name, machines: Machines) {
+  claim if succeeds {
+    @crews.row(name) is some(crew)
+      and crew.section == section
+      and crew.machines == machines
+      and crew.is_paused() == ((old @crews).row(name)?.is_paused() == true)
+  }
+
   if site.find(section) is none { fail Rejection.section }
   if @crews.size() >= max_crews and not @crews.has(name) { fail Rejection.full }
   @crews.put(name, Crew { section, machines, order: @crews.get(name)?.order else :work })
 }
 
 pub fn State.confirm_pause(edit self, name: Name) {
-  edit crew = @crews.get_to_edit(name) else fail Rejection.missing
+  crew = @crews.get(name) else fail Rejection.missing
   :pause(suggestions, _) = crew.order else fail Rejection.working
-  crew.order = :pause(suggestions, true)
+  @crews.put(name, Crew { ..crew, order: :pause(suggestions, true) })
 }
 
 pub fn State.remove_crew(edit self, name: Name) {

@@ -20,6 +20,12 @@ pub const options: listener.Options = listener.Options {
 }
 
 pub fn handle_connection(edit connection: listener.Connection, site: Site, access: Access) {
+  // A command runs only as the caller who signed in on this connection.
+  claim before run_office_command(_, _) { Access.sign_in returned :office }
+  claim before run_crew_command(_, name, _) {
+    last Access.sign_in returned :crew(caller) and caller == name
+  }
+
   connection.mark_idle()  // A shutdown doesn't wait for a connection that is between requests.
   line = connection.read_line(max_line_size).utf8_lossy()
   caller = access.sign_in(connection.socket, line) catch reason {
@@ -111,10 +117,18 @@ fn run_office_command(site: Site, line: Str) -> Text {
 fn listing(lines: [Text]) -> Text { "OK {lines.size}\n{lines.join("")}" }
 
 fn run_crew_command(site: Site, name: Name, command: CrewCommand) -> Text {
-  change(site, (state, _) => match command {
-    :at(section, machines) => state.place_crew(site, name, section, machines)
-    :stopped => state.confirm_pause(name)
-    :leave => state.remove_crew(name)
+  change(site, (state, _) => {
+    // A crew speaks only for itself.
+    claim identical(state.bookings, (old state).bookings)
+    claim every other: Name {
+      other == name or state.crews.row(other) == (old state).crews.row(other)
+    }
+
+    match command {
+      :at(section, machines) => state.place_crew(site, name, section, machines)
+      :stopped => state.confirm_pause(name)
+      :leave => state.remove_crew(name)
+    }
   })
 
   "OK\n"
