@@ -135,6 +135,15 @@ test "publishing a service again replaces it" {
   })
 }
 
+test "a time with an offset is the same moment, and is sent back in UTC" {
+  with_server(() => {
+    times = "2030-05-01T12:00:00+02:00 2030-05-01T05:30:00-05:30"
+    expect send("office", "PUBLISH lee rose/12 {times} 50") == "OK\n"
+    expect send("office", "SERVICES")
+      == "OK 1\nSERVICE lee rose/12 {at("10:00")} {at("11:00")} 50\n"
+  })
+}
+
 test "a service that's rejected is told why, and isn't saved" {
   with_server(() => {
     times = "{at("10:00")} {at("11:00")}"
@@ -311,6 +320,16 @@ test "a crew that loses its connection still counts, until it signs off" {
   })
 }
 
+test "each of a crew's connections is sent the same news" {
+  with_server(() => {
+    _ = subscribe("ann", "elm 95")
+    expect send("radio", "CREW token-for-testing-ann") == "OK\nWORK elm\n"
+    announcement = publish("lee", "rose/12", "09:00", "10:00")
+    expect send("radio", "AT lily 95") == "OK\n{announcement}PAUSE lily TRY oak gate elm\n"
+    expect receive("ann") == "{announcement}PAUSE lily TRY oak gate elm\n"
+  })
+}
+
 test "a service that the clock jumps over is cleared" {
   with_server(() => {
     _ = publish("lee", "rose/12", "10:00", "11:00")
@@ -448,6 +467,32 @@ test "a pause outlasts a power failure, and ends if its service ended in the mea
     set_clock("10:00")
     start([])
     expect sign_in("ann") == "OK\nWORK lily\n"
+  })
+}
+
+// Stops the server, starts it with more flags, and returns what ann is told when she signs in
+// again.
+fn ann_after_restart(flags: [Text]) -> Text {
+  send_sigterm()
+  close("ann")
+  start(settings.map(word => copy word) + copy flags)
+  sign_in("ann")
+}
+
+test "a restart with a longer lead, a keener ear or a new table decides the orders again" {
+  with_server(() => {
+    // From 1000 m, ann makes 30 dB.
+    details = "lee rose/12 {at("09:30")} {at("10:00")} 29"
+    expect send("office", "PUBLISH {details}") == "OK\n"
+    expect subscribe("ann", "gate 90") == "WORK gate\n"
+
+    announced = "OK\nSERVICE {details}\n"
+    expect ann_after_restart(["--audible", "30"]) == "{announced}WORK gate\n"
+    expect ann_after_restart(["--audible", "30", "--lead", "30m"])
+      == "{announced}PAUSE gate TRY elm\n"
+
+    write_file("site.csv", ",rose,gate\nrose,10,1000\ngate,2000,10\n")
+    expect ann_after_restart(["--audible", "30", "--lead", "30m"]) == "OK\nWORK gate\n"
   })
 }
 

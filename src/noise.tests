@@ -14,6 +14,12 @@ test "from 20 dB up, a level's energy is within half a percent of the true one" 
   }
 }
 
+test "below 20 dB, a level's energy is within one unit of the true one" {
+  for level in 0..20 {
+    expect (F64(energy_of(level)) - 10.0.pow(F64(level) / 10.0)).abs() < 1.0
+  }
+}
+
 test "ten times the distance takes off 20 dB, and less than a meter counts as one" {
   expect heard(energy_of(90), 0, 1) == energy_of(90)
   expect heard(energy_of(90), 1, 1) == energy_of(90)
