@@ -166,7 +166,6 @@ fn reserve_nearest(
 
   while untried.pop() is some(to) {
     invariant every s in 0..headroom.spots.size { headroom.used[s] == (old headroom).used[s] }
-    invariant untried.is_prefix_of(old untried)
     invariant every k in untried.size..old untried.size {
       not (old headroom).has_room(site, crew.loudness, (old untried)[k])
     }

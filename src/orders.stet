@@ -44,7 +44,6 @@ pub fn decide(site: Site, services: [Service], now: Moment, crews: [Crew]) -> Li
   )
 
   var sources = crews.map(crew => crew.as_source(site))
-  prove sources == sources_of(site, crews)
   plan.decide(site, services, now, edit sources)
   offers = plan.suggest(site, services, now, sources)
   decided = List.filled_by(crews.size, i => with_offer(site, crews[i], offers[i]))

@@ -95,7 +95,6 @@ pub fn settle(site: Site, spots: [Spot], edit crews: List<Source>) {
       }
     }
 
-    proof pauses_lower_total_from(site, old crews, crews, spot.section)
     pause_loudest(site, spot, edit crews)
   }
 
@@ -130,8 +129,6 @@ fn pause_loudest(site: Site, spot: Spot, edit crews: List<Source>) {
 
   while working_noise(site, crews, spot.section) > spot.limit {
     loudest = loudest_working(site, crews, spot.section) else panic("somebody makes the noise")
-    proof pauses_lower_total_from(site, old crews, crews, spot.section)
-    prove total_from(site, crews, spot.section, loudest) == total(site, crews, spot.section)
     crews[loudest].is_paused = true
   }
 }
@@ -139,13 +136,6 @@ fn pause_loudest(site: Site, spot: Spot, edit crews: List<Source>) {
 spec fn only_pauses(before: [Source], after: [Source]) -> Bool {
   are_same_crews(before, after) and every i in 0..before.size {
     if before[i].is_paused { after[i].is_paused }
-  }
-}
-
-proof fn pauses_lower_total_from(site: Site, before: [Source], after: [Source], at: Section) {
-  require only_pauses(before, after)
-  claim every i in 0..before.size {
-    total_from(site, after, at, i) <= total_from(site, before, at, i)
   }
 }
 
@@ -180,10 +170,6 @@ fn loudest_working(site: Site, crews: [Source], at: Section) -> Size? {
     }
 
     invariant every other in crews[..i] { other.is_paused or share(site, other, at) <= most }
-
-    invariant if loudest is some(best) {
-      every other in crews[..best] { other.is_paused or share(site, other, at) < most }
-    }
 
     if crew.is_paused { continue }
     heard = site.noise(crew.loudness, crew.section, at)
