@@ -5,6 +5,7 @@
 - **Does a crew that loses its connection still count?** We say yes, since its mower doesn't stop when its phone does. It counts until it signs off or the office removes it.
 - **Which services must a suggested move respect?** We take those that are current, and those that will become current before the last of them ends. With every future booking, there would be nowhere left to suggest.
 - **Who counts as loudest when several sections are kept quiet?** For a pause, it's whoever adds most at the section that's over its limit. For a release, the quietest is whoever adds least at the section where they add most, even if that section has room to spare. So a crew can be left waiting while one that's louder at the crowded section is released.
+- **Should a crew that was removed while it had no connection be sent `GONE` when it signs in?** Today it gets `OK` and no order, as a new crew does, since the broker doesn't remember it. It isn't counted until it sends `AT`.
 
 ## Rules that must always hold
 1. During a service, the crews left working are never, together, louder than its limit at the grave or anywhere on its route.
@@ -26,4 +27,5 @@
 - Orders follow the machine's clock to within about a second. A service that has ended is removed, and doesn't come back if the clock is set back.
 - If a service begins or ends and the new orders can't be saved within ten seconds, the broker exits with 1, so that crews don't take its silence for permission.
 - The broker exits with 2 at startup if the distance table lacks a section that a crew or an unfinished service uses. Start it with the old table, and move or remove them first.
+- If a crew is removed just after its `AT`, the order that follows the `OK` is `GONE`.
 - A crew may have several connections, and each is sent the same news. A slow one skips to the latest.
