@@ -49,6 +49,11 @@ pub fn Feed.is_behind(self, state: State) -> Bool {
     }
   }
 
+  // Otherwise the connection would never rest.
+  claim every site: Site {
+    if @has_told(site, state) { not result }
+  }
+
   state.revision != @revision or state.crews.get(@name) != @crew
 }
 

@@ -78,7 +78,13 @@ pub fn change(site: Site, apply: pure fn(edit State, Moment) fails Rejection use
 }
 
 // Decides the orders again, when only the time or the settings have changed.
-pub fn refresh(site: Site) { save(site, (_, tx) => tx.allow_when_full()) }
+pub fn refresh(site: Site) {
+  save(site, (state, tx) => {
+    claim identical(state, old state)
+
+    tx.allow_when_full()
+  })
+}
 
 // Every change goes through here, so it's saved together with the orders that follow from it. A
 // claim in main.stet rules out any other way to save.
