@@ -262,9 +262,10 @@ fn State.advance_services(edit self, site: Site, now: Moment) {
 
   rows = @bookings.all().to_list()
   for done, (id, booking) in rows {
-    // The rows that are done are as of now.
-    invariant every (earlier, _) in rows[..done] {
-      if @bookings.row(earlier) is some(kept) { kept.is_as_of(site, now) }
+    // The rows that are done are as of now, and the rest haven't been touched.
+    invariant every i in 0..rows.size {
+      row = @bookings.row(rows[i].0)
+      if i < done { row?.is_as_of(site, now) != false } else { row == rows[i].1 }
     }
 
     if booking.service.end <= now {
