@@ -437,6 +437,15 @@ test "the office can remove a crew that went home without signing off" {
   })
 }
 
+test "a crew that was removed while it had no connection is told so when it signs in" {
+  with_server(() => {
+    expect subscribe("ann", "lily 95") == "WORK lily\n"
+    close("ann")
+    expect send("office", "REMOVE ann") == "OK\n"
+    expect sign_in("ann") == "OK\nGONE\n"
+  })
+}
+
 test "a crew that's removed just as it moves is told where it stands" {
   with_server(() => {
     _ = subscribe("ann", "lily 90")
