@@ -32,9 +32,10 @@ spec fn Feed.has_told(self, site: Site, state: State) -> Bool {
     }
 }
 
-// A new connection knows of no service, and takes it that the crew isn't counted.
+// Nothing is assumed about what a crew was told before this connection. So by `update`'s claims,
+// the first update tells it everything, and ends with its order.
 pub fn Feed.new(name: Name) -> Feed {
-  claim result.name == name and result.announced.is_empty() and result.notice == :gone
+  claim result.name == name and result.announced.is_empty() and result.notice is none
 
   Feed { name }
 }

@@ -53,6 +53,10 @@ type Phone { feed: Feed, announced: Map<Text, Text> = Map(), order: Text = "GONE
 
 fn Phone.new(index: Int) -> Phone { Phone { feed: Feed(name_of(index)) } }
 
+// A crew learns its services afresh on a new connection, but follows its last order until it's
+// given another.
+fn Phone.reconnected(self, index: Int) -> Phone { Phone { ..Phone(index), order: @order } }
+
 fn Phone.listen(edit self, site: Site, state: State) {
   lines = @feed.update(site, state)
   for line in lines.lines() {
@@ -285,8 +289,9 @@ test "through a random day, what the crews are told keeps every rule" {
 
       model.check(before)
 
-      // A second connection misses some changes, or starts afresh, and still ends up the same.
-      if Sim.below(20) == 0 { slow_phone = Phone(0) }
+      // A second connection misses some changes, or drops and comes back, and still ends up the
+      // same.
+      if Sim.below(20) == 0 { slow_phone = slow_phone.reconnected(0) }
       if Sim.below(20) == 0 { slow_phone.feed.repeat_order() }
       if Sim.below(4) == 0 {
         slow_phone.listen(site, state)
