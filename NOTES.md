@@ -5,7 +5,6 @@
 - **Does a crew that loses its connection still count?** We say yes, since its mower doesn't stop when its phone does. It counts until it signs off or the office removes it.
 - **Which services must a suggested move respect?** We take those that are current, and those that will become current before the last of them ends. With every future booking, there would be nowhere left to suggest.
 - **Who counts as loudest when several sections are kept quiet?** For a pause, it's whoever adds most at the section that's over its limit. For a release, the quietest is whoever adds least at the section where they add most, even if that section has room to spare. So a crew can be left waiting while one that's louder at the crowded section is released.
-- **Should a crew that was removed while it had no connection be sent `GONE` when it signs in?** Today it gets `OK` and no order, as a new crew does, since the broker doesn't remember it. It isn't counted until it sends `AT`.
 
 ## Rules that must always hold
 1. During a service, the crews left working are never, together, louder than its limit at the grave or anywhere on its route.

@@ -12,7 +12,7 @@ pub type Feed {
   crew: Crew? = none,                      // the crew's row at the last update
   revision: Revision = 0,                  // the services' revision at the last update
   announced: Map<Name, Revision> = Map(),  // the services that the crew knows of
-  notice: Notice? = :gone,                 // the last order sent, or none to send it again
+  notice: Notice? = none,                  // the last order sent, or none if one is due
 }
 
 // A service's booking, if the crew is counted and would be heard there.
@@ -55,7 +55,7 @@ pub fn Feed.is_behind(self, state: State) -> Bool {
     if @has_told(site, state) { not result }
   }
 
-  state.revision != @revision or state.crews.get(@name) != @crew
+  @notice is none or state.revision != @revision or state.crews.get(@name) != @crew
 }
 
 // Returns the lines that bring the crew up to date.

@@ -61,7 +61,7 @@ fn sign_in(crew: Str) -> Text { send(crew, "CREW token-for-testing-{crew}") }
 
 // Signs a crew in, and says where it is. Returns what follows the OK.
 fn subscribe(crew: Str, place: Str) -> Text {
-  expect sign_in(crew) == "OK\n"
+  expect sign_in(crew) == "OK\nGONE\n"
   send(crew, "AT {place}").strip_prefix("OK\n") else panic("the crew was rejected")
 }
 
@@ -92,7 +92,7 @@ test "a client that doesn't begin with a token of its own kind is disconnected" 
 
 test "a crew can't publish a service, and the office can't speak for a crew" {
   with_server(() => {
-    expect sign_in("ann") == "OK\n"
+    expect sign_in("ann") == "OK\nGONE\n"
     expect send("ann", "PUBLISH lee rose/12 {at("10:00")} {at("11:00")} 50") == "ERR command\n"
     expect send("office", "AT rose 90") == "ERR command\n"
     expect stored_rows("bookings").is_empty() and stored_rows("crews").is_empty()
@@ -112,7 +112,7 @@ test "the server doesn't start with a shared token, or a crew's name that can't 
 
 test "a crew subscribes, moves and signs off" {
   with_server(() => {
-    expect sign_in("ann") == "OK\n"
+    expect sign_in("ann") == "OK\nGONE\n"
     expect send("ann", "AT moon 90") == "ERR section\n"
     for line in ["AT", "AT rose loud", "AT rose 141", "AT rose{" 90".repeat(17)}", "LEAVE now"] {
       expect send("ann", line) == "ERR syntax\n"
@@ -353,7 +353,7 @@ test "of crews that arrive at once where there's room for one, only one is left 
   with_server(() => {
     _ = publish("lee", "rose/12", "09:00", "10:00")
     crews = ["ann", "bo", "cy"]
-    for crew in crews { expect sign_in(crew) == "OK\n" }
+    for crew in crews { expect sign_in(crew) == "OK\nGONE\n" }
 
     replies = simulate(only: [], () => tasks.map(crews, crew => send(crew, "AT lily 89")))
     told = List.filled_by(3, i => replies[i] + receive(crews[i]))

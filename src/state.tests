@@ -49,7 +49,7 @@ fn clock(minutes: Int) -> Text {
 }
 
 // One connection of a crew, and what it has been told.
-type Phone { feed: Feed, announced: Map<Text, Text> = Map(), order: Text = "GONE" }
+type Phone { feed: Feed, announced: Map<Text, Text> = Map(), order: Text = "" }
 
 fn Phone.new(index: Int) -> Phone { Phone { feed: Feed(name_of(index)) } }
 
@@ -289,8 +289,7 @@ test "through a random day, what the crews are told keeps every rule" {
 
       model.check(before)
 
-      // A second connection misses some changes, or drops and comes back, and still ends up the
-      // same.
+      // A second connection misses some changes, or reconnects, and still ends up the same.
       if Sim.below(20) == 0 { slow_phone = slow_phone.reconnected(0) }
       if Sim.below(20) == 0 { slow_phone.feed.repeat_order() }
       if Sim.below(4) == 0 {
@@ -306,7 +305,7 @@ test "through a random day, what the crews are told keeps every rule" {
 test "a crew that's removed before its order is repeated is told that it's gone" {
   site = path()
   var state = State {}, feed = Feed("ann")
-  expect feed.update(site, state) == ""
+  expect feed.update(site, state) == "GONE\n"
   state.place_crew(site, "ann", "0", [90])
   expect feed.update(site, state) == "WORK 0\n"
 

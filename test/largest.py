@@ -80,6 +80,7 @@ def fill(office):
 
     for number in range(CREWS):
         crew = Client("CREW", number)
+        assert crew.read() == "GONE"
         assert crew.ask(f"AT {long_name(number % 200)}" + " 120" * 16) == "OK"
         assert len(crew.read_until("WORK")) == SERVICES + 1
 
