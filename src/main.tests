@@ -307,6 +307,20 @@ test "where two services meet, the lower limit holds" {
   })
 }
 
+test "a newcomer that has to pause doesn't cost a working crew its place" {
+  with_server(() => {
+    // At the gate, there's room for ann's 49 dB or for bo's 46 dB.
+    _ = publish("lee", "rose/12", "09:00", "10:00", ["gate"])
+    expect subscribe("ann", "oak 89").ends_with("WORK oak\n")
+    _ = subscribe("bo", "rose 86")
+    expect send("bo", "AT oak 86") == "OK\nPAUSE oak TRY lily elm\n"
+
+    // cy would add 45 dB at the gate, but is far too loud for the grave, and never starts.
+    expect subscribe("cy", "rose 105").ends_with("PAUSE rose TRY elm\n")
+    expect receive("ann") == "" and receive("bo") == ""
+  })
+}
+
 test "a crew that loses its connection still counts, until it signs off" {
   with_server(() => {
     announcement = publish("lee", "rose/12", "09:00", "10:00")
