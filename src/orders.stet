@@ -43,6 +43,14 @@ pub fn decide(site: Site, services: [Service], now: Moment, crews: [Crew]) -> Li
     sources_of(site, result),
   )
 
+  claim plan.displaces_nobody(
+    site,
+    services,
+    now,
+    sources_of(site, crews),
+    sources_of(site, result),
+  )
+
   var sources = crews.map(crew => crew.as_source(site))
   plan.decide(site, services, now, edit sources)
   offers = plan.suggest(site, services, now, sources)

@@ -60,11 +60,34 @@ pub spec fn pauses_loudest_first(
   }
 }
 
+// A working crew is asked to pause only if it would take a current service over its limit even with
+// nobody released. So it never loses its place to a crew that was waiting.
+pub spec fn displaces_nobody(
+  site: Site,
+  services: [Service],
+  now: Moment,
+  before: [Source],
+  after: [Source],
+) -> Bool {
+  kept = quiet.without_releases(before, after)
+  after.size == before.size and every i in 0..after.size {
+    if after[i].is_paused and not before[i].is_paused {
+      any service in services {
+        service.start - site.lead <= now < service.end and any at: Section {
+          is_visited(site, service, at)
+            and total(site, kept, at) + share(site, after[i], at) > energy_of(service.limit)
+        }
+      }
+    }
+  }
+}
+
 pub fn decide(site: Site, services: [Service], now: Moment, edit crews: List<Source>) {
   claim quiet.are_same_crews(old crews, crews)
   claim keeps_quiet(site, services, now, crews)
   claim idles_nobody(site, services, now, crews)
   claim pauses_loudest_first(site, services, now, old crews, crews)
+  claim displaces_nobody(site, services, now, old crews, crews)
 
   current = services.filter(service => service.is_current(site.lead, now))
   quiet.settle(site, spots_of(site, current), edit crews)

@@ -55,6 +55,12 @@ pub spec fn total_from(site: Site, crews: [Source], at: Section, i: Int) -> Int 
   })
 }
 
+// The crews as they'd be after a decision, if it had made its pauses and released nobody.
+pub spec fn without_releases(before: [Source], after: [Source]) -> [Source] {
+  range_list(0, min(before.size, after.size))
+    .map(i => Source { ..after[i], is_paused: before[i].is_paused or after[i].is_paused })
+}
+
 // ## Pausing and releasing
 
 // Pauses crews until every spot is within its limit, and releases each one that no spot needs.
@@ -68,6 +74,15 @@ pub fn settle(site: Site, spots: [Spot], edit crews: List<Source>) {
   }
 
   // A crew that's at work isn't stopped to make room for one that's paused.
+  claim every i in 0..crews.size {
+    if crews[i].is_paused and not (old crews)[i].is_paused {
+      any spot in spots {
+        is_needed(site, spot, without_releases(old crews, crews), crews[i])
+      }
+    }
+  }
+
+  // Nobody is stopped while every spot is within its limit.
   claim if is_quiet(site, spots, old crews) {
     every i in 0..crews.size {
       if crews[i].is_paused { (old crews)[i].is_paused }

@@ -145,11 +145,12 @@ fn Model.peak_of(self, team: Team) -> Int {
   @current().flat_map(funeral => funeral.sections.map(at => team.noise_at(at))).max() else 0
 }
 
-// The day as it would be if no team that's louder than this one had been released since `before`.
-fn Model.without_louder_releases(self, before: Model, team: Team) -> Model {
+// The day as it would be if nobody had been released ahead of this team since `before`. A team that
+// was working comes before all that were paused, and of those the quieter comes first.
+fn Model.without_releases_ahead_of(self, team: Team, before: Model) -> Model {
   var changed = copy self
   for index, other in before.teams {
-    if other.is_paused and @peak_of(other) > @peak_of(team) {
+    if other.is_paused and (not team.is_paused or @peak_of(other) > @peak_of(team)) {
       changed.teams[index].is_paused = true
     }
   }
@@ -165,7 +166,7 @@ fn Model.check(self, before: Model) {
     if not team.is_paused { continue }
     expect not @with_team_working(index, team.section).is_quiet()
     expect before.teams[index].is_paused or before.has_to_reach(team)
-    fairest = @without_louder_releases(before, team)
+    fairest = @without_releases_ahead_of(before.teams[index], before)
     expect not fairest.with_team_working(index, team.section).is_quiet()
   }
 
