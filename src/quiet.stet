@@ -96,6 +96,7 @@ pub fn settle(site: Site, spots: [Spot], edit crews: List<Source>) {
     }
   }
 
+  was_paused = crews.map(crew => crew.is_paused)
   for at, spot in spots {
     // A pause only takes noise away, so the spots that are done stay quiet.
     invariant are_same_crews(old crews, crews) and is_quiet(site, spots[..at], crews)
@@ -113,7 +114,13 @@ pub fn settle(site: Site, spots: [Spot], edit crews: List<Source>) {
     pause_loudest(site, spot, edit crews)
   }
 
-  release_unneeded(site, spots, edit crews)
+  // A pause for one spot may have made room at another. That goes first to the crews that were
+  // working, which then never hear of their pause.
+  order = quietest_first(site, spots, crews)
+  release_unneeded(site, spots, order.filter(i => not was_paused[i]), edit crews)
+  spec kept = crews
+  release_unneeded(site, spots, order.filter(i => was_paused[i]), edit crews)
+  prove without_releases(old crews, crews) == kept
 }
 
 pub fn working_noise(site: Site, crews: [Source], at: Section) -> Int {
@@ -194,22 +201,22 @@ fn loudest_working(site: Site, crews: [Source], at: Section) -> Size? {
   loudest
 }
 
-// The quietest crews are released first, so it's the loudest that go on waiting.
-fn release_unneeded(site: Site, spots: [Spot], edit crews: List<Source>) {
-  proved require is_quiet(site, spots, crews)
+// Goes through the crews at these positions in turn, and releases each one that there's room for.
+fn release_unneeded(site: Site, spots: [Spot], order: [Size], edit crews: List<Source>) {
+  proved require is_quiet(site, spots, crews) and every i in order { i < crews.size }
   claim are_same_crews(old crews, crews)
   claim is_quiet(site, spots, crews)
   claim every i in 0..crews.size {
-    if crews[i].is_paused { (old crews)[i].is_paused }
+    crews[i] == (old crews)[i] or (order.has(i) and not crews[i].is_paused)
   }
 
-  claim every crew in crews {
-    if crew.is_paused {
-      any spot in spots { is_needed(site, spot, crews, crew) }
+  claim every at: Section { total(site, crews, at) >= total(site, old crews, at) }
+  claim every i in order {
+    if crews[i].is_paused {
+      any spot in spots { is_needed(site, spot, crews, crews[i]) }
     }
   }
 
-  order = quietest_first(site, spots, crews)
   var headroom = Headroom(site, spots, crews)
   for done, next in order {
     invariant every s in 0..spots.size { headroom.used[s] == total(site, crews, spots[s].section) }
