@@ -307,6 +307,19 @@ test "where two services meet, the lower limit holds" {
   })
 }
 
+test "of two equally loud crews, the same one waits whether they're being paused or released" {
+  with_server(() => {
+    for crew in ["ann", "bo"] { _ = subscribe(crew, "lily 88") }
+    _ = publish("lee", "rose/12", "09:00", "10:00")
+    orders = "OK 2\nCREW ann asked lily 88\nCREW bo working lily 88\n"
+    expect send("office", "CREWS") == orders
+
+    expect send("office", "PUBLISH kim rose/1 {at("09:00")} {at("10:00")} 40") == "OK\n"
+    expect send("office", "END kim") == "OK\n"
+    expect send("office", "CREWS") == orders
+  })
+}
+
 test "a newcomer that has to pause doesn't cost a working crew its place" {
   with_server(() => {
     // At the gate, there's room for ann's 49 dB or for bo's 46 dB.
