@@ -61,3 +61,13 @@ test "the quieter of two paused crews is the one that adds less at the spot wher
   expect paused_by([in_a], [paused(0, 70), paused(1, 240)]) == [70]
   expect paused_by([in_a, lax_b], [paused(0, 70), paused(1, 240)]) == [240]
 }
+
+// Who is paused first is proved, so this holds releases to the reverse of that order. The shares
+// are few, so that many are tied.
+test "at one spot, the same crews wait whether they all began at work or all paused" {
+  crews = List.filled_by(4, _ => working(each(0, 1), each(30, 60, 120, 240)))
+  var from_work = copy crews, from_pause = crews.map(crew => paused(crew.section, crew.loudness))
+  settle(two_sections(), [in_a], edit from_work)
+  settle(two_sections(), [in_a], edit from_pause)
+  expect from_pause == from_work
+}

@@ -146,13 +146,15 @@ fn Model.peak_of(self, team: Team) -> Int {
 }
 
 // The day as it would be if nobody had been released ahead of this team since `before`. A team that
-// was working comes before all that were paused, and of those the quieter comes first.
-fn Model.without_releases_ahead_of(self, team: Team, before: Model) -> Model {
+// was working comes before all that were paused, and of those the quieter comes first. In a tie,
+// the first name counts as louder.
+fn Model.without_releases_ahead_of(self, index: Int, before: Model) -> Model {
+  team = before.teams[index]
   var changed = copy self
-  for index, other in before.teams {
-    if other.is_paused and (not team.is_paused or @peak_of(other) > @peak_of(team)) {
-      changed.teams[index].is_paused = true
-    }
+  for i, other in before.teams {
+    is_louder =
+      @peak_of(other) > @peak_of(team) or (@peak_of(other) == @peak_of(team) and i < index)
+    if other.is_paused and (not team.is_paused or is_louder) { changed.teams[i].is_paused = true }
   }
 
   changed
@@ -166,7 +168,7 @@ fn Model.check(self, before: Model) {
     if not team.is_paused { continue }
     expect not @with_team_working(index, team.section).is_quiet()
     expect before.teams[index].is_paused or before.has_to_reach(team)
-    fairest = @without_releases_ahead_of(before.teams[index], before)
+    fairest = @without_releases_ahead_of(index, before)
     expect not fairest.with_team_working(index, team.section).is_quiet()
   }
 
