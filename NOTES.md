@@ -16,7 +16,7 @@
 7. Only the records office can change a service, and a crew can speak only for itself.
 
 ## Other rules
-- Of crews that are equally loud, the one whose name sorts first is paused. Crews also take turns at suggestions in the order of their names.
+- Of crews that are equally loud, the one whose name sorts first is paused first and released last. Crews also take turns at suggestions in the order of their names.
 - When there's room for only some of the paused crews, the quietest are released. A paused crew never displaces one that's working within the limits, even a louder one.
 - A pause goes with a crew when it moves, and so does its `STOPPED`, until it's released.
 - Each suggestion reserves its noise as though it were taken, so a crew may be offered fewer sections than would suit it alone. Suggestions change as crews and services do, and a new `PAUSE` line replaces the old ones.

@@ -234,7 +234,8 @@ fn release_unneeded(site: Site, spots: [Spot], order: [Size], edit crews: List<S
   }
 }
 
-// Returns the crews' positions, ordered by the most that each would add at any one spot.
+// Returns the crews' positions, ordered by the most that each would add at any one spot. In a tie,
+// the one that's listed first counts as louder, as it does for a pause.
 fn quietest_first(site: Site, spots: [Spot], crews: [Source]) -> List<Size> {
   claim every i in result { i < crews.size }
   claim every i in 0..crews.size { result.has(i) }
@@ -243,7 +244,7 @@ fn quietest_first(site: Site, spots: [Spot], crews: [Source]) -> List<Size> {
     spots.map(spot => site.noise(crew.loudness, crew.section, spot.section)).max() else 0
   })
 
-  List.filled_by(crews.size, i => Size(i)).sorted_by(i => peaks[i])
+  List.filled_by(crews.size, i => Size(i)).sorted_by(i => (peaks[i], -i))
 }
 
 // ## Headroom
