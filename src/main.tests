@@ -538,10 +538,26 @@ test "whatever fails, a service and its pause are saved together, and a confirme
     close("ann")
     details = "lee rose/12 {at("09:00")} {at("18:00")} 50"
     reply = simulate(() => send("office", "PUBLISH {details}"))
+    if reply != "OK\n" { wait(5s) }  // The save may still be under way.
 
     told = sign_in("ann")
     was_saved = told == "OK\nSERVICE {details}\nPAUSE lily TRY oak gate elm\n"
     expect was_saved or (told == "OK\nWORK lily\n" and reply != "OK\n")
+  })
+}
+
+test "a crew that signs in during a save is told its old order, and then the new one" {
+  with_server(() => {
+    _ = subscribe("ann", "lily 95")
+    close("ann")
+    details = "lee rose/12 {at("09:00")} {at("18:00")} 50"
+    set_disk_fault(:slow(2s))
+    expect send("office", "PUBLISH {details}") == ""
+    close("office")
+
+    expect sign_in("ann") == "OK\nWORK lily\n"
+    wait(5s)
+    expect receive("ann") == "SERVICE {details}\nPAUSE lily TRY oak gate elm\n"
   })
 }
 
