@@ -102,7 +102,10 @@ pub fn settle(site: Site, spots: [Spot], edit crews: List<Source>) {
     invariant are_same_crews(old crews, crews) and is_quiet(site, spots[..at], crews)
     invariant if is_quiet(site, spots, old crews) { crews == old crews }
 
+    // Nobody is released here, so what's too loud now was too loud with the original crews.
     invariant only_pauses(old crews, crews)
+
+    // So each pause that has been made so far was needed with all of the louder crews paused.
     invariant every i in 0..crews.size {
       if crews[i].is_paused and not (old crews)[i].is_paused {
         any earlier in spots {
