@@ -1,14 +1,9 @@
 # Notes
 
 ## Open questions
-- **Is the noise along a route added into one total?** We add up the crews at each section that the mourners pass, and hold each section to the limit by itself. One total would make a long route stricter than a short one. The whole route and the grave are kept quiet for the whole service, since nobody tells the broker where the procession is.
-- **Does a crew that loses its connection still count?** We say yes, since its mower doesn't stop when its phone does. It counts until it signs off or the office removes it.
 - **Should a crew that can't be reached be taken to have paused?** Today a crew counts as silent from the moment that it's asked, even with no connection. Say two crews make 48 dB and 47 dB at a grave whose limit is 50, and the first was offline when the service was published. It's shown as `asked`, the second works on, and the mourners get 50.5 dB. The alternative is to count a crew until it says `STOPPED`, which would idle more of the others.
-- **Should noises that are too faint to hear alone be added up?** Today each crew's share counts as nothing below `--audible`. So five crews that each make 34 dB all work, unannounced, through a service whose limit is 40, though together they make 41 dB. A lower `--audible` counts them, and announces more services.
 - **Should `AT` with no levels be refused?** Today it means that the crew has no machines running. So a paused crew that types `AT oak` and forgets its levels gets `WORK`, and counts as silent until its next `AT`.
-- **Which services must a suggested move respect?** We take those that are current, and those that will become current before the last of them ends. With every future booking, there would be nowhere left to suggest. So a crew may be sent to a grave whose quiet begins just after the current services end, and be paused again there.
 - **Who counts as loudest when several sections are kept quiet?** For a pause, it's whoever adds most at the section that's over its limit. For a release, the quietest is whoever adds least at the section where they add most, even if that section has room to spare. So a crew that makes 45 dB at a crowded grave can be left waiting while one that makes 49 dB there works, because the first makes 65 dB at another service that allows 70. The alternative is to rank crews only at the sections that can't bear them all.
-- **Will hundreds of crews answer at the same moment?** We assume not. Every command that saves, even `STOPPED`, decides all the orders again, and crews have no limit on their pace or their connections. At the largest sizes, 500 `STOPPED`s at once held up the office's next `PUBLISH` for 40 s, though pauses that fell due still went out on time. With 50 crews there was no delay. A `STOPPED` could skip the decision, but the rules would then not be proved afresh at every save.
 
 ## Rules that must always hold
 1. During a service, the crews left working are never, together, louder than its limit at the grave or anywhere on its route.
@@ -20,10 +15,14 @@
 7. Only the records office can change a service, and a crew can speak only for itself.
 
 ## Other rules
+- Each section is held to the limit by itself, so a long route is no stricter than a short one. The grave and the whole route are kept quiet for the whole service.
+- A crew that loses its connection still counts, until it signs off or the office removes it.
+- A share below `--audible` counts as nothing, however many crews make one.
 - Of crews that are equally loud, the one whose name sorts first is paused first and released last. Crews also take turns at suggestions in the order of their names.
 - When there's room for only some of the paused crews, the quietest are released. A paused crew never displaces one that's working within the limits, even a louder one.
 - A pause goes with a crew when it moves, and so does its `STOPPED`, until it's released.
 - Each suggestion reserves its noise as though it were taken, so a crew may be offered fewer sections than would suit it alone. Suggestions change as crews and services do, and a new `PAUSE` line replaces the old ones.
+- Suggestions protect the current services, and those that become current before the last of them ends. So a crew may be sent to a grave whose quiet begins just after that, and be paused again there.
 - A section that holds a protected service's grave or route is never suggested, however high the limit.
 - A service is announced as soon as it's published, however far off it is.
 - A service whose end has already passed can't be published, so that a mistyped date doesn't end one that's under way.
@@ -32,3 +31,4 @@
 - The broker exits with 2 at startup if the distance table lacks a section that a crew or an unfinished service uses. Start it with the old table, and move or remove them first.
 - If a crew is removed just after its `AT`, the order that follows the `OK` is `GONE`.
 - A crew may have several connections, and each is sent the same news. A slow one skips to the latest.
+- Hundreds of crews aren't expected to answer at once. Changes wait their turn, the office's included, and crews have no limit on their pace or their connections.
