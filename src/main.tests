@@ -334,6 +334,20 @@ test "a newcomer that has to pause doesn't cost a working crew its place" {
   })
 }
 
+test "a paused crew that forgets its levels is refused, and stays paused" {
+  with_server(() => {
+    _ = publish("lee", "rose/12", "09:00", "10:00")
+    _ = subscribe("ann", "lily 95")
+    expect send("ann", "STOPPED") == "OK\n"
+    expect send("ann", "AT oak") == "ERR syntax\n"
+    expect send("ann", "AT nowhere") == "ERR syntax\n"
+    expect send("office", "CREWS") == "OK 1\nCREW ann stopped lily 95\n"
+
+    expect send("ann", "AT oak 0") == "OK\nCLEAR lee\nWORK oak\n"
+    expect send("office", "CREWS") == "OK 1\nCREW ann working oak 0\n"
+  })
+}
+
 test "a crew that loses its connection still counts, until it signs off" {
   with_server(() => {
     announcement = publish("lee", "rose/12", "09:00", "10:00")
