@@ -348,6 +348,31 @@ test "a paused crew that forgets its levels is refused, and stays paused" {
   })
 }
 
+test "whatever an AT lacks or gets wrong, it's refused and nothing changes" {
+  with_server(() => {
+    // Either of bo's levels would leave room for ann, if the other were lost.
+    _ = publish("lee", "rose/12", "09:00", "10:00")
+    _ = subscribe("bo", "lily 84 84")
+    _ = subscribe("ann", "lily 88")
+    crew = each("ann", "bo")
+    orders = "OK 2\nCREW ann asked lily 88\nCREW bo working lily 84 84\n"
+
+    var mistakes: List<(Text, Text)> = [("moon 84", "section")]
+    for section in ["", "lily", "elm", "moon", "l.y"] {
+      for levels in ["", "  ", "\t", "84 loud", "84 141", "-1", "84,84", "0 ".repeat(17)[..]] {
+        mistakes.push(("{section} {levels}", "syntax"))
+      }
+    }
+
+    for (arguments, reason) in mistakes {
+      expect send(crew, "AT {arguments}") == "ERR {reason}\n"
+      expect send("office", "CREWS") == orders
+    }
+
+    expect receive("ann") == "" and receive("bo") == ""
+  })
+}
+
 test "a crew that loses its connection still counts, until it signs off" {
   with_server(() => {
     announcement = publish("lee", "rose/12", "09:00", "10:00")

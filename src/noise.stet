@@ -12,6 +12,10 @@ pub type Energy = Int where 0 <= it <= max_machines * max_energy
 // How loud each of a crew's machines is from one meter away.
 pub type Machines = List<Decibels> where it.size <= max_machines
 
+// The machines that a crew reports. It has to give a level even to say that it's silent, though a
+// row that an earlier version saved may have none.
+pub type Levels = Machines where not it.is_empty()
+
 // A hundred times the energy of 0 dB to 9 dB.
 const first_decade = [100, 126, 158, 200, 251, 316, 398, 501, 631, 794]
 

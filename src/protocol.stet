@@ -4,7 +4,7 @@ import time
 import ./crews { Crew }
 import ./names { Name }
 import ./news { News, Notice }
-import ./noise { Decibels, Machines }
+import ./noise { Decibels, Levels, Machines }
 import ./rejection { Rejection }
 import ./services { Plot, Route, Service }
 
@@ -18,7 +18,7 @@ pub type OfficeCommand =
   | list_crews
 
 // A crew's commands name no crew. They're always about the one that signed in.
-pub type CrewCommand = at(section: Name, machines: Machines) | stopped | leave
+pub type CrewCommand = at(section: Name, machines: Levels) | stopped | leave
 
 pub fn parse_office_command(line: Str) -> OfficeCommand {
   words = line.words().list()

@@ -4,7 +4,7 @@ import server/saved_state
 import server/store
 import ./crews { Crew }
 import ./names { Name }
-import ./noise { Machines }
+import ./noise { Levels }
 import ./orders
 import ./plan
 import ./rejection { Rejection }
@@ -135,7 +135,8 @@ fn State.remove_booking(edit self, id: Name) {
 // ## Crews
 
 // Records where a crew is, and which machines it has. A pause goes with it, until it's released.
-pub fn State.place_crew(edit self, site: Site, name: Name, section: Name, machines: Machines) {
+pub fn State.place_crew(edit self, site: Site, name: Name, section: Name, machines: Levels) {
+  claim if fails { identical(self, old self) }
   claim if succeeds {
     @crews.row(name) is some(crew)
       and crew.section == section

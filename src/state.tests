@@ -245,8 +245,13 @@ fn move_any(edit state: State, edit model: Model, site: Site) {
   index = Sim.below(model.teams.size)
   section = Sim.below(section_count)
   machines = List.filled_by(Sim.below(3), _ => any_of(Machine.all))
-  levels: Machines = machines.map(machine => noise.Decibels(machine.level))
-  state.place_crew(site, name_of(index), name_of(section), levels)
+  if Levels.of(machines.map(machine => noise.Decibels(machine.level))) is some(levels) {
+    state.place_crew(site, name_of(index), name_of(section), levels)
+  } else {
+    // An earlier version could save a crew with no levels.
+    state.crews.put(name_of(index), Crew { section: name_of(section), machines: [] })
+  }
+
   model.teams[index].section = section
   model.teams[index].machines = machines
 }
