@@ -2,7 +2,6 @@
 
 ## Open questions
 - **Should a crew that can't be reached be taken to have paused?** Today a crew counts as silent from the moment that it's asked, even with no connection. Say two crews make 48 dB and 47 dB at a grave whose limit is 50, and the first was offline when the service was published. It's shown as `asked`, the second works on, and the mourners get 50.5 dB. The alternative is to count a crew until it says `STOPPED`, which would idle more of the others.
-- **Should `AT` with no levels be refused?** Today it means that the crew has no machines running. So a paused crew that types `AT oak` and forgets its levels gets `WORK`, and counts as silent until its next `AT`.
 - **Who counts as loudest when several sections are kept quiet?** For a pause, it's whoever adds most at the section that's over its limit. For a release, the quietest is whoever adds least at the section where they add most, even if that section has room to spare. So a crew that makes 45 dB at a crowded grave can be left waiting while one that makes 49 dB there works, because the first makes 65 dB at another service that allows 70. The alternative is to rank crews only at the sections that can't bear them all.
 
 ## Rules that must always hold
@@ -13,6 +12,7 @@
 5. The loudest crews are asked to pause first, and nobody is kept idle who could work within every limit.
 6. A dropped connection or a restart never loses a service or ends a pause.
 7. Only the records office can change a service, and a crew can speak only for itself.
+8. A refused `AT` never ends a pause or takes a crew out of the count.
 
 ## Other rules
 - Each section is held to the limit by itself, so a long route is no stricter than a short one. The grave and the whole route are kept quiet for the whole service.
@@ -29,6 +29,7 @@
 - Orders follow the machine's clock to within about a second. A service that has ended is removed, and doesn't come back if the clock is set back. So a clock that's wrongly set ahead loses the bookings that it passes, and the office has to publish them again.
 - If a service begins or ends and the new orders can't be saved within ten seconds, the broker exits with 1, so that crews don't take its silence for permission.
 - The broker exits with 2 at startup if the distance table lacks a section that a crew or an unfinished service uses. Start it with the old table, and move or remove them first.
+- `AT` with no levels gets `ERR syntax`, even if its section is unknown too. A crew that an earlier version saved with no levels counts as silent until its next `AT`.
 - If a crew is removed just after its `AT`, the order that follows the `OK` is `GONE`.
 - A crew may have several connections, and each is sent the same news. A slow one skips to the latest.
 - Hundreds of crews aren't expected to answer at once. Changes wait their turn, the office's included, and crews have no limit on their pace or their connections.

@@ -1,10 +1,14 @@
 // These tests run the real main on a simulated network, disk and clock.
 import tasks
 import time
+import server/rules
 import server/scenarios {
   checkpoint, close, kill, move_clock, power_loss, set_disk_fault, wait, send_sigterm, start,
   stored_rows, write_file, write_bytes,
 }
+import server/store
+import ./crews { Crew }
+import ./names { Name }
 
 with scenarios
 
@@ -114,13 +118,20 @@ test "a crew subscribes, moves and signs off" {
   with_server(() => {
     expect sign_in("ann") == "OK\nGONE\n"
     expect send("ann", "AT moon 90") == "ERR section\n"
-    for line in ["AT", "AT rose loud", "AT rose 141", "AT rose{" 90".repeat(17)}", "LEAVE now"] {
+    for line in [
+      "AT",
+      "AT rose",
+      "AT rose loud",
+      "AT rose 141",
+      "AT rose{" 90".repeat(17)}",
+      "LEAVE now",
+    ] {
       expect send("ann", line) == "ERR syntax\n"
     }
 
     expect send("ann", "LEAVE") == "ERR missing\n"
     expect send("ann", "AT rose 90 85") == "OK\nWORK rose\n"
-    expect send("ann", "AT oak") == "OK\nWORK oak\n"
+    expect send("ann", "AT oak 0") == "OK\nWORK oak\n"
     expect stored_rows("crews").size == 1
     expect send("ann", "LEAVE") == "OK\nGONE\n"
     expect stored_rows("crews").is_empty()
@@ -358,9 +369,12 @@ test "whatever an AT lacks or gets wrong, it's refused and nothing changes" {
     orders = "OK 2\nCREW ann asked lily 88\nCREW bo working lily 84 84\n"
 
     var mistakes: List<(Text, Text)> = [("moon 84", "section")]
+    too_many = "0 ".repeat(17)
     for section in ["", "lily", "elm", "moon", "l.y"] {
-      for levels in ["", "  ", "\t", "84 loud", "84 141", "-1", "84,84", "0 ".repeat(17)[..]] {
-        mistakes.push(("{section} {levels}", "syntax"))
+      for levels in ["", "  ", "\t", "84 loud", "84 141", "-1", "84,84", too_many[..]] {
+        // With no section, the first level is taken for one.
+        reason = if section == "" and levels == too_many { "section" } else { "syntax" }
+        mistakes.push(("{section} {levels}", reason))
       }
     }
 
@@ -569,6 +583,47 @@ test "a restart with a longer lead, a keener ear or a new table decides the orde
     write_file("site.csv", ",rose,gate\nrose,10,1000\ngate,2000,10\n")
     expect ann_after_restart(["--audible", "30", "--lead", "30m"]) == "OK\nWORK gate\n"
   })
+}
+
+// An earlier version of the broker, which could save a crew with no levels.
+data EarlierState {
+  revision: state.Revision = 0,
+  bookings: store.Table<Name, state.Booking> = store.Table(),
+  crews: store.Table<Name, Crew> = store.Table(),
+}
+
+EarlierState is store.Tables
+
+EarlierState is saved_state.Stored {
+  fn rules(_before: EarlierState, _after: EarlierState, edit _tx: saved_state.Tx) {}
+}
+
+fn save_crew_without_levels() {
+  earlier = saved_state.Database<EarlierState>.new()
+  with saved_state.Store = earlier.open_in("data", saved_state.Options {}) {
+    earlier.change(rules.no_caller(), (saved, _) => {
+      saved.crews.put("ann", Crew { section: "rose", machines: [] })
+    })
+  }
+}
+
+test "a crew that was saved with no levels loads, and is silent until its next AT" {
+  scenarios.run(
+    main,
+    autostart: false,
+    settings: settings,
+    files: [("site.csv", distances)],
+    () => {
+      scenarios.main_host().run_function(() => save_crew_without_levels() catch e { panic("{e}") })
+      start(settings.map(word => copy word))
+      set_clock("09:00")
+      sign_in_office()
+      announcement = publish("lee", "rose/12", "09:00", "10:00")
+      expect send("office", "CREWS") == "OK 1\nCREW ann working rose\n"
+      expect sign_in("ann") == "OK\nWORK rose\n"
+      expect send("ann", "AT rose 95") == "OK\n{announcement}PAUSE rose TRY gate oak elm\n"
+    },
+  )
 }
 
 test "whatever fails, a service and its pause are saved together, and a confirmed one is kept" {

@@ -4,7 +4,7 @@ import time
 import ./crews { Crew }
 import ./names { Name }
 import ./news { News, Notice }
-import ./noise { Decibels, Levels, Machines }
+import ./noise { Decibels, Levels }
 import ./rejection { Rejection }
 import ./services { Plot, Route, Service }
 
@@ -44,7 +44,7 @@ pub fn parse_crew_command(line: Str) -> CrewCommand {
   match words {
     ["AT", section, ..] => :at(
       parse_name(section),
-      Machines.of(words[2..].map(word => parse_decibels(word))) else fail Rejection.syntax,
+      Levels.of(words[2..].map(word => parse_decibels(word))) else fail Rejection.syntax,
     )
     ["STOPPED"] => :stopped
     ["LEAVE"] => :leave
