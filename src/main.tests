@@ -538,6 +538,51 @@ test "a crew that's removed just as it moves is told where it stands" {
   })
 }
 
+// ## The example cemetery
+
+const example = embed "../example/distances.csv"
+
+// Publishes a service that's under way, and returns the line that announces it.
+fn publish_with_limit(id: Str, plot: Str, limit: Int) -> Text {
+  details = "{id} {plot} 2020-01-01T10:00:00Z 2099-01-01T11:00:00Z {limit}"
+  expect send("office", "PUBLISH {details}") == "OK\n"
+  "SERVICE {details}\n"
+}
+
+fn listed(diggers: Str, mowers: Str) -> Text {
+  "OK 2\nCREW diggers {diggers}\nCREW mowers {mowers}\n"
+}
+
+// Runs `scenario` in the example cemetery, with the diggers and the mowers both paused for lee.
+fn with_example(scenario: fn()) {
+  tokens = "CREW_TOKENS=diggers:token-for-testing-diggers,mowers:token-for-testing-mowers"
+  scenarios.run(main, settings: settings[..5] + [tokens], files: [("site.csv", example)], () => {
+    sign_in_office()
+    _ = subscribe("diggers", "gate 98")
+    _ = subscribe("mowers", "elm 100")
+    _ = publish_with_limit("kim", "meadow/7", 70)
+    _ = publish_with_limit("lee", "rose/112", 36)
+    expect send("office", "CREWS") == listed("asked gate 98", "asked elm 100")
+    scenario()
+  })
+}
+
+test "room for one crew goes to the one that would use the smaller part of a limit" {
+  with_example(() => {
+    // The diggers would use 93,344 of 100,000 at rose. The mowers would use 36,983 of that, and
+    // 147,929 of 10,000,000 at meadow.
+    _ = publish_with_limit("lee", "rose/112", 50)
+    expect send("office", "CREWS") == listed("asked gate 98", "working elm 100")
+    expect receive("mowers").ends_with("WORK elm\n")
+
+    // Now the mowers would use 147,929 of 158,000 at meadow, which is a slightly larger part.
+    _ = publish_with_limit("lee", "rose/112", 36)
+    _ = publish_with_limit("kim", "meadow/7", 52)
+    _ = publish_with_limit("lee", "rose/112", 50)
+    expect send("office", "CREWS") == listed("working gate 98", "asked elm 100")
+  })
+}
+
 // ## Failures
 
 test "a pause outlasts a power failure, and ends if its service ended in the meantime" {
