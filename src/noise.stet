@@ -8,6 +8,7 @@ const max_energy = 100_000_000_000_000  // 140 dB
 pub type Decibels = Int where 0 <= it <= 140
 pub type Meters = Int where 0 <= it <= 1_000_000
 pub type Energy = Int where 0 <= it <= max_machines * max_energy
+pub type Limit = Energy where it >= 1
 
 // How loud each of a crew's machines is from one meter away.
 pub type Machines = List<Decibels> where it.size <= max_machines

@@ -51,6 +51,14 @@ pub fn decide(site: Site, services: [Service], now: Moment, crews: [Crew]) -> Li
     sources_of(site, result),
   )
 
+  claim plan.releases_smallest_first(
+    site,
+    services,
+    now,
+    sources_of(site, crews),
+    sources_of(site, result),
+  )
+
   var sources = crews.map(crew => crew.as_source(site))
   plan.decide(site, services, now, edit sources)
   offers = plan.suggest(site, services, now, sources)

@@ -1,7 +1,7 @@
 // Turns the published services and the time into a decision for every crew. The spec functions that
 // `decide` and `suggest` claim are the broker's main rules.
 import ./moves { Offer }
-import ./noise { Energy, energy_of }
+import ./noise { Limit, energy_of }
 import ./quiet { Source, Spot, share, total }
 import ./services { Service }
 import ./site { Section, Site }
@@ -82,15 +82,56 @@ pub spec fn displaces_nobody(
   }
 }
 
+// Whether these are the sections that the current services visit, each with the lowest limit there.
+spec fn are_current_spots(site: Site, services: [Service], now: Moment, spots: [Spot]) -> Bool {
+  every service in services {
+    every at: Section {
+      if service.start - site.lead <= now < service.end and is_visited(site, service, at) {
+        any spot in spots {
+          spot.section == at and spot.limit <= energy_of(service.limit)
+        }
+      }
+    }
+  }
+    and every spot in spots {
+      any service in services {
+        service.start - site.lead <= now < service.end
+          and is_visited(site, service, spot.section)
+          and spot.limit == energy_of(service.limit)
+      }
+    }
+}
+
+// A crew is left waiting only if it would take a current service over its limit even with nobody
+// released who would use a larger part of a limit.
+pub spec fn releases_smallest_first(
+  site: Site,
+  services: [Service],
+  now: Moment,
+  before: [Source],
+  after: [Source],
+) -> Bool {
+  after.size == before.size and any spots: List<Spot> {
+    are_current_spots(site, services, now, spots) and every i in 0..after.size {
+      if after[i].is_paused and before[i].is_paused {
+        quiet.had_no_room(site, spots, before, after, i)
+      }
+    }
+  }
+}
+
 pub fn decide(site: Site, services: [Service], now: Moment, edit crews: List<Source>) {
   claim quiet.are_same_crews(old crews, crews)
   claim keeps_quiet(site, services, now, crews)
   claim idles_nobody(site, services, now, crews)
   claim pauses_loudest_first(site, services, now, old crews, crews)
   claim displaces_nobody(site, services, now, old crews, crews)
+  claim releases_smallest_first(site, services, now, old crews, crews)
 
   current = services.filter(service => service.is_current(site.lead, now))
-  quiet.settle(site, spots_of(site, current), edit crews)
+  spots = spots_of(site, current)
+  prove are_current_spots(site, services, now, spots)
+  quiet.settle(site, spots, edit crews)
 }
 
 // ## Suggestions
@@ -238,7 +279,7 @@ fn spots_of(site: Site, services: [Service]) -> List<Spot> {
     }
   }
 
-  var limits = Map<Section, Energy>()
+  var limits = Map<Section, Limit>()
   for done, service in services {
     invariant every earlier in services[..done] {
       every at: Section {
@@ -266,7 +307,7 @@ fn visited(site: Site, service: Service) -> List<Section> {
   service.sections().map(name => site.section(name))
 }
 
-fn lower_limits(edit limits: Map<Section, Energy>, sections: [Section], limit: Energy) {
+fn lower_limits(edit limits: Map<Section, Limit>, sections: [Section], limit: Limit) {
   claim every at: Section {
     before = (old limits).get(at)
     limits.get(at) == if sections.has(at) { min(before else limit, limit) } else { before }

@@ -1,9 +1,9 @@
 // Decides which crews pause and which may work, given the spots that have to be kept quiet.
-import ./noise { Energy }
+import ./noise { Energy, Limit }
 import ./site { Section, Site }
 
 // A section where there are mourners, and the most noise that may be heard there.
-pub data Spot { section: Section, limit: Energy }
+pub data Spot { section: Section, limit: Limit }
 
 // A crew, as a source of noise.
 pub data Source { section: Section, loudness: Energy, is_paused: Bool }
@@ -61,6 +61,51 @@ pub spec fn without_releases(before: [Source], after: [Source]) -> [Source] {
     .map(i => Source { ..after[i], is_paused: before[i].is_paused or after[i].is_paused })
 }
 
+// Whether the largest part of a limit that one crew would use is smaller than the other's largest.
+spec fn uses_less(site: Site, spots: [Spot], crew: Source, other: Source) -> Bool {
+  opaque
+  any peak in spots {
+    every spot in spots {
+      share(site, crew, spot.section) * peak.limit < share(site, other, peak.section) * spot.limit
+    }
+  }
+}
+
+// Whether crew `i` is offered room before crew `j`. In a tie, the one that's listed first is last.
+spec fn releases_before(site: Site, spots: [Spot], crews: [Source], i: Int, j: Int) -> Bool {
+  if not (0 <= i < crews.size and 0 <= j < crews.size) { return false }
+  uses_less(site, spots, crews[i], crews[j])
+    or (i > j and not uses_less(site, spots, crews[j], crews[i]))
+}
+
+// The crews as they'd be after a decision, if it had released nobody who comes after crew `i`.
+spec fn at_turn_of(
+  site: Site,
+  spots: [Spot],
+  before: [Source],
+  after: [Source],
+  i: Int,
+) -> [Source] {
+  range_list(0, min(before.size, after.size)).map(j => {
+    is_later = before[j].is_paused and releases_before(site, spots, before, i, j)
+    Source { ..after[j], is_paused: after[j].is_paused or is_later }
+  })
+}
+
+// Whether some spot couldn't bear crew `i` when its turn came.
+pub spec fn had_no_room(
+  site: Site,
+  spots: [Spot],
+  before: [Source],
+  after: [Source],
+  i: Int,
+) -> Bool {
+  opaque
+  0 <= i < after.size and any spot in spots {
+    is_needed(site, spot, at_turn_of(site, spots, before, after, i), after[i])
+  }
+}
+
 // ## Pausing and releasing
 
 // Pauses crews until every spot is within its limit, and releases each one that no spot needs.
@@ -79,6 +124,13 @@ pub fn settle(site: Site, spots: [Spot], edit crews: List<Source>) {
       any spot in spots {
         is_needed(site, spot, without_releases(old crews, crews), crews[i])
       }
+    }
+  }
+
+  // A crew isn't left waiting to make room for one that would use a larger part of a limit.
+  claim every i in 0..crews.size {
+    if crews[i].is_paused and (old crews)[i].is_paused {
+      had_no_room(site, spots, old crews, crews, i)
     }
   }
 

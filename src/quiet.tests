@@ -55,11 +55,38 @@ test "a paused crew doesn't displace a louder one that's working within the limi
   expect paused_by([in_a], [working(0, 90), paused(0, 20)]) == [20]
 }
 
-test "the quieter of two paused crews is the one that adds less at the spot where it adds most" {
-  // In a, they make 70 and 60. In b, which has room for both, the second makes 240.
-  lax_b = Spot { section: 1, limit: 1_000 }
-  expect paused_by([in_a], [paused(0, 70), paused(1, 240)]) == [70]
-  expect paused_by([in_a, lax_b], [paused(0, 70), paused(1, 240)]) == [240]
+test "paused crews are ranked by the largest part of a limit that each would use" {
+  // In a, they make 70 and 60 of 100. In b, the second makes 240.
+  crews = [paused(0, 70), paused(1, 240)]
+  expect paused_by([in_a], crews) == [70]
+  expect paused_by([in_a, Spot { section: 1, limit: 1_000 }], crews) == [70]
+  expect paused_by([in_a, Spot { section: 1, limit: 343 }], crews) == [70]
+  expect paused_by([in_a, Spot { section: 1, limit: 342 }], crews) == [240]
+}
+
+test "of two crews that would use equal parts of different limits, the first waits" {
+  spots = [in_a, Spot { section: 1, limit: 300 }]
+  expect paused_by(spots, [paused(0, 80), paused(1, 240)]) == [80]
+  expect paused_by(spots, [paused(1, 240), paused(0, 80)]) == [240]
+}
+
+test "parts of the highest limits are compared exactly" {
+  // These differ in the 28th decimal place.
+  top = noise.energy_of(140)
+  spots = [Spot { section: 0, limit: top }, Spot { section: 1, limit: top - 1 }]
+  (larger, smaller) = (paused(0, top - 1), paused(1, top - 2))
+  expect paused_by(spots, [larger, smaller]) == [top - 1]
+  expect paused_by(spots, [smaller, larger]) == [top - 1]
+}
+
+test "crews that were working are ranked the same way, and ahead of those that were paused" {
+  // In a, they make 70, 60 and 50, so the first two are paused. The third then has to pause for c,
+  // which makes room in a for one of them, or for the fourth.
+  site = Site.read(",a,b,c\na,1,2,2\nb,2,1,2\nc,2,2,1\n", 0)
+  spots = [in_a, Spot { section: 1, limit: 1_000 }, Spot { section: 2, limit: 100 }]
+  var crews: List<Source> = [working(0, 70), working(1, 240), working(2, 200), paused(0, 45)]
+  settle(site, spots, edit crews)
+  expect crews.map(crew => crew.is_paused) == [true, false, true, true]
 }
 
 // Who is paused first is proved, so this holds releases to the reverse of that order. The shares

@@ -223,6 +223,14 @@ fn State.decide_orders(edit self, site: Site, now: Moment) {
     orders.sources_of(site, @crew_list()),
   )
 
+  claim plan.releases_smallest_first(
+    site,
+    @service_list(),
+    now,
+    orders.sources_of(site, (old self).crew_list()),
+    orders.sources_of(site, @crew_list()),
+  )
+
   // Only a service that has ended is lost, and nothing about a crew changes but its order.
   claim every id: Name {
     service = (old @bookings).row(id)?.service

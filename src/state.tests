@@ -141,20 +141,24 @@ fn Model.has_to_reach(self, team: Team) -> Bool {
   }))
 }
 
-fn Model.peak_of(self, team: Team) -> Int {
-  @current().flat_map(funeral => funeral.sections.map(at => team.noise_at(at))).max() else 0
+// The largest part of a limit that a team would use, in millionths. Each limit divides a million.
+fn Model.part_of(self, team: Team) -> Int {
+  parts = @current().flat_map(funeral => {
+    funeral.sections.map(at => team.noise_at(at) * (1_000_000 / funeral.limit.energy))
+  })
+
+  parts.max() else 0
 }
 
 // The day as it would be if nobody had been released ahead of this team since `before`. A team that
-// was working comes before all that were paused, and of those the quieter comes first. In a tie,
-// the first name counts as louder.
+// was working comes before all that were paused, and of those the one with the smaller part comes
+// first. In a tie, the first name comes last.
 fn Model.without_releases_ahead_of(self, index: Int, before: Model) -> Model {
   team = before.teams[index]
   var changed = copy self
   for i, other in before.teams {
-    is_louder =
-      @peak_of(other) > @peak_of(team) or (@peak_of(other) == @peak_of(team) and i < index)
-    if other.is_paused and (not team.is_paused or is_louder) { changed.teams[i].is_paused = true }
+    is_later = @part_of(other) > @part_of(team) or (@part_of(other) == @part_of(team) and i < index)
+    if other.is_paused and (not team.is_paused or is_later) { changed.teams[i].is_paused = true }
   }
 
   changed
