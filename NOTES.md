@@ -2,7 +2,6 @@
 
 ## Open questions
 - **Should a crew that can't be reached be taken to have paused?** Today a crew counts as silent from the moment that it's asked, even with no connection. Say two crews make 48 dB and 47 dB at a grave whose limit is 50, and the first was offline when the service was published. It's shown as `asked`, the second works on, and the mourners get 50.5 dB. The alternative is to count a crew until it says `STOPPED`, which would idle more of the others.
-- **Who counts as loudest when several sections are kept quiet?** For a pause, it's whoever adds most at the section that's over its limit. For a release, the quietest is whoever adds least at the section where they add most, even if that section has room to spare. So a crew that makes 45 dB at a crowded grave can be left waiting while one that makes 49 dB there works, because the first makes 65 dB at another service that allows 70. The alternative is to rank crews only at the sections that can't bear them all.
 
 ## Rules that must always hold
 1. During a service, the crews left working are never, together, louder than its limit at the grave or anywhere on its route.
@@ -13,13 +12,15 @@
 6. A dropped connection or a restart never loses a service or ends a pause.
 7. Only the records office can change a service, and a crew can speak only for itself.
 8. A refused `AT` never ends a pause or takes a crew out of the count.
+9. When there's room for only some of the waiting crews, it goes first to those that would use the smallest part of a limit.
 
 ## Other rules
 - Each section is held to the limit by itself, so a long route is no stricter than a short one. The grave and the whole route are kept quiet for the whole service.
 - A crew that loses its connection still counts, until it signs off or the office removes it.
 - A share below `--audible` counts as nothing, however many crews make one.
-- Of crews that are equally loud, the one whose name sorts first is paused first and released last. Crews also take turns at suggestions in the order of their names.
-- When there's room for only some of the paused crews, the quietest are released. A paused crew never displaces one that's working within the limits, even a louder one.
+- Of crews that are equally loud, the one whose name sorts first is paused first. Of crews whose parts are equal, it's released last. Crews also take turns at suggestions in the order of their names.
+- A crew's part is its share divided by the limit's energy, at whichever current service's grave or route section makes that greatest. Parts are compared exactly.
+- Room goes first to the crews that were working, in the order of their parts too. A paused crew never displaces one that's working within the limits, even a louder one.
 - A pause goes with a crew when it moves, and so does its `STOPPED`, until it's released.
 - Each suggestion reserves its noise as though it were taken, so a crew may be offered fewer sections than would suit it alone. Suggestions change as crews and services do, and a new `PAUSE` line replaces the old ones.
 - Suggestions protect the current services, and those that become current before the last of them ends. So a crew may be sent to a grave whose quiet begins just after that, and be paused again there.

@@ -171,11 +171,17 @@ pub fn settle(site: Site, spots: [Spot], edit crews: List<Source>) {
 
   // A pause for one spot may have made room at another. That goes first to the crews that were
   // working, which then never hear of their pause.
-  order = quietest_first(site, spots, crews)
+  order = release_order(site, spots, crews)
   release_unneeded(site, spots, order.filter(i => not was_paused[i]), edit crews)
   spec kept = crews
   release_unneeded(site, spots, order.filter(i => was_paused[i]), edit crews)
   prove without_releases(old crews, crews) == kept
+  prove every i in 0..crews.size {
+    if crews[i].is_paused and was_paused[i] { had_no_room(site, spots, old crews, crews, i) }
+  } by {
+    prove had_no_room(site, spots, kept, crews, i)
+    same_turns(site, spots, old crews, kept, crews, i)
+  }
 }
 
 pub fn working_noise(site: Site, crews: [Source], at: Section) -> Int {
@@ -259,6 +265,7 @@ fn loudest_working(site: Site, crews: [Source], at: Section) -> Size? {
 // Goes through the crews at these positions in turn, and releases each one that there's room for.
 fn release_unneeded(site: Site, spots: [Spot], order: [Size], edit crews: List<Source>) {
   proved require is_quiet(site, spots, crews) and every i in order { i < crews.size }
+  proved require is_in_release_order(site, spots, crews, order)
   claim are_same_crews(old crews, crews)
   claim is_quiet(site, spots, crews)
   claim every i in 0..crews.size {
@@ -272,6 +279,10 @@ fn release_unneeded(site: Site, spots: [Spot], order: [Size], edit crews: List<S
     }
   }
 
+  claim every i in order {
+    if crews[i].is_paused { had_no_room(site, spots, old crews, crews, i) }
+  }
+
   var headroom = Headroom(site, spots, crews)
   for done, next in order {
     invariant every s in 0..spots.size { headroom.used[s] == total(site, crews, spots[s].section) }
@@ -282,6 +293,15 @@ fn release_unneeded(site: Site, spots: [Spot], order: [Size], edit crews: List<S
       }
     }
 
+    invariant are_same_crews(old crews, crews) and every i in 0..crews.size {
+      crews[i] == (old crews)[i] or (order[..done].has(i) and not crews[i].is_paused)
+    }
+
+    invariant every i in order[..done] {
+      if crews[i].is_paused { had_no_room(site, spots, old crews, crews, i) }
+    }
+
+    prove at_turn_of(site, spots, old crews, crews, next) == crews
     crew = crews[next]
     if crew.is_paused and headroom.admit(site, crew.loudness, crew.section) {
       crews[next].is_paused = false
@@ -289,17 +309,84 @@ fn release_unneeded(site: Site, spots: [Spot], order: [Size], edit crews: List<S
   }
 }
 
-// Returns the crews' positions, ordered by the most that each would add at any one spot. In a tie,
-// the one that's listed first counts as louder, as it does for a pause.
-fn quietest_first(site: Site, spots: [Spot], crews: [Source]) -> List<Size> {
+// ## The order of releases
+
+// How much of a limit a crew would use. It's kept as a fraction, so that it compares exactly.
+data Part { share: Energy, limit: Limit }
+
+fn Part.is_less_than(self, other: Part) -> Bool {
+  claim result == (@share * other.limit < other.share * @limit)
+
+  i128(@share) * other.limit < i128(other.share) * @limit
+}
+
+// Returns the crews' positions, in the order that they're offered room.
+fn release_order(site: Site, spots: [Spot], crews: [Source]) -> List<Size> {
   claim every i in result { i < crews.size }
   claim every i in 0..crews.size { result.has(i) }
+  claim is_in_release_order(site, spots, crews, result)
 
-  peaks = crews.map(crew => {
-    spots.map(spot => site.noise(crew.loudness, crew.section, spot.section)).max() else 0
+  parts = crews.map(crew => largest_part(site, spots, crew))
+
+  // Comparing two crews' largest parts is the same as comparing them at every spot.
+  prove every i in 0..crews.size {
+    every j in 0..crews.size {
+      uses_less(site, spots, crews[i], crews[j]) == parts[i].is_less_than(parts[j])
+    }
+  }
+
+  var order = List.filled_by(crews.size, i => Size(i))
+  order.sort_with((i, j) => {
+    parts[i].is_less_than(parts[j]) or (i > j and not parts[j].is_less_than(parts[i]))
   })
 
-  List.filled_by(crews.size, i => Size(i)).sorted_by(i => (peaks[i], -i))
+  order
+}
+
+spec fn is_in_release_order(site: Site, spots: [Spot], crews: [Source], order: [Size]) -> Bool {
+  opaque
+  every later in 0..order.size {
+    every earlier in 0..later {
+      not releases_before(site, spots, crews, order[later], order[earlier])
+    }
+  }
+}
+
+fn largest_part(site: Site, spots: [Spot], crew: Source) -> Part {
+  claim every spot in spots {
+    share(site, crew, spot.section) * result.limit <= result.share * spot.limit
+  }
+
+  claim result.share == 0 or any spot in spots {
+    result.share == share(site, crew, spot.section) and result.limit == spot.limit
+  }
+
+  var largest = Part { share: 0, limit: 1 }
+  for spot in spots {
+    part = Part { share: site.noise(crew.loudness, crew.section, spot.section), limit: spot.limit }
+    if largest.is_less_than(part) { largest = part }
+  }
+
+  largest
+}
+
+// A crew that ends up paused takes no room, so it doesn't matter when its pause began.
+proof fn same_turns(
+  site: Site,
+  spots: [Spot],
+  before: [Source],
+  kept: [Source],
+  after: [Source],
+  i: Int,
+) {
+  require are_same_crews(before, kept) and are_same_crews(before, after)
+  require every j in 0..after.size {
+    after[j].is_paused or before[j].is_paused == kept[j].is_paused
+  }
+
+  claim had_no_room(site, spots, before, after, i) == had_no_room(site, spots, kept, after, i)
+
+  prove at_turn_of(site, spots, before, after, i) == at_turn_of(site, spots, kept, after, i)
 }
 
 // ## Headroom
