@@ -583,6 +583,48 @@ test "room for one crew goes to the one that would use the smaller part of a lim
   })
 }
 
+test "the office is shown which pauses have reached nobody" {
+  with_example(() => {
+    expect send("mowers", "STOPPED").ends_with("\nOK\n")
+    _ = publish_with_limit("kim", "meadow/7", 52)
+    lee = publish_with_limit("lee", "rose/112", 50)
+    expect receive("mowers").contains(lee)
+    for line in ["AT oak", "AT nowhere"] { expect send("mowers", line) == "ERR syntax\n" }
+    expect send("office", "CREWS") == listed("working gate 98", "stopped elm 100")
+    expect send("mowers", "AT oak 0") == "OK\nCLEAR kim\nCLEAR lee\nWORK oak\n"
+
+    close("diggers")
+    wait(1s)
+    expect send("office", "CREWS") == listed("working gate 98", "working oak 0")
+    _ = publish_with_limit("lee", "rose/112", 45)
+    expect send("office", "CREWS") == listed("unreachable gate 98", "working oak 0")
+
+    for phone in ["diggers", "radio"] {
+      expect send(phone, "CREW token-for-testing-diggers").ends_with("\nPAUSE gate TRY elm\n")
+      expect send("office", "CREWS") == listed("asked gate 98", "working oak 0")
+    }
+
+    for (phone, status) in [("diggers", "asked"), ("radio", "unreachable")] {
+      close(phone)
+      wait(1s)
+      expect send("office", "CREWS") == listed("{status} gate 98", "working oak 0")
+    }
+
+    _ = sign_in("diggers")
+    kill()
+    for connection in ["diggers", "office"] { close(connection) }
+    start([])
+    sign_in_office()
+    expect send("office", "CREWS") == listed("unreachable gate 98", "working oak 0")
+
+    _ = sign_in("diggers")
+    expect send("diggers", "STOPPED") == "OK\n"
+    close("diggers")
+    wait(1s)
+    expect send("office", "CREWS") == listed("stopped gate 98", "working oak 0")
+  })
+}
+
 // ## Failures
 
 test "a pause outlasts a power failure, and ends if its service ended in the meantime" {
