@@ -503,6 +503,111 @@ test "the office sees which crews have yet to confirm a pause" {
   })
 }
 
+// The status that the office is shown for each crew.
+fn statuses() -> List<Text> {
+  send("office", "CREWS").lines()[1..].map(line => copy line.words().list()[2])
+}
+
+// Each of two crews has two phones.
+table Phone | crew: Str {
+  ann_phone | "ann"
+  ann_radio | "ann"
+  bo_phone  | "bo"
+  bo_radio  | "bo"
+}
+
+// The ways that a connection can end.
+type Ending = closes | closes_mid_line | closes_mid_save | bad_command | long_line | restart
+
+// An AT has to give a new `level`, or there would be nothing to save.
+fn end_connection(connection: Str, ending: Ending, level: Int) {
+  match ending {
+    :closes => close(connection)
+    :closes_mid_line => {
+      _ = write_bytes(connection, "AT li", 1s)
+      close(connection)
+    }
+    :closes_mid_save => {
+      set_disk_fault(:slow(5s))
+      expect send(connection, "AT lily 95 {level}") == ""
+      close(connection)
+    }
+    :bad_command => expect send(connection, "SING") == "ERR command\n"
+    :long_line => expect send(connection, "x".repeat(3_000)) == "ERR long\n"
+    :restart => {
+      kill()
+      close("office")
+      start([])
+      sign_in_office()
+    }
+  }
+}
+
+// At each step a phone signs in, or if it has done so, its connection ends.
+test "however connections come and go, a paused crew is shown as asked just while it has one" (
+  steps: [(Phone, Ending); 8],
+) {
+  with_server(() => {
+    announcement = publish("lee", "rose/12", "09:00", "10:00")
+    for crew in ["ann", "bo"] {
+      _ = subscribe(crew, "lily 95")
+      close(crew)
+    }
+
+    var connections = Map<Phone, Text>()
+    for step, (phone, ending) in steps {
+      if connections.swap_remove(phone) is some(connection) {
+        end_connection(connection, ending, step)
+        if ending is :restart { connections.clear() }
+        wait(1s)
+      } else {
+        connections[phone] = "{phone.name}_{step}"
+        expect send("{phone.name}_{step}", "CREW token-for-testing-{phone.crew}")
+          == "OK\n{announcement}PAUSE lily TRY oak gate elm\n"
+      }
+
+      shown = statuses()
+      for i, crew in ["ann", "bo"] {
+        is_connected = connections.any((other, _) => other.crew == crew)
+        expect shown[i] == if is_connected { "asked" } else { "unreachable" }
+      }
+
+      set_disk_fault(:ok)
+      wait(15s)  // A slow save is over by then.
+    }
+  })
+}
+
+test "crews that connect and disconnect at once are each shown as they end up" {
+  with_server(() => {
+    _ = publish("lee", "rose/12", "09:00", "10:00")
+    crews = ["ann", "bo", "cy"]
+    for crew in crews { _ = subscribe(crew, "lily 95") }
+
+    // Each crew's phone closes as its radio signs in, but cy's radio has the wrong token.
+    simulate(only: [], () => tasks.map_index(6, n => {
+      crew = crews[n / 2]
+      if n % 2 == 0 { return close(crew) }
+      _ = send("{crew}-radio", "CREW token-for-testing-{if crew == "cy" { "si" } else { crew }}")
+    }))
+
+    wait(1s)
+    expect statuses() == ["asked", "asked", "unreachable"]
+  })
+}
+
+test "a crew is unreachable once it hangs up, though its command is still being saved" {
+  with_server(() => {
+    _ = publish("lee", "rose/12", "09:00", "10:00")
+    _ = subscribe("ann", "lily 95")
+    end_connection("ann", :closes_mid_save, 80)
+    wait(1s)
+    expect send("office", "CREWS") == "OK 1\nCREW ann unreachable lily 95\n"
+    wait(15s)
+    expect send("office", "CREWS") == "OK 1\nCREW ann unreachable lily 95 80\n"
+  })
+}
+
 test "the office can remove a crew that went home without signing off" {
   with_server(() => {
     _ = publish("lee", "rose/12", "09:00", "10:00")

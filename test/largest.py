@@ -104,7 +104,7 @@ def check_largest(server):
     # Of these crews, the last section has two, and only one of them fits within 50 dB.
     assert [line.split()[3] for line in orders if " working " in line] == [long_name(199)]
     for crew, line in zip(crews, orders):
-        assert " working " in line or crew.read().startswith("PAUSE ")
+        assert " working " in line or (" asked " in line and crew.read().startswith("PAUSE "))
 
     server.kill()
     server.wait()
@@ -113,7 +113,7 @@ def check_largest(server):
 
 def check_restart(server, orders):
     office = Client("OFFICE")
-    assert office.listing("CREWS") == orders
+    assert office.listing("CREWS") == [line.replace(" asked ", " unreachable ") for line in orders]
     assert len(office.listing("SERVICES")) == SERVICES
 
     crew = Client("CREW")
