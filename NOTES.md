@@ -1,7 +1,7 @@
 # Notes
 
 ## Open questions
-- **Should a crew that can't be reached be taken to have paused?** Today a crew counts as silent from the moment that it's asked, even with no connection. Say two crews make 48 dB and 47 dB at a grave whose limit is 50, and the first was offline when the service was published. It's shown as `asked`, the second works on, and the mourners get 50.5 dB. The alternative is to count a crew until it says `STOPPED`, which would idle more of the others.
+None.
 
 ## Rules that must always hold
 1. During a service, the crews left working are never, together, louder than its limit at the grave or anywhere on its route.
@@ -13,10 +13,13 @@
 7. Only the records office can change a service, and a crew can speak only for itself.
 8. A refused `AT` never ends a pause or takes a crew out of the count.
 9. When there's room for only some of the waiting crews, it goes first to those that would use the smallest part of a limit.
+10. The office is never shown `asked` for a crew that the broker knows it can't reach.
 
 ## Other rules
 - Each section is held to the limit by itself, so a long route is no stricter than a short one. The grave and the whole route are kept quiet for the whole service.
 - A crew that loses its connection still counts, until it signs off or the office removes it.
+- A crew counts as silent once it's asked to pause, even if it's `unreachable`. Connecting and disconnecting change no order.
+- A connection counts from just before the `OK` to its sign-in. It stops counting within about a second of closing, or of the crew shutting down its sending side, even if a command of its own is still being saved.
 - A share below `--audible` counts as nothing, however many crews make one.
 - Of crews that are equally loud, the one whose name sorts first is paused first. Of crews whose parts are equal, it's released last. Crews also take turns at suggestions in the order of their names.
 - A crew's part is its share divided by the limit's energy, at whichever current service's grave or route section makes that greatest. Parts are compared exactly.

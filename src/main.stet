@@ -13,6 +13,7 @@ import server/listener
 import server/saved_state
 import ./access { Access }
 import ./noise { Decibels }
+import ./presence { Connections, Presence }
 import ./site { Site }
 import ./state { database }
 import ./talk
@@ -59,6 +60,8 @@ fn main() {
     }
 
     state.refresh(site)  // The table, the settings or the time may have changed since the last run.
-    database.upkeep().run(() => serve(options.listen, site, access))
+    with Presence = Connections() {
+      database.upkeep().run(() => serve(options.listen, site, access))
+    }
   }
 }

@@ -100,10 +100,10 @@ pub fn notice_line(notice: Notice) -> Text {
 }
 
 // A crew as the office sees it.
-pub fn crew_line(name: Name, crew: Crew) -> Text {
+pub fn crew_line(name: Name, crew: Crew, is_connected: Bool) -> Text {
   status = match crew.order {
     :work => "working"
-    :pause(_, false) => "asked"
+    :pause(_, false) => if is_connected { "asked" } else { "unreachable" }
     :pause(_, true) => "stopped"
   }
 

@@ -5,6 +5,7 @@ import server/listener
 import ./access { Access }
 import ./feed { Feed }
 import ./names { Name }
+import ./presence { Presence }
 import ./protocol { CrewCommand, crew_line, service_line }
 import ./rejection { Rejection }
 import ./site { Site }
@@ -32,15 +33,16 @@ pub fn handle_connection(edit connection: listener.Connection, site: Site, acces
     return connection.send("ERR {reason.name}\n")
   }
 
-  connection.send("OK\n")
   connection.idle_timeout = forever  // A client may only listen. TCP keepalive drops a dead one.
   match caller {
     :office => serve_office(edit connection, site)
-    :crew(name) => serve_crew(edit connection, site, name)
+    :crew(name) =>
+      presence.track(connection.socket, name, () => serve_crew(edit connection, site, name))
   }
 }
 
 fn serve_crew(edit connection: listener.Connection, site: Site, name: Name) {
+  connection.send("OK\n")  // By now, the office can see that the crew is connected.
   var feed = Feed(name)
   loop {
     send_news(edit connection, site, edit feed)
@@ -68,6 +70,7 @@ fn send_news(edit connection: listener.Connection, site: Site, edit feed: Feed) 
 }
 
 fn serve_office(edit connection: listener.Connection, site: Site) {
+  connection.send("OK\n")
   loop {
     connection.mark_idle()
     line = connection.read_line(max_line_size).utf8_lossy()
@@ -107,8 +110,12 @@ fn run_office_command(site: Site, line: Str) -> Text {
     :list_services => return listing(
       database.state().bookings.all().map(row => service_line(row.key(), row.value().service))
     )
-    :list_crews =>
-      return listing(database.state().crews.all().map(row => crew_line(row.key(), row.value())))
+    :list_crews => {
+      connected = Presence.crews()
+      return listing(database.state().crews
+        .all()
+        .map(row => { crew_line(row.key(), row.value(), connected.has(row.key())) }))
+    }
   }
 
   "OK\n"
