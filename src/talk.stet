@@ -112,9 +112,8 @@ fn run_office_command(site: Site, line: Str) -> Text {
     )
     :list_crews => {
       connected = Presence.crews()
-      return listing(database.state().crews
-        .all()
-        .map(row => { crew_line(row.key(), row.value(), connected.has(row.key())) }))
+      rows = database.state().crews.all().to_list()
+      return listing(rows.map(((name, crew)) => crew_line(name, crew, connected.has(name))))
     }
   }
 
