@@ -9,6 +9,7 @@ import server/scenarios {
 import server/store
 import ./crews { Crew }
 import ./names { Name }
+import ./services { Plot }
 
 with scenarios
 
@@ -25,8 +26,10 @@ const distances = """
 // A time on the day of the tests, such as at("10:30").
 fn at(time_of_day: Str) -> Text { "2030-05-01T{time_of_day}:00Z" }
 
+fn moment(time_of_day: Str) -> Moment { time.parse(at(time_of_day)) else panic("not a time") }
+
 fn set_clock(time_of_day: Str) {
-  move_clock((time.parse(at(time_of_day)) else panic("not a time")) - Clock.now())
+  move_clock(moment(time_of_day) - Clock.now())
   wait(1s)  // The server looks at the clock once a second.
 }
 
@@ -658,13 +661,20 @@ fn listed(diggers: Str, mowers: Str) -> Text {
   "OK 2\nCREW diggers {diggers}\nCREW mowers {mowers}\n"
 }
 
-// Runs `scenario` in the example cemetery, with the diggers and the mowers both paused for lee.
-fn with_example(scenario: fn()) {
+// Runs `scenario` in the example cemetery, with the diggers at the gate and the mowers at a place.
+fn with_example_crews(mowers: Str, scenario: fn()) {
   tokens = "CREW_TOKENS=diggers:token-for-testing-diggers,mowers:token-for-testing-mowers"
   scenarios.run(main, settings: settings[..5] + [tokens], files: [("site.csv", example)], () => {
     sign_in_office()
     _ = subscribe("diggers", "gate 98")
-    _ = subscribe("mowers", "elm 100")
+    _ = subscribe("mowers", mowers)
+    scenario()
+  })
+}
+
+// Runs `scenario` in the example cemetery, with the diggers and the mowers both paused for lee.
+fn with_example(scenario: fn()) {
+  with_example_crews("elm 100", () => {
     _ = publish_with_limit("kim", "meadow/7", 70)
     _ = publish_with_limit("lee", "rose/112", 36)
     expect send("office", "CREWS") == listed("asked gate 98", "asked elm 100")
@@ -730,6 +740,60 @@ test "the office is shown which pauses have reached nobody" {
   })
 }
 
+// ## Timed stops
+
+// A funeral in the example cemetery that starts at ten.
+fn lee(route: Str, until: Str = "11:00") -> Text {
+  "lee meadow/7 {at("10:00")} {at(until)} 50 {route}"
+}
+
+// Sets the clock, publishes that funeral, and returns the line that announces it.
+fn publish_lee_at(time_of_day: Str, route: Str) -> Text {
+  set_clock(time_of_day)
+  expect send("office", "PUBLISH {lee(route)}") == "OK\n"
+  "SERVICE {lee(route)}\n"
+}
+
+test "a route is listed in its order, with the stops that are over and without leading zeros" {
+  with_example_crews("oak 88", () => {
+    _ = publish_lee_at("10:10", "gate@0-5 oak gate@055-060")
+    expect send("office", "SERVICES") == "OK 1\nSERVICE {lee("gate@0-5 oak gate@55-60")}\n"
+
+    _ = publish_lee_at("10:10", "oak@9-{"0".repeat(40)}20 oak@0-10 oak@0-10")
+    expect send("office", "SERVICES") == "OK 1\nSERVICE {lee("oak@9-20 oak@0-10 oak@0-10")}\n"
+
+    longest = publish_lee_at("10:10", "elm@0-60{" elm@0-60".repeat(31)}")
+    expect send("office", "SERVICES") == "OK 1\n{longest}"
+  })
+}
+
+test "a service with a bad stop is told why, and changes nothing" {
+  with_example_crews("oak 88", () => {
+    announcement = publish_lee_at("10:10", "gate@0-5 oak")
+    for crew in ["diggers", "mowers"] { _ = receive(crew) }
+    for (reason, routes) in [
+      ("syntax", "gate@5,gate@5-,gate@-1-5,gate@0-1441,gate@1441-5,gate@,@0-5,gate@-5,gate@+1-5"),
+      ("syntax", "gate@0-5-9,gate@0-5@6-7,gate@0.5-5,gate@a-b,gate@0-99999999999999999999"),
+      ("syntax", "nowhere@9-3 gate@5"),
+      ("section", "nowhere@9-3,gate@9-3 nowhere,no-where@0-5"),
+      ("times", "gate@5-5,gate@9-3,gate@0-61,gate@0-5 oak gate@60-1440"),
+    ] {
+      for route in routes.split(',') {
+        expect send("office", "PUBLISH {lee(route)}") == "ERR {reason}\n"
+      }
+    }
+
+    expect send("office", "PUBLISH {lee("elm@0-60 ".repeat(33))}") == "ERR syntax\n"
+    expect send("office", "PUBLISH {lee("gate@0-6", until: "10:05")}") == "ERR times\n"
+    expect send("office", "PUBLISH {lee("gate@0-5", until: "10:05")}") == "ERR past\n"
+    expect send("office", "PUBLISH lee meadow/7 2030-05-01T10:00:01Z {at("11:00")} 50 gate@0-60")
+      == "ERR times\n"
+
+    expect send("office", "SERVICES") == "OK 1\n{announcement}"
+    expect receive("diggers") == "" and receive("mowers") == ""
+  })
+}
+
 // ## Failures
 
 test "a pause outlasts a power failure, and ends if its service ended in the meantime" {
@@ -777,10 +841,14 @@ test "a restart with a longer lead, a keener ear or a new table decides the orde
   })
 }
 
-// An earlier version of the broker, which could save a crew with no levels.
+data EarlierService { plot: Plot, route: List<Name>, start: Moment, end: Moment, limit: Int }
+
+data EarlierBooking { service: EarlierService, revision: state.Revision, is_current: Bool = false }
+
+// An earlier version of the broker, which had no stops, and could save a crew with no levels.
 data EarlierState {
   revision: state.Revision = 0,
-  bookings: store.Table<Name, state.Booking> = store.Table(),
+  bookings: store.Table<Name, EarlierBooking> = store.Table(),
   crews: store.Table<Name, Crew> = store.Table(),
 }
 
@@ -790,32 +858,62 @@ EarlierState is saved_state.Stored {
   fn rules(_before: EarlierState, _after: EarlierState, edit _tx: saved_state.Tx) {}
 }
 
-fn save_crew_without_levels() {
+fn save_earlier(fill: pure fn(edit EarlierState) uses nothing) {
   earlier = saved_state.Database<EarlierState>.new()
   with saved_state.Store = earlier.open_in("data", saved_state.Options {}) {
-    earlier.change(rules.no_caller(), (saved, _) => {
-      saved.crews.put("ann", Crew { section: "rose", machines: [] })
-    })
+    earlier.change(rules.no_caller(), (saved, _) => fill(edit saved))
   }
 }
 
-test "a crew that was saved with no levels loads, and is silent until its next AT" {
+// Like `with_server`, on a folder that the earlier version wrote.
+fn with_earlier_data(fill: pure fn(edit EarlierState) uses nothing, scenario: fn()) {
   scenarios.run(
     main,
     autostart: false,
     settings: settings,
     files: [("site.csv", distances)],
     () => {
-      scenarios.main_host().run_function(() => save_crew_without_levels() catch e { panic("{e}") })
+      scenarios.main_host().run_function(() => save_earlier(fill) catch e { panic("{e}") })
       start(settings.map(word => copy word))
       set_clock("09:00")
       sign_in_office()
+      scenario()
+    },
+  )
+}
+
+test "a crew that was saved with no levels loads, and is silent until its next AT" {
+  with_earlier_data(
+    saved => saved.crews.put("ann", Crew { section: "rose", machines: [] }),
+    () => {
       announcement = publish("lee", "rose/12", "09:00", "10:00")
       expect send("office", "CREWS") == "OK 1\nCREW ann working rose\n"
       expect sign_in("ann") == "OK\nWORK rose\n"
       expect send("ann", "AT rose 95") == "OK\n{announcement}PAUSE rose TRY gate oak elm\n"
     },
   )
+}
+
+fn book_before_stops(edit saved: EarlierState) {
+  service = EarlierService {
+    plot: Plot { section: "rose", grave: "12" },
+    route: ["gate", "lily"],
+    start: moment("09:00"),
+    end: moment("10:00"),
+    limit: 50,
+  }
+
+  saved.revision = 1
+  saved.bookings.put("lee", EarlierBooking { service, revision: 1 })
+}
+
+test "a route that was saved before there were stops loads, and is kept quiet throughout" {
+  with_earlier_data(book_before_stops, () => {
+    announcement = "SERVICE lee rose/12 {at("09:00")} {at("10:00")} 50 gate lily\n"
+    expect subscribe("ann", "oak 95") == "{announcement}PAUSE oak TRY elm\n"
+    set_clock("09:59")
+    expect receive("ann") == ""
+  })
 }
 
 test "whatever fails, a service and its pause are saved together, and a confirmed one is kept" {

@@ -8,7 +8,8 @@ import ./site { Section, Site }
 
 // Whether a section holds a service's grave, or is on its route.
 pub spec fn is_visited(site: Site, service: Service, at: Section) -> Bool {
-  site.find(service.plot.section) == at or any name in service.route { site.find(name) == at }
+  site.find(service.plot.section) == at
+    or any waypoint in service.route { site.find(waypoint.section) == at }
 }
 
 // ## Pauses

@@ -6,7 +6,7 @@ import ./names { Name }
 import ./news { News, Notice }
 import ./noise { Decibels, Levels }
 import ./rejection { Rejection }
-import ./services { Plot, Route, Service }
+import ./services { Minute, Plot, Route, Service, Stop, Waypoint }
 
 // ## Reading
 
@@ -25,7 +25,7 @@ pub fn parse_office_command(line: Str) -> OfficeCommand {
   match words {
     ["PUBLISH", id, plot, start, end, limit, ..] => :publish(parse_name(id), Service {
       plot: parse_plot(plot),
-      route: Route.of(words[6..].map(word => parse_name(word))) else fail Rejection.syntax,
+      route: Route.of(words[6..].map(word => parse_waypoint(word))) else fail Rejection.syntax,
       start: parse_time(start),
       end: parse_time(end),
       limit: parse_decibels(limit),
@@ -67,12 +67,30 @@ fn parse_plot(word: Str) -> Plot {
   Plot { section: parse_name(section), grave: parse_name(grave else fail Rejection.syntax) }
 }
 
+// Reads `section` or `section@from-to`.
+fn parse_waypoint(word: Str) -> Waypoint {
+  (name, times) = word.cut('@')
+  section = parse_name(name)
+  (from, to) = (times else return Waypoint { section }).cut('-')
+  stop = Stop { from: parse_minute(from), to: parse_minute(to else fail Rejection.syntax) }
+  Waypoint { section, stop }
+}
+
+fn parse_minute(word: Str) -> Minute {
+  number = word.parse_digits(10) else fail Rejection.syntax
+  Minute.of(number) else fail Rejection.syntax
+}
+
 // ## Writing
 
 pub fn service_line(id: Name, service: Service) -> Text {
   var line = "SERVICE {id} {service.plot.section}/{service.plot.grave}"
   line.add(" {time.Timestamp.of(service.start)} {time.Timestamp.of(service.end)} {service.limit}")
-  for section in service.route { line.add(" {section}") }
+  for waypoint in service.route {
+    line.add(" {waypoint.section}")
+    if waypoint.stop is some(stop) { line.add("@{stop.from}-{stop.to}") }
+  }
+
   line + "\n"
 }
 

@@ -109,7 +109,7 @@ pub fn State.publish(edit self, site: Site, id: Name, service: Service, now: Mom
   }
 
   if service.sections().any(name => site.find(name) is none) { fail Rejection.section }
-  if service.end <= service.start { fail Rejection.times }
+  if not service.has_valid_times() { fail Rejection.times }
 
   // Otherwise a mistyped date would end a service that's under way.
   if service.end <= now { fail Rejection.past }

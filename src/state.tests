@@ -3,7 +3,7 @@
 import sim
 import server/saved_state { fake_tx, run_rules }
 import ./feed { Feed }
-import ./services { Plot }
+import ./services { Plot, Waypoint }
 
 // Six sections lie along a path, 100 m apart, and each is 10 m across. Against the wind they count
 // as twice as far, so a row that's mistaken for a column gives a wrong answer.
@@ -235,7 +235,7 @@ fn publish_any(edit state: State, edit model: Model, site: Site) {
   funeral = Funeral { sections, grave: Sim.below(9), start, end, limit: any_of(Limit.all) }
   service = Service {
     plot: Plot { section: name_of(sections[0]), grave: name_of(funeral.grave) },
-    route: sections[1..].map(section => name_of(section)),
+    route: sections[1..].map(section => Waypoint { section: name_of(section) }),
     start: minute(funeral.start),
     end: minute(funeral.end),
     limit: funeral.limit.level,
