@@ -1,7 +1,6 @@
 // A grounds crew, as the broker knows it.
 import ./names { Name }
 import ./noise { Machines }
-import ./plan { is_visited }
 import ./quiet { Source, share }
 import ./services { Service }
 import ./site { Section, Site }
@@ -54,7 +53,7 @@ pub fn Crew.as_source(self, site: Site) -> Source {
 // Whether the crew's machines, if they were running, would be heard at the grave or on the route.
 pub spec fn Crew.is_in_earshot(self, site: Site, service: Service) -> Bool {
   any at: Section {
-    is_visited(site, service, at) and share(site, @modeled(site), at) > 0
+    any name in service.sections() { site.find(name) == at } and share(site, @modeled(site), at) > 0
   }
 }
 

@@ -742,6 +742,8 @@ test "the office is shown which pauses have reached nobody" {
 
 // ## Timed stops
 
+const timetable = "gate@0-5 chapel@5-30 lily@30-33 oak@40-45"
+
 // A funeral in the example cemetery that starts at ten.
 fn lee(route: Str, until: Str = "11:00") -> Text {
   "lee meadow/7 {at("10:00")} {at(until)} 50 {route}"
@@ -791,6 +793,60 @@ test "a service with a bad stop is told why, and changes nothing" {
 
     expect send("office", "SERVICES") == "OK 1\n{announcement}"
     expect receive("diggers") == "" and receive("mowers") == ""
+  })
+}
+
+test "only a current stop pauses a crew, but one that's coming limits the suggestions" {
+  with_example_crews("oak 88", () => {
+    // The mowers are too loud for oak already, and the diggers would be heard there from anywhere.
+    announcement = publish_lee_at("10:10", timetable)
+    expect receive("diggers") == "{announcement}PAUSE gate\n"
+    expect receive("mowers") == announcement
+
+    _ = publish_lee_at("10:10", "gate chapel lily oak")
+    expect statuses() == ["asked", "asked"]
+  })
+}
+
+test "a stop that's over pauses nobody, and its section can be suggested" {
+  with_example_crews("oak 88", () => {
+    _ = publish_lee_at("10:10", timetable)
+    for crew in ["diggers", "mowers"] { _ = receive(crew) }
+
+    // The funeral is moved back, so that no time passes.
+    details = "lee meadow/7 {at("09:32")} {at("10:32")} 50 {timetable}"
+    expect send("office", "PUBLISH {details}") == "OK\n"
+    expect receive("diggers") == "SERVICE {details}\nWORK gate\n"
+    expect receive("mowers") == "SERVICE {details}\nPAUSE oak TRY lily rose elm\n"
+  })
+}
+
+test "each stop counts by itself, beside a plain section or another stop in the same place" {
+  with_example_crews("oak 88", () => {
+    _ = publish_lee_at("10:10", "gate@0-5 oak gate@055-060")
+    expect statuses() == ["working", "asked"]
+    _ = publish_lee_at("10:52", "gate@0-5 oak gate@055-060")
+    expect statuses() == ["asked", "asked"]
+    _ = publish_lee_at("10:52", "gate@50-55 gate@0-5 oak oak@0-5")
+    expect statuses() == ["asked", "asked"]
+  })
+}
+
+test "the orders follow the procession, with no command sent" {
+  with_example_crews("oak 88", () => {
+    _ = publish_lee_at("09:00", timetable)
+    for (time_of_day, before, after) in [
+      ("09:55", "working working", "asked working"),
+      ("10:30", "asked working", "working working"),
+      ("10:35", "working working", "working asked"),
+      ("10:45", "working asked", "working working"),
+    ] {
+      move_clock(moment(time_of_day) - 3s - Clock.now())
+      wait(2s)
+      expect statuses().join(" ") == before
+      wait(2s)
+      expect statuses().join(" ") == after
+    }
   })
 }
 

@@ -6,33 +6,48 @@ import ./quiet { Source, Spot, share, total }
 import ./services { Service }
 import ./site { Section, Site }
 
-// Whether a section holds a service's grave, or is on its route.
-pub spec fn is_visited(site: Site, service: Service, at: Section) -> Bool {
-  site.find(service.plot.section) == at
-    or any waypoint in service.route { site.find(waypoint.section) == at }
-}
-
-// ## Pauses
-
-// The crews left working are within each current service's limit, at its grave and all along its
-// route. That counts any crew that has just been released.
-pub spec fn keeps_quiet(site: Site, services: [Service], now: Moment, crews: [Source]) -> Bool {
-  every service in services {
-    every at: Section {
-      if service.start - site.lead <= now < service.end and is_visited(site, service, at) {
-        total(site, crews, at) <= energy_of(service.limit)
-      }
+// Whether a section holds a service's grave, is a plain section of its route, or has a stop that
+// isn't over.
+pub spec fn is_visited(site: Site, service: Service, now: Moment, at: Section) -> Bool {
+  site.find(service.plot.section) == at or any waypoint in service.route {
+    site.find(waypoint.section) == at and match waypoint.stop {
+      some(stop) => now < service.start + 1m * stop.to
+      none => true
     }
   }
 }
 
-// A crew is paused only if it would take a current service over its limit.
+// Whether a service needs quiet at a section now. That's at its grave and its plain sections while
+// it's current, and at each stop while that's current.
+pub spec fn needs_quiet(site: Site, service: Service, now: Moment, at: Section) -> Bool {
+  is_current = service.start - site.lead <= now < service.end
+  (site.find(service.plot.section) == at and is_current) or any waypoint in service.route {
+    site.find(waypoint.section) == at and match waypoint.stop {
+      some(stop) => service.start + 1m * stop.from - site.lead <= now < service.start + 1m * stop.to
+      none => is_current
+    }
+  }
+}
+
+// ## Pauses
+
+// The crews left working are within each service's limit, wherever it needs quiet now. That counts
+// any crew that has just been released.
+pub spec fn keeps_quiet(site: Site, services: [Service], now: Moment, crews: [Source]) -> Bool {
+  every service in services {
+    every at: Section {
+      if needs_quiet(site, service, now, at) { total(site, crews, at) <= energy_of(service.limit) }
+    }
+  }
+}
+
+// A crew is paused only if it would take a service over its limit, somewhere that needs quiet now.
 pub spec fn idles_nobody(site: Site, services: [Service], now: Moment, crews: [Source]) -> Bool {
   every crew in crews {
     if crew.is_paused {
       any service in services {
-        service.start - site.lead <= now < service.end and any at: Section {
-          is_visited(site, service, at)
+        any at: Section {
+          needs_quiet(site, service, now, at)
             and total(site, crews, at) + share(site, crew, at) > energy_of(service.limit)
         }
       }
@@ -52,8 +67,8 @@ pub spec fn pauses_loudest_first(
   after.size == before.size and every i in 0..after.size {
     if after[i].is_paused and not before[i].is_paused {
       any service in services {
-        service.start - site.lead <= now < service.end and any at: Section {
-          is_visited(site, service, at)
+        any at: Section {
+          needs_quiet(site, service, now, at)
             and quiet.total_from(site, before, at, i) > energy_of(service.limit)
         }
       }
@@ -74,8 +89,8 @@ pub spec fn displaces_nobody(
   after.size == before.size and every i in 0..after.size {
     if after[i].is_paused and not before[i].is_paused {
       any service in services {
-        service.start - site.lead <= now < service.end and any at: Section {
-          is_visited(site, service, at)
+        any at: Section {
+          needs_quiet(site, service, now, at)
             and total(site, kept, at) + share(site, after[i], at) > energy_of(service.limit)
         }
       }
@@ -83,11 +98,11 @@ pub spec fn displaces_nobody(
   }
 }
 
-// Whether these are the sections that the current services visit, each with the lowest limit there.
+// Whether these are the sections that need quiet now, each with the lowest limit there.
 spec fn are_current_spots(site: Site, services: [Service], now: Moment, spots: [Spot]) -> Bool {
   every service in services {
     every at: Section {
-      if service.start - site.lead <= now < service.end and is_visited(site, service, at) {
+      if needs_quiet(site, service, now, at) {
         any spot in spots {
           spot.section == at and spot.limit <= energy_of(service.limit)
         }
@@ -96,9 +111,7 @@ spec fn are_current_spots(site: Site, services: [Service], now: Moment, spots: [
   }
     and every spot in spots {
       any service in services {
-        service.start - site.lead <= now < service.end
-          and is_visited(site, service, spot.section)
-          and spot.limit == energy_of(service.limit)
+        needs_quiet(site, service, now, spot.section) and spot.limit == energy_of(service.limit)
       }
     }
 }
@@ -129,8 +142,7 @@ pub fn decide(site: Site, services: [Service], now: Moment, edit crews: List<Sou
   claim displaces_nobody(site, services, now, old crews, crews)
   claim releases_smallest_first(site, services, now, old crews, crews)
 
-  current = services.filter(service => service.is_current(site.lead, now))
-  spots = spots_of(site, current)
+  spots = spots_of(services.map(service => current_demand(site, service, now)))
   prove are_current_spots(site, services, now, spots)
   quiet.settle(site, spots, edit crews)
 }
@@ -147,7 +159,7 @@ pub spec fn is_protected(site: Site, services: [Service], service: Service, now:
 // Whether a section is somewhere else in the cemetery, and no protected service visits it.
 spec fn is_open(site: Site, services: [Service], now: Moment, crew: Source, to: Section) -> Bool {
   to < site.names.size and to != crew.section and every service in services {
-    not (is_protected(site, services, service, now) and is_visited(site, service, to))
+    not (is_protected(site, services, service, now) and is_visited(site, service, now, to))
   }
 }
 
@@ -163,7 +175,7 @@ pub spec fn spares_services(
     and every i in 0..crews.size { offers[i].crew == crews[i] }
     and every service in services {
       every at: Section {
-        if is_protected(site, services, service, now) and is_visited(site, service, at) {
+        if is_protected(site, services, service, now) and is_visited(site, service, now, at) {
           added = moves.reserved(site, offers, at)
           added == 0 or total(site, crews, at) + added <= energy_of(service.limit)
         }
@@ -203,7 +215,9 @@ pub spec fn withholds_nothing(
           is_protected(site, services, service, now) and any at: Section {
             used = total(site, crews, at) + moves.reserved(site, offers, at)
             added = site.modeled_noise(offer.crew.loudness, to, at)
-            is_visited(site, service, at) and added > 0 and used + added > energy_of(service.limit)
+            is_visited(site, service, now, at)
+              and added > 0
+              and used + added > energy_of(service.limit)
           }
         }
       }
@@ -219,7 +233,8 @@ pub fn suggest(site: Site, services: [Service], now: Moment, crews: [Source]) ->
 
   last_end = last_current_end(site, services, now)
   protected = services.filter(service => now < service.end and service.start - site.lead < last_end)
-  moves.offer(site, spots_of(site, protected), crews)
+  spots = spots_of(protected.map(service => remaining_demand(site, service, now)))
+  moves.offer(site, spots, crews)
 }
 
 // Returns `now` if no service is current.
@@ -241,7 +256,7 @@ fn last_current_end(site: Site, services: [Service], now: Moment) -> Moment {
 }
 
 // Whichever crews take their suggestions and start work, no service is pushed over its limit. One
-// that hasn't begun may be over it already, and then it gets no louder.
+// that hasn't begun, or a stop that hasn't, may be over it already, and then it gets no louder.
 pub proof fn suggested_moves_are_safe(
   site: Site,
   services: [Service],
@@ -254,7 +269,7 @@ pub proof fn suggested_moves_are_safe(
 ) {
   require spares_services(site, services, now, before, offers) and moves.follows(offers, after)
   require services.has(service) and is_protected(site, services, service, now)
-  require is_visited(site, service, at)
+  require is_visited(site, service, now, at)
   claim total(site, after, at) <= max(energy_of(service.limit), total(site, before, at))
 
   moves.moves_add_no_more_than_is_reserved(site, before, offers, after, at)
@@ -262,50 +277,59 @@ pub proof fn suggested_moves_are_safe(
 
 // ## Spots
 
-// Returns a spot for each section that these services visit, with the lowest of their limits there.
-fn spots_of(site: Site, services: [Service]) -> List<Spot> {
-  claim every service in services {
-    every at: Section {
-      if is_visited(site, service, at) {
-        any spot in result {
-          spot.section == at and spot.limit <= energy_of(service.limit)
-        }
-      }
+// The sections that count for one service, and its limit.
+data Demand { sections: List<Section>, limit: Limit }
+
+fn current_demand(site: Site, service: Service, now: Moment) -> Demand {
+  claim every at: Section {
+    result.sections.has(at) == needs_quiet(site, service, now, at)
+  }
+
+  claim result.limit == energy_of(service.limit)
+
+  sections = service.current_sections(site.lead, now).map(name => site.section(name))
+  Demand { sections, limit: energy_of(service.limit) }
+}
+
+fn remaining_demand(site: Site, service: Service, now: Moment) -> Demand {
+  claim every at: Section {
+    result.sections.has(at) == is_visited(site, service, now, at)
+  }
+
+  claim result.limit == energy_of(service.limit)
+
+  sections = service.remaining_sections(now).map(name => site.section(name))
+  Demand { sections, limit: energy_of(service.limit) }
+}
+
+// Returns a spot for each of these sections, with the lowest of the limits there.
+fn spots_of(demands: [Demand]) -> List<Spot> {
+  claim every demand in demands {
+    every at in demand.sections {
+      any spot in result { spot.section == at and spot.limit <= demand.limit }
     }
   }
 
   claim every spot in result {
-    any service in services {
-      is_visited(site, service, spot.section) and spot.limit == energy_of(service.limit)
+    any demand in demands {
+      demand.sections.has(spot.section) and spot.limit == demand.limit
     }
   }
 
   var limits = Map<Section, Limit>()
-  for done, service in services {
-    invariant every earlier in services[..done] {
-      every at: Section {
-        if is_visited(site, earlier, at) {
-          limits.get(at) is some(limit) and limit <= energy_of(earlier.limit)
-        }
-      }
+  for done, demand in demands {
+    invariant every earlier in demands[..done] {
+      every at in earlier.sections { limits.get(at) is some(limit) and limit <= earlier.limit }
     }
 
     invariant every at, limit in limits {
-      any earlier in services {
-        is_visited(site, earlier, at) and limit == energy_of(earlier.limit)
-      }
+      any earlier in demands { earlier.sections.has(at) and limit == earlier.limit }
     }
 
-    lower_limits(edit limits, visited(site, service), energy_of(service.limit))
+    lower_limits(edit limits, demand.sections, demand.limit)
   }
 
   limits.map((section, limit) => Spot { section, limit })
-}
-
-fn visited(site: Site, service: Service) -> List<Section> {
-  claim every at: Section { result.has(at) == is_visited(site, service, at) }
-
-  service.sections().map(name => site.section(name))
 }
 
 fn lower_limits(edit limits: Map<Section, Limit>, sections: [Section], limit: Limit) {

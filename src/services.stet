@@ -43,3 +43,48 @@ pub fn Service.has_valid_times(self) -> Bool {
 
 // A service is current from `lead` before it starts, which gives the crews time to stop.
 pub fn Service.is_current(self, lead: Duration, now: Moment) -> Bool { @start - lead <= now < @end }
+
+// ## Stops
+
+pub type Phase = coming | current | over
+
+pub fn Service.phase_of(self, stop: Stop, lead: Duration, now: Moment) -> Phase {
+  if @time_at(stop.to) <= now { return :over }
+  if @time_at(stop.from) - lead <= now { :current } else { :coming }
+}
+
+// Whether a stop has become current or over between two times.
+pub fn Service.has_moved_on(self, lead: Duration, then: Moment, now: Moment) -> Bool {
+  @route.any(waypoint => {
+    waypoint.stop is some(stop) and @phase_of(stop, lead, then) != @phase_of(stop, lead, now)
+  })
+}
+
+// The sections that have to be quiet now.
+pub fn Service.current_sections(self, lead: Duration, now: Moment) -> List<Name> {
+  is_current = @is_current(lead, now)
+  on_route = @route.filter_map(waypoint => {
+    counts = if waypoint.stop is some(stop) {
+      @phase_of(stop, lead, now) is :current
+    } else {
+      is_current
+    }
+
+    if counts { copy waypoint.section } else { none }
+  })
+
+  if is_current { on_route + [@plot.section] } else { on_route }
+}
+
+// The sections where the mourners are, or have yet to come.
+pub fn Service.remaining_sections(self, now: Moment) -> List<Name> {
+  on_route = @route.filter_map(waypoint => {
+    if waypoint.stop is some(stop) and @time_at(stop.to) <= now {
+      none
+    } else {
+      copy waypoint.section
+    }
+  })
+
+  on_route + [@plot.section]
+}

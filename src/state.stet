@@ -20,7 +20,8 @@ pub type Revision = Int
 pub data Booking {
   service: Service,
   revision: Revision,
-  is_current: Bool = false,  // as of when the crews' orders were decided
+  is_current: Bool = false,              // as of when the crews' orders were decided
+  stops_as_of: Moment = Moment.epoch(),  // a time when each stop stood as it did then
 }
 
 pub type State {
@@ -115,7 +116,7 @@ pub fn State.publish(edit self, site: Site, id: Name, service: Service, now: Mom
   if service.end <= now { fail Rejection.past }
   if @bookings.size() >= max_services and not @bookings.has(id) { fail Rejection.full }
   @revision += 1
-  @bookings.put(id, Booking { service, revision: @revision })
+  @bookings.put(id, Booking { service, revision: @revision, stops_as_of: now })
 }
 
 pub fn State.end_service(edit self, id: Name) {
@@ -166,9 +167,11 @@ pub spec fn State.service_list(self) -> [Service] { @bookings.entries().map(row 
 
 pub spec fn State.crew_list(self) -> [Crew] { @crews.entries().map(row => row.1) }
 
-// Whether a service hasn't ended, and is marked as current just if it is at this time.
+// Whether a service hasn't ended, and it and its stops stand as the booking says at this time.
 spec fn Booking.is_as_of(self, site: Site, now: Moment) -> Bool {
-  now < @service.end and @is_current == (@service.start - site.lead <= now)
+  now < @service.end
+    and @is_current == (@service.start - site.lead <= now)
+    and not @service.has_moved_on(site.lead, @stops_as_of, now)
 }
 
 pub spec fn State.is_as_of(self, site: Site, now: Moment) -> Bool {
@@ -182,17 +185,19 @@ pub spec fn State.is_settled(self, site: Site, now: Moment) -> Bool {
   @is_as_of(site, now) and orders.keep_rules(site, @service_list(), now, @crew_list())
 }
 
-// Whether a service has begun or ended since the orders were decided.
+// Whether a service or a stop has begun or ended since the orders were decided.
 pub fn State.is_out_of_date(self, site: Site, now: Moment) -> Bool {
   claim result == not @is_as_of(site, now)
 
   @bookings.all().any(row => {
     booking = row.value()
-    booking.service.end <= now or booking.is_current != booking.service.is_current(site.lead, now)
+    booking.service.end <= now
+      or booking.is_current != booking.service.is_current(site.lead, now)
+      or booking.service.has_moved_on(site.lead, booking.stops_as_of, now)
   })
 }
 
-// The timer misses nothing: until a service begins or ends, the saved orders stay right.
+// The timer misses nothing: until a service or a stop begins or ends, the saved orders stay right.
 pub proof fn orders_last(state: State, site: Site, decided: Moment, now: Moment) {
   require state.is_settled(site, decided) and state.is_as_of(site, now)
   claim state.is_settled(site, now)
@@ -268,7 +273,7 @@ fn State.replace_crews(edit self, crews: [Crew]) {
   }
 }
 
-// Removes the services that have ended, and notes which are current.
+// Removes the services that have ended, and notes how the others and their stops stand.
 fn State.advance_services(edit self, site: Site, now: Moment) {
   claim identical(@crews, old @crews)
   claim @is_as_of(site, now)
@@ -291,7 +296,11 @@ fn State.advance_services(edit self, site: Site, now: Moment) {
     }
 
     is_current = booking.service.is_current(site.lead, now)
-    if is_current != booking.is_current { @bookings.put(id, Booking { ..booking, is_current }) }
+    if booking.service.has_moved_on(site.lead, booking.stops_as_of, now) {
+      @bookings.put(id, Booking { ..booking, is_current, stops_as_of: now })
+    } else if is_current != booking.is_current {
+      @bookings.put(id, Booking { ..booking, is_current })
+    }
   }
 }
 

@@ -3,7 +3,7 @@
 import sim
 import server/saved_state { fake_tx, run_rules }
 import ./feed { Feed }
-import ./services { Plot, Waypoint }
+import ./services { Plot, Stop, Waypoint }
 
 // Six sections lie along a path, 100 m apart, and each is 10 m across. Against the wind they count
 // as twice as far, so a row that's mistaken for a column gives a wrong answer.
@@ -36,13 +36,36 @@ table Limit | level: Int | energy: Int {
   usual     | 50         | 100_000
 }
 
-// The first of the sections holds the grave, and the rest are the route.
-data Funeral { sections: List<Int>, grave: Int, start: Int, end: Int, limit: Limit }
+// A stop's times are minutes of the day, like the funeral's own.
+type Place = plain(section: Int) | timed(section: Int, from: Int, to: Int)
+
+data Funeral { section: Int, grave: Int, route: List<Place>, start: Int, end: Int, limit: Limit }
 
 fn Funeral.line(self, id: Str) -> Text {
-  route = @sections[1..].map(section => " {section}").join("")
-  "SERVICE {id} {@sections[0]}/{@grave} {clock(@start)} {clock(@end)} {@limit.level}{route}"
+  words = @route.map(place => match place {
+    :plain(section) => " {section}"
+    :timed(section, from, to) => " {section}@{from - @start}-{to - @start}"
+  })
+
+  "SERVICE {id} {@section}/{@grave} {clock(@start)} {clock(@end)} {@limit.level}{words.join("")}"
 }
+
+// The grave, the plain sections, and the stops whose times pass a test.
+fn Funeral.sections(self, counts: fn(Int, Int) -> Bool) -> List<Int> {
+  var sections: List<Int> = [@section]
+  for place in @route {
+    match place {
+      :plain(section) => sections.push(section)
+      :timed(section, from, to) => if counts(from, to) { sections.push(section) }
+    }
+  }
+
+  sections
+}
+
+fn Funeral.current_at(self, now: Int) -> List<Int> { @sections((from, to) => from - 1 <= now < to) }
+
+fn Funeral.remaining_at(self, now: Int) -> List<Int> { @sections((_, to) => now < to) }
 
 fn clock(minutes: Int) -> Text {
   "1970-01-01T{(minutes / 60).zero_pad(2)}:{(minutes % 60).zero_pad(2)}:00Z"
@@ -105,7 +128,8 @@ fn Model.noise_at(self, at: Int) -> Int {
 fn Model.current(self) -> List<Funeral> { @funerals.values().filter(it => it.start - 1 <= @now) }
 
 fn Model.is_quiet(self) -> Bool {
-  @current().all(funeral => funeral.sections.all(at => @noise_at(at) <= funeral.limit.energy))
+  @current()
+    .all(funeral => funeral.current_at(@now).all(at => @noise_at(at) <= funeral.limit.energy))
 }
 
 // The funerals that will need quiet before the current ones are over.
@@ -116,7 +140,8 @@ fn Model.coming(self) -> List<Funeral> {
 // Whether every coming funeral is within its limit, or at least no louder than it was before.
 fn Model.is_no_worse_than(self, before: Model) -> Bool {
   @coming().all(funeral => {
-    funeral.sections.all(at => @noise_at(at) <= max(funeral.limit.energy, before.noise_at(at)))
+    funeral.remaining_at(@now)
+      .all(at => @noise_at(at) <= max(funeral.limit.energy, before.noise_at(at)))
   })
 }
 
@@ -129,13 +154,15 @@ fn Model.with_team_working(self, index: Int, section: Int?) -> Model {
 
 // The line for each funeral where a team would be heard.
 fn Model.announcements_for(self, team: Team) -> Map<Text, Text> {
-  in_earshot = @funerals.filter((_, funeral) => funeral.sections.any(at => team.noise_at(at) > 0))
+  in_earshot = @funerals.filter(
+    (_, funeral) => funeral.sections((_, _) => true).any(at => team.noise_at(at) > 0)
+  )
   Map.of_pairs(in_earshot.map((id, funeral) => (copy id, funeral.line(id))))
 }
 
 // Whether a funeral would be too loud even if every team that's louder there than this one paused.
 fn Model.has_to_reach(self, team: Team) -> Bool {
-  @current().any(funeral => funeral.sections.any(at => {
+  @current().any(funeral => funeral.current_at(@now).any(at => {
     no_louder = @teams.filter(other => other.noise_at(at) <= team.noise_at(at))
     Model { ..self, teams: no_louder }.noise_at(at) > funeral.limit.energy
   }))
@@ -144,7 +171,7 @@ fn Model.has_to_reach(self, team: Team) -> Bool {
 // The largest part of a limit that a team would use, in millionths. Each limit divides a million.
 fn Model.part_of(self, team: Team) -> Int {
   parts = @current().flat_map(funeral => {
-    funeral.sections.map(at => team.noise_at(at) * (1_000_000 / funeral.limit.energy))
+    funeral.current_at(@now).map(at => team.noise_at(at) * (1_000_000 / funeral.limit.energy))
   })
 
   parts.max() else 0
@@ -204,7 +231,7 @@ fn Model.expected_suggestions(self) -> List<List<Int>> {
       possible = List.filled_by(section_count, to => to).filter(to => {
         to != from
           and not picks[index].has(to)
-          and not @coming().any(funeral => funeral.sections.has(to))
+          and not @coming().any(funeral => funeral.remaining_at(@now).has(to))
           and reserved.with_another_team(team, to).is_no_worse_than(reserved)
       })
 
@@ -227,15 +254,33 @@ fn any_of<T: Copy>(choices: [T]) -> T { choices[Sim.below(choices.size)] }
 
 fn name_of(number: Int) -> Name { Name.of("{number}") else panic("digits are a name") }
 
+fn any_place(start: Int, end: Int) -> Place {
+  section = Sim.below(section_count)
+  if Sim.below(3) == 0 { return :plain(section) }
+  from = start + Sim.below(end - start)
+  :timed(section, from, from + 1 + Sim.below(end - from))
+}
+
+fn waypoint_of(place: Place, start: Int) -> Waypoint {
+  match place {
+    :plain(section) => Waypoint { section: name_of(section) }
+    :timed(section, from, to) => Waypoint {
+      section: name_of(section),
+      stop: Stop { from: from - start, to: to - start },
+    }
+  }
+}
+
 fn publish_any(edit state: State, edit model: Model, site: Site) {
   id = name_of(Sim.below(3))
-  sections = List.filled_by(1 + Sim.below(3), _ => Sim.below(section_count))
-  start = model.now + Sim.below(5)
-  end = start + 1 + Sim.below(6)
-  funeral = Funeral { sections, grave: Sim.below(9), start, end, limit: any_of(Limit.all) }
+  start = max(model.now + Sim.below(8) - 3, 0)  // It may be under way already.
+  end = max(start, model.now) + 1 + Sim.below(6)
+  route = List.filled_by(Sim.below(4), _ => any_place(start, end))
+  (section, grave) = (Sim.below(section_count), Sim.below(9))
+  funeral = Funeral { section, grave, route, start, end, limit: any_of(Limit.all) }
   service = Service {
-    plot: Plot { section: name_of(sections[0]), grave: name_of(funeral.grave) },
-    route: sections[1..].map(section => Waypoint { section: name_of(section) }),
+    plot: Plot { section: name_of(section), grave: name_of(grave) },
+    route: route.map(place => waypoint_of(place, start)),
     start: minute(funeral.start),
     end: minute(funeral.end),
     limit: funeral.limit.level,

@@ -1,4 +1,4 @@
-// Brings the crews' orders up to date as services begin and end.
+// Brings the crews' orders up to date as services and their stops begin and end.
 import tasks
 import ./site { Site }
 import ./state { database }
