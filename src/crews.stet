@@ -1,6 +1,7 @@
 // A grounds crew, as the broker knows it.
 import ./names { Name }
 import ./noise { Machines }
+import ./plan { is_visited }
 import ./quiet { Source, share }
 import ./services { Service }
 import ./site { Section, Site }
@@ -50,17 +51,18 @@ pub fn Crew.as_source(self, site: Site) -> Source {
   }
 }
 
-// Whether the crew's machines, if they were running, would be heard at the grave or on the route.
-pub spec fn Crew.is_in_earshot(self, site: Site, service: Service) -> Bool {
+// Whether the crew's machines, if they were running, would be heard at the grave, at a plain
+// section or at a stop that isn't over.
+pub spec fn Crew.is_in_earshot(self, site: Site, service: Service, now: Moment) -> Bool {
   any at: Section {
-    any name in service.sections() { site.find(name) == at } and share(site, @modeled(site), at) > 0
+    is_visited(site, service, now, at) and share(site, @modeled(site), at) > 0
   }
 }
 
-pub fn Crew.would_be_heard(self, site: Site, service: Service) -> Bool {
-  claim result == @is_in_earshot(site, service)
+pub fn Crew.would_be_heard(self, site: Site, service: Service, now: Moment) -> Bool {
+  claim result == @is_in_earshot(site, service, now)
 
   source = @as_source(site)
-  service.sections()
+  service.remaining_sections(now)
     .any(name => site.noise(source.loudness, source.section, site.section(name)) > 0)
 }

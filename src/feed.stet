@@ -15,10 +15,11 @@ pub type Feed {
   notice: Notice? = none,                  // the last order sent, or none if one is due
 }
 
-// A service's booking, if the crew is counted and would be heard there.
+// A service's booking, if the crew is counted and would be heard there. This goes by the booking's
+// time and not the clock's, so a CLEAR is sent together with the order that follows from it.
 spec fn heard_at(site: Site, state: State, name: Name, id: Name) -> Booking? {
   (crew, booking) = (try state.crews.row(name), try state.bookings.row(id))
-  if crew.is_in_earshot(site, booking.service) { booking } else { none }
+  if crew.is_in_earshot(site, booking.service, booking.stops_as_of) { booking } else { none }
 }
 
 // Whether the crew has been told of just the services in earshot, and of its saved order.
@@ -105,7 +106,7 @@ fn Feed.catch_up(edit self, site: Site, state: State) -> News {
       }
 
       (id, booking) = (row.key(), row.value())
-      if not crew.would_be_heard(site, booking.service) { continue }
+      if not crew.would_be_heard(site, booking.service, booking.stops_as_of) { continue }
       in_earshot[id] = booking.revision
       if @announced.get(id) != booking.revision { services[id] = service_line(id, booking.service) }
     }

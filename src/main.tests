@@ -850,6 +850,68 @@ test "the orders follow the procession, with no command sent" {
   })
 }
 
+// Publishes the funeral three seconds before its last stop is over, and waits until it is.
+fn pass_the_last_stop() -> Text {
+  move_clock(moment("10:45") - 3s - Clock.now())
+  expect send("office", "PUBLISH {lee(timetable)}") == "OK\n"
+  announcement = "SERVICE {lee(timetable)}\n"
+  expect receive("mowers") == "{announcement}PAUSE oak TRY lily rose elm\n"
+  expect receive("diggers") == announcement
+  expect receive("mowers") == ""
+  wait(moment("10:45") + 1s - Clock.now())
+  announcement
+}
+
+test "a crew is cleared once the last stop where it would be heard is over" {
+  with_example_crews("oak 88", () => {
+    announcement = pass_the_last_stop()
+    expect receive("mowers") == "CLEAR lee\nWORK oak\n"
+    expect receive("diggers") == ""  // They can be heard at the grave.
+    expect send("office", "SERVICES") == "OK 1\n{announcement}"
+    expect send("radio", "CREW token-for-testing-mowers") == "OK\nWORK oak\n"
+  })
+}
+
+test "a working crew is cleared too, and no stop's beginning or end repeats a service" {
+  with_server(() => {
+    announcement = publish("lee", "rose/12", "10:00", "11:00", ["gate@0-5", "gate@20-25"])
+    expect subscribe("ann", "oak 85") == "{announcement}WORK oak\n"
+    for time_of_day in ["09:55", "10:05", "10:15", "10:24"] {
+      set_clock(time_of_day)
+      expect receive("ann") == ""
+    }
+
+    set_clock("10:25")
+    expect receive("ann") == "CLEAR lee\n"
+  })
+}
+
+test "a stop comes back if the clock is set back, and the crew is told what it's pausing for" {
+  with_example_crews("oak 88", () => {
+    announcement = pass_the_last_stop()
+    expect receive("mowers") == "CLEAR lee\nWORK oak\n"
+    set_clock("10:40")
+    expect receive("mowers") == "{announcement}PAUSE oak TRY lily rose elm\n"
+  })
+}
+
+test "after a restart, the orders and announcements are right for the stops at that time" {
+  with_example_crews("oak 88", () => {
+    announcement = publish_lee_at("10:10", timetable)
+    for (time_of_day, told) in [
+      ("10:38", "OK\n{announcement}PAUSE oak TRY lily rose elm\n"),
+      ("10:45", "OK\nWORK oak\n"),
+    ] {
+      power_loss()
+      for crew in ["diggers", "mowers"] { close(crew) }
+      set_clock(time_of_day)
+      start([])
+      expect sign_in("mowers") == told
+      expect sign_in("diggers") == "OK\n{announcement}WORK gate\n"
+    }
+  })
+}
+
 // ## Failures
 
 test "a pause outlasts a power failure, and ends if its service ended in the meantime" {

@@ -14,7 +14,8 @@ import ./site { Site }
 const max_services = 1_000
 const max_crews = 500
 
-// Counts the changes to the services, so that a feed can tell which ones are news.
+// Counts the changes to the services, so that a feed can tell which ones are news. When only a stop
+// moves on, the state gets a new revision but the booking keeps its own, and isn't announced again.
 pub type Revision = Int
 
 pub data Booking {
@@ -45,7 +46,8 @@ pub State is saved_state.Stored {
 fn State.counts_changes(self, before: State) -> Bool {
   @revision >= before.revision and @bookings.all_changes(before.bookings, (_, earlier, booking) => {
     is_same = booking?.service == earlier?.service and booking?.revision == earlier?.revision
-    is_same or before.revision < (booking?.revision else @revision) <= @revision
+    (is_same or before.revision < (booking?.revision else @revision) <= @revision)
+      and (booking?.stops_as_of == earlier?.stops_as_of or before.revision < @revision)
   })
 }
 
@@ -54,7 +56,8 @@ pub spec fn State.follows(self, earlier: State) -> Bool {
   @revision >= earlier.revision and every id: Name {
     (was, booking) = (earlier.bookings.row(id), @bookings.row(id))
     is_same = booking?.service == was?.service and booking?.revision == was?.revision
-    is_same or earlier.revision < (booking?.revision else @revision) <= @revision
+    (is_same or earlier.revision < (booking?.revision else @revision) <= @revision)
+      and (booking?.stops_as_of == was?.stops_as_of or earlier.revision < @revision)
   }
 }
 
@@ -297,6 +300,7 @@ fn State.advance_services(edit self, site: Site, now: Moment) {
 
     is_current = booking.service.is_current(site.lead, now)
     if booking.service.has_moved_on(site.lead, booking.stops_as_of, now) {
+      @revision += 1  // It may have gone out of a crew's earshot.
       @bookings.put(id, Booking { ..booking, is_current, stops_as_of: now })
     } else if is_current != booking.is_current {
       @bookings.put(id, Booking { ..booking, is_current })

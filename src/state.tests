@@ -72,7 +72,12 @@ fn clock(minutes: Int) -> Text {
 }
 
 // One connection of a crew, and what it has been told.
-type Phone { feed: Feed, announced: Map<Text, Text> = Map(), order: Text = "" }
+type Phone {
+  feed: Feed,
+  announced: Map<Text, Text> = Map(),
+  order: Text = "",
+  service_lines: Int = 0,
+}
 
 fn Phone.new(index: Int) -> Phone { Phone { feed: Feed(name_of(index)) } }
 
@@ -84,7 +89,10 @@ fn Phone.listen(edit self, site: Site, state: State) {
   lines = @feed.update(site, state)
   for line in lines.lines() {
     match line.words().list() {
-      ["SERVICE", id, ..] => @announced[id] = line
+      ["SERVICE", id, ..] => {
+        @announced[id] = line
+        @service_lines += 1
+      }
       ["CLEAR", id] => expect @announced.swap_remove(id) is not none
       else => @order = line
     }
@@ -154,9 +162,8 @@ fn Model.with_team_working(self, index: Int, section: Int?) -> Model {
 
 // The line for each funeral where a team would be heard.
 fn Model.announcements_for(self, team: Team) -> Map<Text, Text> {
-  in_earshot = @funerals.filter(
-    (_, funeral) => funeral.sections((_, _) => true).any(at => team.noise_at(at) > 0)
-  )
+  in_earshot =
+    @funerals.filter((_, funeral) => funeral.remaining_at(@now).any(at => team.noise_at(at) > 0))
   Map.of_pairs(in_earshot.map((id, funeral) => (copy id, funeral.line(id))))
 }
 
@@ -336,10 +343,13 @@ test "through a random day, what the crews are told keeps every rule" {
     var state = State {}, model = Model { teams: List.filled(4, Team {}) }
     var phones = List.filled_by(4, index => Phone(index)), slow_phone = Phone(0)
     for _ in 0..60 {
+      began = model.now
       take_any_step(edit state, edit model, site)
       before = copy model
       for index, edit phone in phones {
+        lines_before = phone.service_lines
         if phone.feed.is_behind(state) { phone.listen(site, state) }
+        if model.now > began { expect phone.service_lines == lines_before }
         model.teams[index].follow(phone.order)
         expect phone.announced == model.announcements_for(model.teams[index])
       }
@@ -379,13 +389,14 @@ test "a service can't be saved, changed or removed without a new revision" {
   before.publish(path(), "lee", service, minute(0))
 
   var after = copy before
-  match each(0..4) {
+  match each(0..5) {
     0 => after.bookings.put("kim", Booking { service, revision: 1 })
     1 => after.bookings.put("lee", Booking {
       service: Service { ..service, limit: 40 },
       revision: 1,
     })
     2 => after.bookings.remove("lee")
+    3 => after.bookings.put("lee", Booking { service, revision: 1, stops_as_of: minute(1) })
     else => after.revision = 0
   }
 
