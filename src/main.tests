@@ -912,6 +912,129 @@ test "after a restart, the orders and announcements are right for the stops at t
   })
 }
 
+// ## Running late
+
+test "running late puts off a stop that's current but hasn't been reached, and releases its crew" {
+  with_example_crews("oak 88", () => {
+    announcement = publish_lee_at("10:38", timetable)
+    expect receive("diggers") == announcement
+    expect receive("mowers") == "{announcement}PAUSE oak TRY lily rose elm\n"
+
+    expect send("office", "LATE lee 4") == "OK\n"
+    late = "SERVICE {lee("gate@0-5 chapel@5-30 lily@30-33 oak@44-49", until: "11:04")}\n"
+    expect receive("diggers") == late
+    expect receive("mowers") == "{late}WORK oak\n"
+  })
+}
+
+test "running late brings back a stop that's just over, and tells the crew that was cleared" {
+  with_example_crews("oak 88", () => {
+    _ = pass_the_last_stop()
+    expect receive("mowers") == "CLEAR lee\nWORK oak\n"
+
+    expect send("office", "LATE lee 5") == "OK\n"
+    late = "SERVICE {lee("gate@0-5 chapel@5-30 lily@30-33 oak@40-50", until: "11:05")}\n"
+    expect receive("mowers") == "{late}PAUSE oak TRY lily rose elm\n"
+    expect receive("diggers") == late
+  })
+}
+
+test "lateness and the pause that it makes outlast a restart" {
+  with_example_crews("oak 88", () => {
+    announcement = publish_lee_at("10:32", timetable)
+    expect receive("diggers") == announcement and receive("mowers") == announcement
+    expect statuses() == ["working", "working"]
+
+    expect send("office", "LATE lee 10") == "OK\n"
+    late = "SERVICE {lee("gate@0-5 chapel@5-40 lily@30-43 oak@50-55", until: "11:10")}\n"
+    expect receive("diggers") == "{late}PAUSE gate\n"
+
+    if each(true, false) { kill() } else { power_loss() }
+    for connection in ["diggers", "mowers", "office"] { close(connection) }
+    start([])
+    sign_in_office()
+    expect sign_in("diggers") == "OK\n{late}PAUSE gate\n"
+    expect sign_in("mowers") == "OK\n{late}WORK oak\n"
+    expect send("office", "SERVICES") == "OK 1\n{late}"
+    expect send("office", "CREWS") == listed("asked gate 98", "working oak 88")
+  })
+}
+
+test "a service with no stops runs late too, and each delay adds to the last" {
+  with_server(() => {
+    _ = publish("lee", "rose/12", "09:00", "10:00", ["gate"])
+    _ = subscribe("ann", "oak 95")
+    for (minutes, until) in [("120", "12:00"), ("01", "12:01")] {
+      expect send("office", "LATE lee {minutes}") == "OK\n"
+      expect receive("ann") == "SERVICE lee rose/12 {at("09:00")} {at(until)} 50 gate\n"
+    }
+
+    set_clock("12:00")
+    expect receive("ann") == ""
+    set_clock("12:01")
+    expect receive("ann") == "CLEAR lee\nWORK oak\n"
+    expect send("office", "LATE lee 5") == "ERR missing\n"
+  })
+}
+
+test "a LATE that's malformed, is for no service or comes from a crew changes nothing" {
+  with_example_crews("oak 88", () => {
+    announcement = publish_lee_at("10:10", timetable)
+    for crew in ["diggers", "mowers"] { _ = receive(crew) }
+    for arguments in [
+      "", "lee", "lee 0", "kim 121", "lee -5", "lee +5", "lee 5m", "lee 5 5", "l.e 5",
+    ] {
+      expect send("office", "LATE {arguments}") == "ERR syntax\n"
+    }
+
+    expect send("office", "LATE kim 5") == "ERR missing\n"
+    expect send("mowers", "LATE lee 5") == "ERR command\n"
+    expect send("office", "SERVICES") == "OK 1\n{announcement}"
+    expect receive("diggers") == ""
+  })
+}
+
+test "before a service begins, its start stays, and no stop can be put off past a day" {
+  with_example_crews("oak 88", () => {
+    set_clock("09:00")
+    kim = "kim rose/112 {at("11:00")} 2030-05-02T11"
+    expect send("office", "PUBLISH {kim}:00:00Z 50 gate@0-5 chapel gate@1400-1430") == "OK\n"
+    listing = "OK 1\nSERVICE {kim}:10:00Z 50 gate@10-15 chapel gate@1410-1440\n"
+    for (minutes, reply) in [(10, "OK\n"), (1, "ERR times\n")] {
+      expect send("office", "LATE kim {minutes}") == reply
+      expect send("office", "SERVICES") == listing
+    }
+  })
+}
+
+test "a service can be made to end as late as one can be published, and no later" {
+  with_server(() => {
+    details = "lee rose/12 {at("09:00")} 9999-12-31T23"
+    expect send("office", "PUBLISH {details}:59:00-00:01 50") == "ERR syntax\n"
+    expect send("office", "PUBLISH {details}:59:00Z 50") == "OK\n"
+    expect send("office", "LATE lee 1") == "ERR times\n"
+
+    expect send("office", "PUBLISH {details}:58:59.999999Z 50") == "OK\n"
+    expect send("office", "LATE lee 1") == "OK\n"
+    expect send("office", "SERVICES") == "OK 1\nSERVICE {details}:59:59.999999Z 50\n"
+  })
+}
+
+test "delays that two desks send at once both count, while a crew moves" {
+  with_example_crews("elm 88", () => {
+    _ = publish_lee_at("10:32", timetable)
+    expect send("desk", "OFFICE token-for-testing-office") == "OK\n"
+    lines = [("office", "LATE lee 4"), ("desk", "LATE lee 6"), ("mowers", "AT lily 88")]
+    replies = simulate(only: [], () => tasks.map(lines, ((who, line)) => send(who, line)))
+    expect replies[..2] == ["OK\n", "OK\n"]
+
+    late = "SERVICE {lee("gate@0-5 chapel@5-40 lily@30-43 oak@50-55", until: "11:10")}\n"
+    expect send("office", "SERVICES") == "OK 1\n{late}"
+    expect (replies[2] + receive("mowers")).contains(late)
+    expect send("office", "CREWS") == listed("asked gate 98", "asked lily 88")
+  })
+}
+
 // ## Failures
 
 test "a pause outlasts a power failure, and ends if its service ended in the meantime" {

@@ -6,12 +6,13 @@ import ./names { Name }
 import ./news { News, Notice }
 import ./noise { Decibels, Levels }
 import ./rejection { Rejection }
-import ./services { Minute, Plot, Route, Service, Stop, Waypoint }
+import ./services { Delay, Minute, Plot, Route, Service, Stop, Waypoint }
 
 // ## Reading
 
 pub type OfficeCommand =
   | publish(id: Name, service: Service)
+  | late(id: Name, minutes: Delay)
   | end(id: Name)
   | remove(crew: Name)
   | list_services
@@ -30,11 +31,12 @@ pub fn parse_office_command(line: Str) -> OfficeCommand {
       end: parse_time(end),
       limit: parse_decibels(limit),
     })
+    ["LATE", id, minutes] => :late(parse_name(id), parse_delay(minutes))
     ["END", id] => :end(parse_name(id))
     ["REMOVE", crew] => :remove(parse_name(crew))
     ["SERVICES"] => :list_services
     ["CREWS"] => :list_crews
-    ["PUBLISH" | "END" | "REMOVE" | "SERVICES" | "CREWS", ..] => fail Rejection.syntax
+    ["PUBLISH" | "LATE" | "END" | "REMOVE" | "SERVICES" | "CREWS", ..] => fail Rejection.syntax
     else => fail Rejection.command
   }
 }
@@ -80,6 +82,8 @@ fn parse_minute(word: Str) -> Minute {
   number = word.parse_digits(10) else fail Rejection.syntax
   Minute.of(number) else fail Rejection.syntax
 }
+
+fn parse_delay(word: Str) -> Delay { Delay.of(parse_minute(word)) else fail Rejection.syntax }
 
 // ## Writing
 

@@ -7,6 +7,6 @@ pub type Rejection =
   | section  // The distance table has no such section.
   | missing  // There's no such service or crew.
   | working  // The crew hasn't been asked to pause.
-  | times    // A service or a stop wouldn't end after it starts, or a stop would end too late.
+  | times    // A service or a stop wouldn't end after it starts, or would end too late.
   | past     // The service would have ended already.
   | full     // The broker holds as many services or crews as it can.

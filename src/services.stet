@@ -88,3 +88,27 @@ pub fn Service.remaining_sections(self, now: Moment) -> List<Name> {
 
   on_route + [@plot.section]
 }
+
+// ## Running late
+
+// How many minutes one LATE adds.
+pub type Delay = Int where 1 <= it <= 120
+
+// The end of the year 9999. No later time can be published, or written in a SERVICE line.
+const latest_end = Moment.from_seconds(253_402_300_800) - 1us
+
+// Returns none if the service or one of its stops would end too late.
+pub fn Service.delayed(self, minutes: Delay, now: Moment) -> Service? {
+  end = @end + 1m * minutes
+  if end > latest_end { return none }
+
+  var route = copy @route
+  for edit waypoint in route {
+    stop = waypoint.stop else continue
+    from = if @time_at(stop.from) > now { stop.from + minutes } else { stop.from }
+    to = if @time_at(stop.to) + 1m * minutes > now { stop.to + minutes } else { stop.to }
+    waypoint.stop = Stop { from: try Minute.of(from), to: try Minute.of(to) }
+  }
+
+  Service { ..self, route, end }
+}

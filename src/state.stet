@@ -8,7 +8,7 @@ import ./noise { Levels }
 import ./orders
 import ./plan
 import ./rejection { Rejection }
-import ./services { Service }
+import ./services { Delay, Service }
 import ./site { Site }
 
 const max_services = 1_000
@@ -120,6 +120,12 @@ pub fn State.publish(edit self, site: Site, id: Name, service: Service, now: Mom
   if @bookings.size() >= max_services and not @bookings.has(id) { fail Rejection.full }
   @revision += 1
   @bookings.put(id, Booking { service, revision: @revision, stops_as_of: now })
+}
+
+pub fn State.run_late(edit self, site: Site, id: Name, minutes: Delay, now: Moment) {
+  service = @bookings.get(id)?.service else fail Rejection.missing
+  if service.end <= now { fail Rejection.missing }  // The timer has yet to remove it.
+  @publish(site, id, service.delayed(minutes, now) else fail Rejection.times, now)
 }
 
 pub fn State.end_service(edit self, id: Name) {

@@ -297,6 +297,23 @@ fn publish_any(edit state: State, edit model: Model, site: Site) {
   model.funerals[id] = funeral
 }
 
+fn delay_any(edit state: State, edit model: Model, site: Site) {
+  (id, minutes, now) = (name_of(Sim.below(3)), Delay(1 + Sim.below(3)), model.now)
+  edit funeral = model.funerals.get(id) else {
+    expect state.run_late(site, id, minutes, minute(now)) fails :missing
+    return
+  }
+
+  state.run_late(site, id, minutes, minute(now))
+  funeral.end += minutes
+  for edit place in funeral.route {
+    if edit place is :timed(_, from, to) {
+      if from > now { from += minutes }
+      if to + minutes > now { to += minutes }
+    }
+  }
+}
+
 fn move_any(edit state: State, edit model: Model, site: Site) {
   index = Sim.below(model.teams.size)
   section = Sim.below(section_count)
@@ -313,7 +330,7 @@ fn move_any(edit state: State, edit model: Model, site: Site) {
 }
 
 fn take_any_step(edit state: State, edit model: Model, site: Site) {
-  match Sim.below(10) {
+  match Sim.below(12) {
     0..=1 => publish_any(edit state, edit model, site)
     2..=5 => move_any(edit state, edit model, site)
     6 => {
@@ -324,6 +341,7 @@ fn take_any_step(edit state: State, edit model: Model, site: Site) {
       index = Sim.below(model.teams.size)
       if model.teams[index].section.take() is not none { state.remove_crew(name_of(index)) }
     }
+    8 => delay_any(edit state, edit model, site)
     else => {
       model.now += 1
       now = model.now
@@ -405,6 +423,18 @@ test "a service can't be saved, changed or removed without a new revision" {
   expect tx.broken_rule is not none
 }
 
+// ## Running late
+
+test "a service can run late until the moment of its end, even if it hasn't been removed by then" {
+  plot = Plot { section: "0", grave: "1" }
+  service = Service { plot, route: [], start: minute(1), end: minute(2), limit: 50 }
+  var state = State {}
+  state.publish(path(), "lee", service, minute(0))
+  expect state.run_late(path(), "lee", 5, minute(2)) fails :missing
+  state.run_late(path(), "lee", 5, minute(2) - 1us)
+  expect state.bookings.get("lee")?.service == Service { ..service, end: minute(7) }
+}
+
 // ## Quotas
 
 test "a full broker takes no new service or crew, but still takes changes to those that it has" {
@@ -418,5 +448,6 @@ test "a full broker takes no new service or crew, but still takes changes to tho
   expect state.publish(site, "extra", service, minute(0)) fails :full
   expect state.place_crew(site, "extra", "1", [90]) fails :full
   state.publish(site, "0", service, minute(0))
+  state.run_late(site, "0", 5, minute(0))
   state.place_crew(site, "0", "2", [90])
 }

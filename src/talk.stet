@@ -105,6 +105,7 @@ fn answer(
 fn run_office_command(site: Site, line: Str) -> Text {
   match protocol.parse_office_command(line) {
     :publish(id, service) => change(site, (state, now) => state.publish(site, id, service, now))
+    :late(id, minutes) => change(site, (state, now) => state.run_late(site, id, minutes, now))
     :end(id) => change(site, (state, _) => state.end_service(id))
     :remove(crew) => change(site, (state, _) => state.remove_crew(crew))
     :list_services => return listing(
