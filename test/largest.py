@@ -27,12 +27,13 @@ def write_distances():
             print(long_name(row), *meters, sep=",", file=table)
 
 
-def start_server():
+def start_server(data="data"):
     tokens = {
         "OFFICE_TOKENS": f"records:office-{long_name(0)}",
         "CREW_TOKENS": ",".join(f"{long_name(n)}:crew-{long_name(n)}" for n in range(CREWS)),
     }
     command = [os.environ["PROGRAM"], "--listen", "%s:%d" % ADDRESS, "--distances", "distances.csv"]
+    command += ["--data", data]
     server = subprocess.Popen(command, env=os.environ | tokens, stdout=subprocess.PIPE)
     assert server.stdout.readline().startswith(b"listening on")
     return server
@@ -62,20 +63,20 @@ class Client:
         return lines
 
 
-def publish(office, number, hours_from_now, first_section):
+def publish(office, number, hours_from_now, first_section, stop=""):
     start = NOW + datetime.timedelta(hours=hours_from_now)
-    end = start + datetime.timedelta(hours=1)
-    route = " ".join(long_name(first_section + step) for step in range(ROUTE))
+    end = start + datetime.timedelta(hours=24 if stop else 1)
+    route = " ".join(long_name(first_section + step) + stop for step in range(ROUTE))
     plot = f"{long_name(first_section)}/{long_name(number)}"
     return office.ask(
         f"PUBLISH {long_name(number)} {plot} {start.isoformat()} {end.isoformat()} 50 {route}"
     )
 
 
-def fill(office):
+def fill(office, stop=""):
     """Books every service for tomorrow, and puts every crew where it would be heard at all of them."""
     for number in range(SERVICES):
-        assert publish(office, number, 24, number % 200) == "OK"
+        assert publish(office, number, 24, number % 200, stop) == "OK"
     assert publish(office, SERVICES, 24, 0) == "ERR full"
 
     for number in range(CREWS):
@@ -125,11 +126,41 @@ def check_restart(server, orders):
     assert server.wait(timeout=20) == 0
 
 
+def check_stops():
+    """Every word of every route is a stop, with the longest times that can be written."""
+    office = Client("OFFICE")
+    fill(office, "@1000-1320")
+    crews = [Client("CREW", number) for number in range(CREWS)]
+    for crew in crews:
+        crew.read_until("WORK")
+
+    began = time.monotonic()
+    assert office.ask(f"LATE {long_name(0)} 120") == "OK"
+    for crew in crews:
+        assert crew.read().count("@1120-1440") == ROUTE
+    print(f"telling every crew of a delay took {time.monotonic() - began:.2f} s")
+    assert office.ask(f"LATE {long_name(0)} 1") == "ERR times"
+    assert len(office.listing("SERVICES")) == SERVICES
+
+    # The crews are faint at this grave, so they pause just for stops that are about to be over.
+    over = datetime.datetime.now(datetime.timezone.utc) + datetime.timedelta(seconds=5)
+    times = (over + datetime.timedelta(minutes=minutes) for minutes in (-1, 60))
+    details = f"{long_name(0)} {long_name(SECTIONS - 1)}/1 " + " ".join(t.isoformat() for t in times)
+    route = " ".join(f"{long_name(step)}@0-1" for step in range(ROUTE))
+    assert office.ask(f"PUBLISH {details} 70 {route}") == "OK"
+    crews[0].read_until("PAUSE")
+    assert crews[0].read_until("WORK") == [f"WORK {long_name(0)}"]
+    assert time.time() >= over.timestamp()
+    print(f"a release came {time.time() - over.timestamp():.2f} s after its stop was over")
+
+
 write_distances()
 server = start_server()
 try:
     orders = check_largest(server)
     server = start_server()
     check_restart(server, orders)
+    server = start_server("timed")
+    check_stops()
 finally:
     server.kill()
