@@ -120,6 +120,34 @@ fn Feed.catch_up(edit self, site: Site, state: State) -> News {
   News { services, cleared, notice: if is_known { none } else { notice } }
 }
 
+// Unless the timer's check is true, the booking's time is as good as the clock's.
+pub proof fn earshot_is_as_of_now(site: Site, state: State, name: Name, id: Name, now: Moment) {
+  require state.is_as_of(site, now)
+  claim if state.crews.row(name) is some(crew) and state.bookings.row(id) is some(booking) {
+    (heard_at(site, state, name, id) is not none) == crew.is_in_earshot(site, booking.service, now)
+  }
+}
+
+// If the clock only goes forward and a crew stays as it is, it already knows of each service that
+// it would be heard at. So by `catch_up`'s claims, it's sent no SERVICE line.
+pub proof fn time_repeats_no_service(
+  site: Site,
+  feed: Feed,
+  before: State,
+  after: State,
+  id: Name,
+  now: Moment,
+) {
+  require feed.has_told(site, before) and after.has_only_aged(before, now)
+  require before.bookings.row(id) is some(was) and was.stops_as_of <= now
+  require before.crews.row(feed.name) is some(earlier)
+    and after.crews.row(feed.name) is some(crew)
+    and crew.is_reordered(earlier)
+  claim if heard_at(site, after, feed.name, id) is some(booking) {
+    feed.announced.get(id) == booking.revision
+  }
+}
+
 // Has the next update send the crew's order, even if it hasn't changed.
 pub fn Feed.repeat_order(edit self) {
   claim identical(self, Feed { ..old self, notice: none })

@@ -234,6 +234,26 @@ pub fn suggest(site: Site, services: [Service], now: Moment, crews: [Source]) ->
   last_end = last_current_end(site, services, now)
   protected = services.filter(service => now < service.end and service.start - site.lead < last_end)
   spots = spots_of(protected.map(service => remaining_demand(site, service, now)))
+  prove every service in services {
+    protected.has(service) == is_protected(site, services, service, now)
+  }
+
+  prove every service in protected {
+    every at: Section {
+      if is_visited(site, service, now, at) {
+        any spot in spots {
+          spot.section == at and spot.limit <= energy_of(service.limit)
+        }
+      }
+    }
+  }
+
+  prove every spot in spots {
+    any service in protected {
+      is_visited(site, service, now, spot.section) and spot.limit == energy_of(service.limit)
+    }
+  }
+
   moves.offer(site, spots, crews)
 }
 
@@ -253,6 +273,18 @@ fn last_current_end(site: Site, services: [Service], now: Moment) -> Moment {
   }
 
   last
+}
+
+// Wherever quiet is needed now, it's protected from suggestions too.
+pub proof fn current_quiet_is_protected(
+  site: Site,
+  services: [Service],
+  now: Moment,
+  service: Service,
+  at: Section,
+) {
+  require services.has(service) and now < service.end and needs_quiet(site, service, now, at)
+  claim is_protected(site, services, service, now) and is_visited(site, service, now, at)
 }
 
 // Whichever crews take their suggestions and start work, no service is pushed over its limit. One

@@ -35,6 +35,11 @@ pub fn Service.time_at(self, minute: Minute) -> Moment { @start + 1m * minute }
 
 // Whether the service and each of its stops end after they begin, and no stop outlasts the service.
 pub fn Service.has_valid_times(self) -> Bool {
+  claim result
+    == (@start < @end and every waypoint in @route {
+      if waypoint.stop is some(stop) { stop.from < stop.to and @start + 1m * stop.to <= @end }
+    })
+
   @start < @end and @route.all(waypoint => {
     stop = waypoint.stop else return true
     stop.from < stop.to and @time_at(stop.to) <= @end
@@ -53,8 +58,20 @@ pub fn Service.phase_of(self, stop: Stop, lead: Duration, now: Moment) -> Phase 
   if @time_at(stop.from) - lead <= now { :current } else { :coming }
 }
 
+// Whether the same stops are over at two times, and the same ones are current.
+pub spec fn Service.has_same_stops_at(self, lead: Duration, then: Moment, now: Moment) -> Bool {
+  every waypoint in @route {
+    if waypoint.stop is some(stop) {
+      (from, to) = (@start + 1m * stop.from - lead, @start + 1m * stop.to)
+      (then < to) == (now < to) and (from <= then < to) == (from <= now < to)
+    }
+  }
+}
+
 // Whether a stop has become current or over between two times.
 pub fn Service.has_moved_on(self, lead: Duration, then: Moment, now: Moment) -> Bool {
+  claim result == not @has_same_stops_at(lead, then, now)
+
   @route.any(waypoint => {
     waypoint.stop is some(stop) and @phase_of(stop, lead, then) != @phase_of(stop, lead, now)
   })
@@ -97,8 +114,60 @@ pub type Delay = Int where 1 <= it <= 120
 // The end of the year 9999. No later time can be published, or written in a SERVICE line.
 const latest_end = Moment.from_seconds(253_402_300_800) - 1us
 
+// Whether this is `earlier` with the minutes added to its end, to each `from` that's still in the
+// future and to each `to` that would then be, and with nothing else changed.
+pub spec fn Service.is_delayed(self, earlier: Service, minutes: Delay, now: Moment) -> Bool {
+  self == Service { ..earlier, route: @route, end: earlier.end + 1m * minutes }
+    and @route.size == earlier.route.size
+    and every i in 0..@route.size { @route[i].is_delayed(earlier.route[i], @start, minutes, now) }
+}
+
+spec fn Waypoint.is_delayed(
+  self,
+  earlier: Waypoint,
+  start: Moment,
+  minutes: Delay,
+  now: Moment,
+) -> Bool {
+  @section == earlier.section and match (earlier.stop, @stop) {
+    (some(was), some(stop)) => stop.from
+        == was.from + (if now < start + 1m * was.from { minutes } else { 0 })
+      and stop.to == was.to + (if now < start + 1m * (was.to + minutes) { minutes } else { 0 })
+    (was, stop) => was is none and stop is none
+  }
+}
+
+// Whether the quiet at the grave, at each plain section and at each stop whose `from` has come
+// begins no later than it did, ends no sooner, and is as strict.
+pub spec fn Service.keeps_quiet_of(self, earlier: Service, now: Moment) -> Bool {
+  @plot == earlier.plot
+    and @limit <= earlier.limit
+    and @start == earlier.start
+    and @end >= earlier.end
+    and @route.size == earlier.route.size
+    and every i in 0..@route.size {
+      @route[i].section == earlier.route[i].section and match earlier.route[i].stop {
+        none => @route[i].stop is none
+        some(was) => now < earlier.start + 1m * was.from
+          or (@route[i].stop is some(stop) and stop.from <= was.from and stop.to >= was.to)
+      }
+    }
+}
+
+// Whether the service would end after the year 9999, or a `to` would be moved past 1440.
+pub spec fn Service.would_overrun(self, minutes: Delay, now: Moment) -> Bool {
+  (@end + 1m * minutes).micros() >= 253_402_300_800_000_000 or any waypoint in @route {
+    waypoint.stop is some(stop)
+      and stop.to + minutes > 1_440
+      and now < @start + 1m * (stop.to + minutes)
+  }
+}
+
 // Returns none if the service or one of its stops would end too late.
 pub fn Service.delayed(self, minutes: Delay, now: Moment) -> Service? {
+  claim if result is some(late) { late.is_delayed(self, minutes, now) }
+  claim if @has_valid_times() { (result is none) == @would_overrun(minutes, now) }
+
   end = @end + 1m * minutes
   if end > latest_end { return none }
 

@@ -9,7 +9,7 @@ import ./orders
 import ./plan
 import ./rejection { Rejection }
 import ./services { Delay, Service }
-import ./site { Site }
+import ./site { Section, Site }
 
 const max_services = 1_000
 const max_crews = 500
@@ -112,6 +112,10 @@ pub fn State.publish(edit self, site: Site, id: Name, service: Service, now: Mom
     @bookings.row(id)?.service == service and @bookings.differs_only_at(old @bookings, id)
   }
 
+  // So no stop is cut short when its service ends.
+  claim if succeeds { service.has_valid_times() }
+  claim if fails { identical(self, old self) }
+
   if service.sections().any(name => site.find(name) is none) { fail Rejection.section }
   if not service.has_valid_times() { fail Rejection.times }
 
@@ -123,6 +127,20 @@ pub fn State.publish(edit self, site: Site, id: Name, service: Service, now: Mom
 }
 
 pub fn State.run_late(edit self, site: Site, id: Name, minutes: Delay, now: Moment) {
+  claim if fails { identical(self, old self) }
+  claim if succeeds {
+    @bookings.differs_only_at(old @bookings, id)
+      and (old @bookings).row(id) is some(was)
+      and @bookings.row(id) is some(late)
+      and now < was.service.end
+      and late.service.is_delayed(was.service, minutes, now)
+  }
+
+  // Running late never starts the mowers beside the mourners.
+  claim if (old @bookings).row(id) is some(was) {
+    @bookings.row(id) is some(late) and late.service.keeps_quiet_of(was.service, now)
+  }
+
   service = @bookings.get(id)?.service else fail Rejection.missing
   if service.end <= now { fail Rejection.missing }  // The timer has yet to remove it.
   @publish(site, id, service.delayed(minutes, now) else fail Rejection.times, now)
@@ -180,12 +198,24 @@ pub spec fn State.crew_list(self) -> [Crew] { @crews.entries().map(row => row.1)
 spec fn Booking.is_as_of(self, site: Site, now: Moment) -> Bool {
   now < @service.end
     and @is_current == (@service.start - site.lead <= now)
-    and not @service.has_moved_on(site.lead, @stops_as_of, now)
+    and @service.has_same_stops_at(site.lead, @stops_as_of, now)
 }
 
 pub spec fn State.is_as_of(self, site: Site, now: Moment) -> Bool {
   every id: Name {
     if @bookings.row(id) is some(booking) { booking.is_as_of(site, now) }
+  }
+}
+
+// Whether each booking is one of the earlier ones, with at most its stops brought up to this time.
+pub spec fn State.has_only_aged(self, earlier: State, now: Moment) -> Bool {
+  every id: Name {
+    if @bookings.row(id) is some(booking) {
+      earlier.bookings.row(id) is some(was)
+        and booking.service == was.service
+        and booking.revision == was.revision
+        and (booking.stops_as_of == was.stops_as_of or booking.stops_as_of == now)
+    }
   }
 }
 
@@ -211,11 +241,25 @@ pub proof fn orders_last(state: State, site: Site, decided: Moment, now: Moment)
   require state.is_settled(site, decided) and state.is_as_of(site, now)
   claim state.is_settled(site, now)
 
-  // The same services are current at both times.
+  // The same services and stops are current at both times.
   prove every service in state.service_list() {
     decided < service.end
       and now < service.end
       and (service.start - site.lead <= decided) == (service.start - site.lead <= now)
+      and service.has_same_stops_at(site.lead, decided, now)
+  }
+
+  // So quiet is needed in the same places, and the same places are protected.
+  prove every service in state.service_list() {
+    every at: Section {
+      plan.needs_quiet(site, service, decided, at) == plan.needs_quiet(site, service, now, at)
+        and plan.is_visited(site, service, decided, at) == plan.is_visited(site, service, now, at)
+    }
+  }
+
+  prove every service in state.service_list() {
+    plan.is_protected(site, state.service_list(), service, decided)
+      == plan.is_protected(site, state.service_list(), service, now)
   }
 }
 
@@ -251,6 +295,9 @@ fn State.decide_orders(edit self, site: Site, now: Moment) {
     @bookings.row(id)?.service == if service is some(it) and now < it.end { service } else { none }
   }
 
+  // A booking keeps its revision, so it isn't announced again.
+  claim @has_only_aged(old self, now)
+
   claim every name: Name {
     match ((old @crews).row(name), @crews.row(name)) {
       (some(earlier), some(crew)) => crew.is_reordered(earlier)
@@ -285,7 +332,7 @@ fn State.replace_crews(edit self, crews: [Crew]) {
 // Removes the services that have ended, and notes how the others and their stops stand.
 fn State.advance_services(edit self, site: Site, now: Moment) {
   claim identical(@crews, old @crews)
-  claim @is_as_of(site, now)
+  claim @is_as_of(site, now) and @has_only_aged(old self, now)
   claim every id: Name {
     service = (old @bookings).row(id)?.service
     @bookings.row(id)?.service == if service is some(it) and now < it.end { service } else { none }
