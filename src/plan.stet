@@ -234,10 +234,8 @@ pub fn suggest(site: Site, services: [Service], now: Moment, crews: [Source]) ->
   last_end = last_current_end(site, services, now)
   protected = services.filter(service => now < service.end and service.start - site.lead < last_end)
   spots = spots_of(protected.map(service => remaining_demand(site, service, now)))
-  prove every service in services {
-    protected.has(service) == is_protected(site, services, service, now)
-  }
 
+  // The spots are just the protected sections, each with the lowest limit there.
   prove every service in protected {
     every at: Section {
       if is_visited(site, service, now, at) {

@@ -130,9 +130,11 @@ spec fn Waypoint.is_delayed(
   now: Moment,
 ) -> Bool {
   @section == earlier.section and match (earlier.stop, @stop) {
-    (some(was), some(stop)) => stop.from
-        == was.from + (if now < start + 1m * was.from { minutes } else { 0 })
-      and stop.to == was.to + (if now < start + 1m * (was.to + minutes) { minutes } else { 0 })
+    (some(was), some(stop)) => {
+      from = if now < start + 1m * was.from { was.from + minutes } else { was.from }
+      to = if now < start + 1m * (was.to + minutes) { was.to + minutes } else { was.to }
+      stop.from == from and stop.to == to
+    }
     (was, stop) => was is none and stop is none
   }
 }
