@@ -31,7 +31,7 @@ data Options is cli.Cli {
   listen: net.Address,     // where the office and the crews connect
   distances: cli.File,     // a CSV table of the meters between sections
   audible: Decibels = 35,  // the faintest noise that is heard
-  lead: Duration = 5m,     // how long before a service the crews are asked to pause
+  lead: Duration = 5m,     // how long before a service or a stop the crews are asked to pause
   data: cli.File?,         // the folder that holds the services and crews (data by default)
 }
 

@@ -927,6 +927,21 @@ test "running late puts off a stop that's current but hasn't been reached, and r
   })
 }
 
+test "the README's timed funeral runs on to its end" {
+  with_example_crews("oak 88", () => {
+    announcement = publish_lee_at("09:00", timetable)
+    set_clock("10:35")
+    expect receive("mowers") == "{announcement}PAUSE oak TRY lily rose elm\n"
+    set_clock("10:38")
+    expect send("office", "LATE lee 4") == "OK\n"
+    expect receive("mowers").ends_with("oak@44-49\nWORK oak\n")
+    set_clock("10:39")
+    expect receive("mowers") == "PAUSE oak TRY lily rose elm\n"
+    set_clock("10:49")
+    expect receive("mowers") == "CLEAR lee\nWORK oak\n"
+  })
+}
+
 test "running late brings back a stop that's just over, and tells the crew that was cleared" {
   with_example_crews("oak 88", () => {
     _ = pass_the_last_stop()

@@ -14,7 +14,7 @@ pub type Site {
   sections: Map<Name, Section>,
   distances: List<List<Meters>>,  // by where the noise is made, and then by where it's heard
   audible: Energy,
-  pub readonly lead: Duration,  // how long before a service its quiet begins
+  pub readonly lead: Duration,  // how long before a service or a stop its quiet begins
 }
   // Looking up a section's name gives that section.
   claim every section, name in @names { @sections.get(name) == section }

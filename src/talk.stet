@@ -63,7 +63,7 @@ fn serve_crew(edit connection: listener.Connection, site: Site, name: Name) {
   }
 }
 
-// The lines can take a megabyte. This frees them before the connection waits for its client.
+// The lines can take over a megabyte. This frees them before the connection waits for its client.
 fn send_news(edit connection: listener.Connection, site: Site, edit feed: Feed) {
   lines = feed.update(site, database.state())
   connection.send(lines)
