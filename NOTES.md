@@ -1,12 +1,13 @@
 # Notes
 
 ## Open questions
-None.
+- **Should a crew be told why its next job isn't suggested?** The ticket for `NEXT` puts a paused crew's next job first, with no exception. But working there may push a service over its limit, which rule 3 forbids. So the job is left out of `TRY` for as long as that's so. `NEXT` still gets `OK`, and the job is kept.
+- **May a next job be suggested where there are mourners, if their limit could bear it?** Such a section has never been suggested, and the ticket doesn't name that rule, so it stands for a next job too.
 
 ## Rules that must always hold
 1. During a service, the crews left working are never, together, louder than its limit at the grave, at a plain section of its route, or at a stop that's current.
 2. A crew is released only when no current service needs its silence.
-3. A suggested move never pushes a service over its limit, even if every crew takes its suggestion at once. That includes its stops that aren't current yet.
+3. A suggested move never pushes a service over its limit, even if every crew takes its suggestion at once. That includes its stops that aren't current yet, and a move to a crew's next job.
 4. A crew knows of a service just while its machines would be heard at the grave, at a plain section, or at a stop that isn't over. The passing of time never sends a `SERVICE` line again.
 5. The loudest crews are asked to pause first, and nobody is kept idle who could work within every limit.
 6. A dropped connection or a restart never loses a service, its stops or its lateness, or ends a pause.
@@ -16,6 +17,8 @@ None.
 10. The office is never shown `asked` for a crew that the broker knows it can't reach.
 11. A stop pauses nobody unless it's current.
 12. `LATE` never shortens the quiet at the grave, at a plain section, or at a stop whose `from` has come.
+13. `NEXT` never moves, pauses or releases a crew, or undoes its `STOPPED`.
+14. A dropped connection or a restart never loses a crew's next job.
 
 ## Other rules
 - Each section is held to the limit by itself, so a long route is no stricter than a short one. The grave and the plain sections are kept quiet for the whole service.
@@ -32,6 +35,9 @@ None.
 - Room goes first to the crews that were working, in the order of their parts too. A paused crew never displaces one that's working within the limits, even a louder one.
 - A pause goes with a crew when it moves, and so does its `STOPPED`, until it's released.
 - Each suggestion reserves its noise as though it were taken, so a crew may be offered fewer sections than would suit it alone. Suggestions change as crews and services do, and a new `PAUSE` line replaces the old ones.
+- Next jobs are given room before any other suggestion, in the order of the crews' names. So one crew's `NEXT` may change another's suggestions. A next job that's suggested counts as its crew's first turn, and a working crew's reserves nothing.
+- A next job that the distance table lacks is kept, and counts again once the broker is started with a table that has it.
+- Like any change, `NEXT` brings the orders up to the clock. So a pause or a release that had just come due may follow its `OK`, up to a second before the timer would have sent it.
 - Suggestions protect the current services, and those that become current before the last of them ends. So a crew may be sent to a grave whose quiet begins just after that, and be paused again there.
 - A section that holds a protected service's grave, a plain section of its route or a stop that isn't over is never suggested, however high the limit.
 - A service is announced as soon as it's published, however far off it is.
