@@ -9,7 +9,12 @@ import ./site { Section, Site }
 // `has_stopped` is whether the crew has confirmed this pause.
 pub type Order = work | pause(suggestions: List<Name>, has_stopped: Bool)
 
-pub data Crew { section: Name, machines: Machines, order: Order = :work }
+pub data Crew {
+  section: Name,
+  machines: Machines,
+  order: Order = :work,
+  next_job: Name? = none,  // the section of its next job, which a new distance table may lack
+}
 
 pub spec fn Crew.is_paused(self) -> Bool { @order is not :work }
 
@@ -27,6 +32,7 @@ pub spec fn Crew.is_on(self, site: Site) -> Bool {
 pub spec fn Crew.is_reordered(self, earlier: Crew) -> Bool {
   @section == earlier.section
     and @machines == earlier.machines
+    and @next_job == earlier.next_job
     and (@order is :pause(_, true)) == (@is_paused() and earlier.order is :pause(_, true))
 }
 

@@ -7,7 +7,7 @@ import server/scenarios {
   stored_rows, write_file, write_bytes,
 }
 import server/store
-import ./crews { Crew }
+import ./crews { Order }
 import ./names { Name }
 import ./services { Plot }
 
@@ -1050,6 +1050,38 @@ test "delays that two desks send at once both count, while a crew moves" {
   })
 }
 
+// ## Next jobs
+
+// Runs `scenario` in the example cemetery, with the mowers paused at the chapel for a service at
+// the gate. It's given the line that announces the service. The diggers aren't counted yet.
+fn with_paused_mowers(scenario: fn(Text)) {
+  with_example_crews("elm 0", () => {
+    expect send("diggers", "LEAVE") == "OK\nGONE\n"
+    announcement = publish_with_limit("lee", "gate/1", 50)
+    expect send("mowers", "AT chapel 92") == "OK\n{announcement}PAUSE chapel TRY rose lily oak\n"
+    scenario(announcement)
+  })
+}
+
+test "a NEXT that's refused is told why, and changes nothing" {
+  with_paused_mowers(_ => {
+    expect send("mowers", "NEXT meadow").starts_with("OK\n")
+    saved = stored_rows("crews")
+    for crew in ["diggers", "mowers"] {
+      for arguments in ["oak elm", "oak@0-5", "nowhere oak", "oak/1", "x".repeat(33)[..]] {
+        expect send(crew, "NEXT {arguments}") == "ERR syntax\n"
+      }
+
+      expect send(crew, "NEXT nowhere") == "ERR section\n"
+    }
+
+    for line in ["NEXT oak", "NEXT"] { expect send("diggers", line) == "ERR missing\n" }
+    expect send("office", "NEXT oak") == "ERR command\n"
+    expect stored_rows("crews") == saved
+    expect receive("mowers") == ""
+  })
+}
+
 // ## Failures
 
 test "a pause outlasts a power failure, and ends if its service ended in the meantime" {
@@ -1101,11 +1133,14 @@ data EarlierService { plot: Plot, route: List<Name>, start: Moment, end: Moment,
 
 data EarlierBooking { service: EarlierService, revision: state.Revision, is_current: Bool = false }
 
-// An earlier version of the broker, which had no stops, and could save a crew with no levels.
+data EarlierCrew { section: Name, machines: List<Int>, order: Order = :work }
+
+// An earlier version of the broker. It had no stops or next jobs, and could save a crew with no
+// levels.
 data EarlierState {
   revision: state.Revision = 0,
   bookings: store.Table<Name, EarlierBooking> = store.Table(),
-  crews: store.Table<Name, Crew> = store.Table(),
+  crews: store.Table<Name, EarlierCrew> = store.Table(),
 }
 
 EarlierState is store.Tables
@@ -1140,7 +1175,7 @@ fn with_earlier_data(fill: pure fn(edit EarlierState) uses nothing, scenario: fn
 
 test "a crew that was saved with no levels loads, and is silent until its next AT" {
   with_earlier_data(
-    saved => saved.crews.put("ann", Crew { section: "rose", machines: [] }),
+    saved => saved.crews.put("ann", EarlierCrew { section: "rose", machines: [] }),
     () => {
       announcement = publish("lee", "rose/12", "09:00", "10:00")
       expect send("office", "CREWS") == "OK 1\nCREW ann working rose\n"

@@ -19,7 +19,7 @@ pub type OfficeCommand =
   | list_crews
 
 // A crew's commands name no crew. They're always about the one that signed in.
-pub type CrewCommand = at(section: Name, machines: Levels) | stopped | leave
+pub type CrewCommand = at(section: Name, machines: Levels) | next(section: Name?) | stopped | leave
 
 pub fn parse_office_command(line: Str) -> OfficeCommand {
   words = line.words().list()
@@ -48,9 +48,11 @@ pub fn parse_crew_command(line: Str) -> CrewCommand {
       parse_name(section),
       Levels.of(words[2..].map(word => parse_decibels(word))) else fail Rejection.syntax,
     )
+    ["NEXT"] => :next(none)
+    ["NEXT", section] => :next(parse_name(section))
     ["STOPPED"] => :stopped
     ["LEAVE"] => :leave
-    ["AT" | "STOPPED" | "LEAVE", ..] => fail Rejection.syntax
+    ["AT" | "NEXT" | "STOPPED" | "LEAVE", ..] => fail Rejection.syntax
     else => fail Rejection.command
   }
 }

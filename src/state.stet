@@ -162,7 +162,8 @@ fn State.remove_booking(edit self, id: Name) {
 
 // ## Crews
 
-// Records where a crew is, and which machines it has. A pause goes with it, until it's released.
+// Records where a crew is, and which machines it has. A pause goes with it, until it's released,
+// and so does its next job, until it gets there.
 pub fn State.place_crew(edit self, site: Site, name: Name, section: Name, machines: Levels) {
   claim if fails { identical(self, old self) }
   claim if succeeds {
@@ -174,7 +175,15 @@ pub fn State.place_crew(edit self, site: Site, name: Name, section: Name, machin
 
   if site.find(section) is none { fail Rejection.section }
   if @crews.size() >= max_crews and not @crews.has(name) { fail Rejection.full }
-  @crews.put(name, Crew { section, machines, order: @crews.get(name)?.order else :work })
+  crew = @crews.get(name) else Crew { section, machines }
+  next_job = if crew.next_job == section { none } else { crew.next_job }
+  @crews.put(name, Crew { ..crew, section, machines, next_job })
+}
+
+pub fn State.set_next_job(edit self, site: Site, name: Name, section: Name?) {
+  if section is some(it) and site.find(it) is none { fail Rejection.section }
+  crew = @crews.get(name) else fail Rejection.missing
+  @crews.put(name, Crew { ..crew, next_job: if section == crew.section { none } else { section } })
 }
 
 pub fn State.confirm_pause(edit self, name: Name) {
@@ -361,7 +370,8 @@ fn State.advance_services(edit self, site: Site, now: Moment) {
   }
 }
 
-// Returns a section that the distance table lacks, if a crew or an unfinished service names one.
+// Returns a section that the distance table lacks, if a crew is there or an unfinished service
+// names it.
 pub fn State.unknown_section(self, site: Site, now: Moment) -> Name? {
   unfinished = @bookings.all().values().filter(booking => now < booking.service.end)
   in_use = @crews.all().values().map(crew => crew.section)

@@ -435,6 +435,28 @@ test "a service can run late until the moment of its end, even if it hasn't been
   expect state.bookings.get("lee")?.service == Service { ..service, end: minute(7) }
 }
 
+// ## Next jobs
+
+test "a crew has one next job, until it gets there, takes it back or is removed" {
+  site = path()
+  var state = State {}
+  state.place_crew(site, "ann", "0", [90])
+  state.set_next_job(site, "ann", "1")
+  state.set_next_job(site, "ann", "2")
+  state.place_crew(site, "ann", "1", [80])
+  expect state.crews.get("ann") == Crew { section: "1", machines: [80], next_job: "2" }
+
+  match each(0..4) {
+    0 => state.place_crew(site, "ann", "2", [80])
+    1 => state.set_next_job(site, "ann", none)
+    2 => state.set_next_job(site, "ann", "1")
+    else => state.remove_crew("ann")
+  }
+
+  state.place_crew(site, "ann", "0", [90])
+  expect state.crews.get("ann") == Crew { section: "0", machines: [90] }
+}
+
 // ## Quotas
 
 test "a full broker takes no new service or crew, but still takes changes to those that it has" {

@@ -133,6 +133,7 @@ fn run_crew_command(site: Site, name: Name, command: CrewCommand) -> Text {
 
     match command {
       :at(section, machines) => state.place_crew(site, name, section, machines)
+      :next(section) => state.set_next_job(site, name, section)
       :stopped => state.confirm_pause(name)
       :leave => state.remove_crew(name)
     }
