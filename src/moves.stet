@@ -5,8 +5,8 @@ import ./site { Section, Site }
 
 const max_suggestions = 3
 
-// The sections where a crew could work instead, nearest first.
-pub data Offer { crew: Source, sections: List<Section> }
+// The sections where a crew could work instead: its next job, and then the others, nearest first.
+pub data Offer { crew: Source, next_job: Section?, sections: List<Section> }
 
 // What a crew would add at a section, if it worked in all of its suggested sections at once.
 spec fn reserved_by(site: Site, offer: Offer, at: Section) -> Int {
@@ -63,7 +63,8 @@ spec fn could_bear(
 }
 
 // Returns an offer for each crew, which is empty if it's working or there's nowhere for it to go.
-pub fn offer(site: Site, spots: [Spot], crews: [Source]) -> List<Offer> {
+pub fn offer(site: Site, spots: [Spot], crews: [Source], next_jobs: [Section?]) -> List<Offer> {
+  require next_jobs.size == crews.size
   claim result.size == crews.size and every i in 0..crews.size { result[i].crew == crews[i] }
   claim every spot in spots { is_spared(site, spot, crews, result) }
   claim every offer in result {
@@ -82,9 +83,9 @@ pub fn offer(site: Site, spots: [Spot], crews: [Source]) -> List<Offer> {
   }
 
   free = sections_without_mourners(site, spots)
-  var untried = crews.map(crew => farthest_first(site, free, crew))
-  var offers = crews.map(crew => Offer { crew, sections: [] })
   var headroom = Headroom(site, spots, crews)
+  var offers = offer_next_jobs(site, free, edit headroom, crews, next_jobs)
+  var untried = offers.map(offer => farthest_first(site, free, offer.crew, offer.next_job))
 
   // The crews take turns, so each gets its first suggestion before any gets a second.
   for round in 0..max_suggestions {
@@ -102,9 +103,31 @@ pub fn offer(site: Site, spots: [Spot], crews: [Source]) -> List<Offer> {
         offers[i].crew == crews[i] and has_searched(site, headroom, offers[i], untried[i], turns)
       }
 
+      if offers[next].sections.size > round { continue }  // Its next job was its first turn.
       if reserve_nearest(site, edit headroom, crews[next], edit untried[next]) is some(to) {
         add_section(site, edit offers, next, to)
       }
+    }
+  }
+
+  offers
+}
+
+// The next jobs get room before anything else is suggested, so only another next job can take it.
+fn offer_next_jobs(
+  site: Site,
+  free: [Section],
+  edit headroom: Headroom,
+  crews: [Source],
+  next_jobs: [Section?],
+) -> List<Offer> {
+  var offers =
+    List.filled_by(crews.size, i => Offer { crew: crews[i], next_job: next_jobs[i], sections: [] })
+  for next, crew in crews {
+    to = next_jobs[next] else continue
+    is_wanted = crew.is_paused and to != crew.section and free.has(to)
+    if is_wanted and headroom.admit(site, crew.loudness, to) {
+      add_section(site, edit offers, next, to)
     }
   }
 
@@ -122,18 +145,19 @@ fn sections_without_mourners(site: Site, spots: [Spot]) -> List<Section> {
   List.filled_by(site.names.size, at => Section(at)).filter(at => not taken.has(at))
 }
 
-// The sections to try for a crew. Of two that are equally far, the table's first is tried first.
-fn farthest_first(site: Site, free: [Section], crew: Source) -> List<Section> {
+// The other sections to try for a crew. Of two that are equally far, the table's first is tried
+// first.
+fn farthest_first(site: Site, free: [Section], crew: Source, next_job: Section?) -> List<Section> {
   proved require has_no_repeats(free)
   claim every to: Section {
-    result.has(to) == (crew.is_paused and free.has(to) and to != crew.section)
+    result.has(to) == (crew.is_paused and free.has(to) and to != crew.section and next_job != to)
   }
 
   claim has_no_repeats(result)
   claim is_farthest_first(site, crew.section, result)
 
   if not crew.is_paused { return [] }
-  var others = free.filter(to => to != crew.section)
+  var others = free.filter(to => to != crew.section and next_job != to)
   others.sort_by_int(to => site.distance(crew.section, to))
   others.reversed()
 }

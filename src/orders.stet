@@ -16,6 +16,7 @@ pub spec fn offers_of(site: Site, crews: [Crew]) -> [Offer] {
 
   crews.map(crew => Offer {
     crew: crew.modeled(site),
+    next_job: if crew.next_job is some(name) { site.find(name) } else { none },
     sections: crew.suggestions().map(name => site.find(name) else 0),
   })
 }
@@ -61,7 +62,8 @@ pub fn decide(site: Site, services: [Service], now: Moment, crews: [Crew]) -> Li
 
   var sources = crews.map(crew => crew.as_source(site))
   plan.decide(site, services, now, edit sources)
-  offers = plan.suggest(site, services, now, sources)
+  next_jobs = crews.map(crew => site.find(try crew.next_job))
+  offers = plan.suggest(site, services, now, sources, next_jobs)
   decided = List.filled_by(crews.size, i => with_offer(site, crews[i], offers[i]))
   prove sources_of(site, decided) == sources
   prove offers_of(site, decided) == offers

@@ -226,7 +226,13 @@ pub spec fn withholds_nothing(
 }
 
 // Returns an offer for each crew, in the same order.
-pub fn suggest(site: Site, services: [Service], now: Moment, crews: [Source]) -> List<Offer> {
+pub fn suggest(
+  site: Site,
+  services: [Service],
+  now: Moment,
+  crews: [Source],
+  next_jobs: [Section?],
+) -> List<Offer> {
   claim spares_services(site, services, now, crews, result)
   claim offers_open_sections(site, services, now, result)
   claim withholds_nothing(site, services, now, crews, result)
@@ -252,7 +258,7 @@ pub fn suggest(site: Site, services: [Service], now: Moment, crews: [Source]) ->
     }
   }
 
-  moves.offer(site, spots, crews)
+  moves.offer(site, spots, crews, next_jobs)
 }
 
 // Returns `now` if no service is current.

@@ -105,6 +105,7 @@ data Team {
   machines: List<Machine> = [],
   is_paused: Bool = false,
   suggestions: List<Int> = [],
+  next_job: Int? = none,
 }
 
 data Model { now: Int = 0, funerals: Map<Text, Funeral> = Map(), teams: List<Team> }
@@ -227,21 +228,31 @@ fn Model.with_suggestions_taken(self, choice: Int) -> Model {
   moved
 }
 
-// The paused teams take three turns each at picking the nearest section that would do. Each pick
-// then counts as one more team at work.
+// Whether a team could start work in another section, away from all the mourners.
+fn Model.would_do(self, team: Team, to: Int) -> Bool {
+  team.section != to
+    and not @coming().any(funeral => funeral.remaining_at(@now).has(to))
+    and @with_another_team(team, to).is_no_worse_than(self)
+}
+
+// The paused teams pick their next jobs, if those would do. Then they take turns at picking the
+// nearest section that would, until each has three. Each pick counts as one more team at work.
 fn Model.expected_suggestions(self) -> List<List<Int>> {
   var picks = List.filled(@teams.size, List<Int>()), reserved = copy self
-  for _ in 0..3 {
-    for index, team in @teams {
-      if not team.is_paused { continue }
-      from = team.section else panic("a paused crew is somewhere")
-      possible = List.filled_by(section_count, to => to).filter(to => {
-        to != from
-          and not picks[index].has(to)
-          and not @coming().any(funeral => funeral.remaining_at(@now).has(to))
-          and reserved.with_another_team(team, to).is_no_worse_than(reserved)
-      })
+  for index, team in @teams {
+    if team.is_paused and team.next_job is some(job) and reserved.would_do(team, job) {
+      picks[index].push(job)
+      reserved = reserved.with_another_team(team, job)
+    }
+  }
 
+  for wanted in 1..=3 {
+    for index, team in @teams {
+      if not team.is_paused or picks[index].size == wanted { continue }
+      from = team.section else panic("a paused crew is somewhere")
+      possible = List
+        .filled_by(section_count, to => to)
+        .filter(to => not picks[index].has(to) and reserved.would_do(team, to))
       nearest = possible.min_by(to => meters(from, to)) else continue
       picks[index].push(nearest)
       reserved = reserved.with_another_team(team, nearest)
@@ -323,14 +334,30 @@ fn move_any(edit state: State, edit model: Model, site: Site) {
   } else {
     // An earlier version could save a crew with no levels.
     state.crews.put(name_of(index), Crew { section: name_of(section), machines: [] })
+    model.teams[index].next_job = none
   }
 
   model.teams[index].section = section
   model.teams[index].machines = machines
+  if model.teams[index].next_job == section { model.teams[index].next_job = none }
+}
+
+fn name_any_job(edit state: State, edit model: Model, site: Site) {
+  index = Sim.below(model.teams.size)
+  job: Int? = if Sim.below(6) == 0 { none } else { Sim.below(section_count) }
+  section = job.map(number => name_of(number))
+  edit team = model.teams[index]
+  if team.section is none {
+    expect state.set_next_job(site, name_of(index), section) fails :missing
+    return
+  }
+
+  state.set_next_job(site, name_of(index), section)
+  team.next_job = if job == team.section { none } else { job }
 }
 
 fn take_any_step(edit state: State, edit model: Model, site: Site) {
-  match Sim.below(12) {
+  match Sim.below(15) {
     0..=1 => publish_any(edit state, edit model, site)
     2..=5 => move_any(edit state, edit model, site)
     6 => {
@@ -340,8 +367,10 @@ fn take_any_step(edit state: State, edit model: Model, site: Site) {
     7 => {
       index = Sim.below(model.teams.size)
       if model.teams[index].section.take() is not none { state.remove_crew(name_of(index)) }
+      model.teams[index].next_job = none
     }
     8 => delay_any(edit state, edit model, site)
+    9..=11 => name_any_job(edit state, edit model, site)
     else => {
       model.now += 1
       now = model.now
@@ -360,7 +389,7 @@ test "through a random day, what the crews are told keeps every rule" {
   simulate(() => {
     var state = State {}, model = Model { teams: List.filled(4, Team {}) }
     var phones = List.filled_by(4, index => Phone(index)), slow_phone = Phone(0)
-    for _ in 0..60 {
+    for _ in 0..75 {
       began = model.now
       take_any_step(edit state, edit model, site)
       before = copy model
