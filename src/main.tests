@@ -1063,9 +1063,134 @@ fn with_paused_mowers(scenario: fn(Text)) {
   })
 }
 
+fn restart_with_table(table: [u8]) {
+  if each(true, false) { kill() } else { power_loss() }
+  close("mowers")
+  write_file("site.csv", table)
+  start([])
+}
+
+test "a crew's next job is suggested first, through moves and a restart, until it gets there" {
+  with_paused_mowers(announcement => {
+    nearest = "PAUSE chapel TRY rose lily oak\n"
+    meadow_first = "PAUSE chapel TRY meadow rose lily\n"
+    expect send("mowers", "NEXT meadow") == "OK\n{meadow_first}"
+    expect send("mowers", "NEXT meadow") == "OK\n"
+
+    expect send("mowers", "STOPPED") == "OK\n"
+    expect send("mowers", "NEXT oak") == "OK\nPAUSE chapel TRY oak rose lily\n"
+    expect send("office", "CREWS") == "OK 1\nCREW mowers stopped chapel 92\n"
+    expect send("mowers", "NEXT") == "OK\n{nearest}"
+    expect send("mowers", "NEXT rose") == "OK\n"
+
+    expect send("mowers", "AT lily 92") == "OK\nWORK lily\n"
+    expect send("mowers", "NEXT meadow") == "OK\n"
+    expect send("mowers", "AT chapel 92") == "OK\n{meadow_first}"
+
+    close("diggers")
+    restart_with_table(example)
+    expect sign_in("mowers") == "OK\n{announcement}{meadow_first}"
+
+    // The diggers' next job is their own, and goes when they sign off.
+    expect subscribe("diggers", "chapel 92") == "{announcement}{nearest}"
+    expect send("diggers", "NEXT elm") == "OK\nPAUSE chapel TRY elm rose lily\n"
+    expect send("diggers", "LEAVE") == "OK\nCLEAR lee\nGONE\n"
+    expect send("diggers", "AT chapel 92") == "OK\n{announcement}{nearest}"
+    expect receive("mowers") == ""
+
+    expect send("mowers", "AT meadow 92") == "OK\nCLEAR lee\nWORK meadow\n"
+    expect send("mowers", "AT chapel 92") == "OK\n{announcement}{nearest}"
+  })
+}
+
+test "a next job outlasts a refused AT, a dropped connection and a release, but not a removal" {
+  with_paused_mowers(announcement => {
+    paused = "{announcement}PAUSE chapel TRY meadow rose lily\n"
+    _ = send("mowers", "NEXT meadow")
+    expect send("mowers", "AT meadow") == "ERR syntax\n"
+    close("mowers")
+    expect sign_in("mowers") == "OK\n{paused}"
+
+    expect send("office", "END lee") == "OK\n"
+    expect receive("mowers") == "CLEAR lee\nWORK chapel\n"
+    _ = publish_with_limit("lee", "gate/1", 50)
+    expect receive("mowers") == paused
+
+    expect send("office", "REMOVE mowers") == "OK\n"
+    expect receive("mowers") == "CLEAR lee\nGONE\n"
+    expect send("mowers", "AT chapel 92") == "OK\n{announcement}PAUSE chapel TRY rose lily oak\n"
+  })
+}
+
+test "a next job that would disturb a service is kept, and is suggested once it wouldn't" {
+  with_paused_mowers(_ => {
+    // From meadow, the mowers would make 44 dB at elm and 66 dB at meadow itself. From the
+    // chapel they're heard only at elm.
+    (plot, limit, cleared) = each(("elm/7", 43, "CLEAR kim\n"), ("meadow/7", 70, ""))
+    _ = publish_with_limit("kim", plot, limit)
+    _ = receive("mowers")
+    expect send("mowers", "NEXT meadow") == "OK\n"
+
+    expect send("office", "END kim") == "OK\n"
+    expect receive("mowers") == "{cleared}PAUSE chapel TRY meadow rose lily\n"
+  })
+}
+
+test "a next job that a new distance table lacks is ignored, until the table has it again" {
+  with_paused_mowers(announcement => {
+    _ = send("mowers", "NEXT meadow")
+
+    // Oak is the table's first section, so it would show if that stood in for the missing one.
+    restart_with_table("""
+      meters, oak, gate, chapel, rose
+      oak,     20,  420,    330,  300
+      gate,   420,   20,    120,  260
+      chapel, 330,  120,     20,  150
+      rose,   300,  260,    150,   20
+      """)
+    expect sign_in("mowers") == "OK\n{announcement}PAUSE chapel TRY rose oak\n"
+    expect send("mowers", "AT chapel 92") == "OK\nPAUSE chapel TRY rose oak\n"
+
+    restart_with_table(example)
+    expect sign_in("mowers") == "OK\n{announcement}PAUSE chapel TRY meadow rose lily\n"
+  })
+}
+
+test "of crews that name one next job at once, only as many are offered it as there's room for" {
+  with_server(() => {
+    // From gate or oak each would make 48 dB at the grave, so only one of them can go there.
+    _ = publish("lee", "rose/12", "09:00", "10:00")
+    crews = ["ann", "bo", "cy"]
+    for crew in crews { _ = subscribe(crew, "rose 108") }
+
+    replies = simulate(only: [], () => tasks.map(crews[1..], crew => send(crew, "NEXT oak")))
+    expect replies.all(reply => reply.starts_with("OK\n"))
+    orders = crews.map(crew => send("{crew}-radio", "CREW token-for-testing-{crew}"))
+    expect orders.map(lines => copy lines.lines()[2])
+      == ["PAUSE rose TRY elm", "PAUSE rose TRY oak", "PAUSE rose TRY elm"]
+  })
+}
+
+test "whatever fails, a next job that was confirmed is kept, and the pause stays as it was" {
+  with_server(() => {
+    announcement = publish("lee", "rose/12", "09:00", "18:00")
+    _ = subscribe("ann", "lily 95")
+    expect send("ann", "STOPPED") == "OK\n"
+    reply = simulate(() => send("ann", "NEXT elm"))
+    was_confirmed = reply.starts_with("OK\n")
+    if not was_confirmed { wait(5s) }  // The save may still be under way.
+
+    told = send("radio", "CREW token-for-testing-ann")
+    expect told == "OK\n{announcement}PAUSE lily TRY elm oak gate\n"
+      or (told == "OK\n{announcement}PAUSE lily TRY oak gate elm\n" and not was_confirmed)
+    expect send("desk", "OFFICE token-for-testing-office\nCREWS")
+      == "OK\nOK 1\nCREW ann stopped lily 95\n"
+  })
+}
+
 test "a NEXT that's refused is told why, and changes nothing" {
   with_paused_mowers(_ => {
-    expect send("mowers", "NEXT meadow").starts_with("OK\n")
+    expect send("mowers", "NEXT meadow") == "OK\nPAUSE chapel TRY meadow rose lily\n"
     saved = stored_rows("crews")
     for crew in ["diggers", "mowers"] {
       for arguments in ["oak elm", "oak@0-5", "nowhere oak", "oak/1", "x".repeat(33)[..]] {
@@ -1204,6 +1329,31 @@ test "a route that was saved before there were stops loads, and is kept quiet th
     expect subscribe("ann", "oak 95") == "{announcement}PAUSE oak TRY elm\n"
     set_clock("09:59")
     expect receive("ann") == ""
+  })
+}
+
+// The service is under way whenever the broker starts, so the pause is never lifted.
+fn pause_before_next_jobs(edit saved: EarlierState) {
+  plot = Plot { section: "rose", grave: "12" }
+  service = EarlierService {
+    plot,
+    route: [],
+    start: Moment.epoch(),
+    end: moment("10:00"),
+    limit: 50,
+  }
+
+  saved.revision = 1
+  saved.bookings.put("lee", EarlierBooking { service, revision: 1, is_current: true })
+  order: Order = :pause(["oak", "gate", "elm"], true)
+  saved.crews.put("ann", EarlierCrew { section: "lily", machines: [95], order })
+}
+
+test "a paused crew that was saved before there were next jobs loads, and can name one" {
+  with_earlier_data(pause_before_next_jobs, () => {
+    expect sign_in("ann").ends_with("\nPAUSE lily TRY oak gate elm\n")
+    expect send("ann", "NEXT elm") == "OK\nPAUSE lily TRY elm oak gate\n"
+    expect send("office", "CREWS") == "OK 1\nCREW ann stopped lily 95\n"
   })
 }
 
