@@ -107,9 +107,23 @@ def check_largest(server):
     for crew, line in zip(crews, orders):
         assert " working " in line or (" asked " in line and crew.read().startswith("PAUSE "))
 
+    name_next_jobs(crews)
+    assert office.listing("CREWS") == orders
+
     server.kill()
     server.wait()
     return orders
+
+
+def name_next_jobs(crews):
+    """The first crew and the last both want the farthest section, which has room for them."""
+    job = long_name(SECTIONS - 1)
+    for crew in (crews[0], crews[-1]):
+        began = time.monotonic()
+        print(f"NEXT {job}", file=crew.stream, flush=True)
+        crew.read_until("OK")
+        assert crew.read().split()[2:4] == ["TRY", job]
+    print(f"suggesting a next job took {time.monotonic() - began:.2f} s")
 
 
 def check_restart(server, orders):
@@ -118,7 +132,8 @@ def check_restart(server, orders):
     assert len(office.listing("SERVICES")) == SERVICES
 
     crew = Client("CREW")
-    assert len(crew.read_until("PAUSE")) == SERVICES + 1
+    told = crew.read_until("PAUSE")
+    assert len(told) == SERVICES + 1 and told[-1].split()[3] == long_name(SECTIONS - 1)
     assert office.ask(f"END {long_name(0)}") == "OK"
     assert crew.read_until("WORK") == [f"CLEAR {long_name(0)}", f"WORK {long_name(0)}"]
 
