@@ -19,6 +19,14 @@ pub spec fn reserved(site: Site, offers: [Offer], at: Section) -> Int {
   offers.sum(offer => reserved_by(site, offer, at))
 }
 
+// The offers as they'd be if nothing had been suggested but next jobs.
+pub spec fn only_next_jobs(offers: [Offer]) -> [Offer] {
+  offers.map(offer => Offer {
+    ..offer,
+    sections: if offer.next_job is some(to) and offer.sections.has(to) { [to] } else { [] },
+  })
+}
+
 // Whether the offers go unheard at a spot, or else fit within its limit.
 pub spec fn is_spared(site: Site, spot: Spot, crews: [Source], offers: [Offer]) -> Bool {
   added = reserved(site, offers, spot.section)
@@ -30,22 +38,26 @@ spec fn is_open(site: Site, spots: [Spot], crew: Source, to: Section) -> Bool {
   to < site.names.size and to != crew.section and every spot in spots { spot.section != to }
 }
 
-// Whether an offer has up to three different sections, nearest first, and none for a working crew.
+// Whether a section may be suggested before another: the next job is first, and then the nearest.
+spec fn Offer.may_precede(self, site: Site, first: Section, second: Section) -> Bool {
+  @next_job != second
+    and (@next_job == first
+      or site.meters(@crew.section, first) <= site.meters(@crew.section, second))
+}
+
+// Whether an offer has up to three different sections in that order, and none for a working crew.
 pub spec fn Offer.is_in_order(self, site: Site) -> Bool {
   @sections.size <= (if @crew.is_paused { 3 } else { 0 }) and every j in 0..@sections.size {
     every i in 0..j {
-      @sections[i] != @sections[j]
-        and site.meters(@crew.section, @sections[i]) <= site.meters(@crew.section, @sections[j])
+      @sections[i] != @sections[j] and @may_precede(site, @sections[i], @sections[j])
     }
   }
 }
 
-// Whether an offer has this section, or else has three that are at least as near.
+// Whether an offer has this section, or else has three that may come before it.
 pub spec fn Offer.covers(self, site: Site, to: Section) -> Bool {
   @sections.has(to)
-    or (@sections.size == 3 and every offered in @sections {
-      site.meters(@crew.section, offered) <= site.meters(@crew.section, to)
-    })
+    or (@sections.size == 3 and every offered in @sections { @may_precede(site, offered, to) })
 }
 
 // Whether a spot could bear a crew's work in section `to`, on top of all of the offers.
@@ -62,16 +74,36 @@ spec fn could_bear(
   added == 0 or total(site, crews, at) + reserved(site, offers, at) + added <= spot.limit
 }
 
+// Whether each paused crew is offered its next job, unless that isn't open, or a spot couldn't bear
+// it on top of the next jobs that were offered.
+spec fn has_next_jobs(site: Site, spots: [Spot], crews: [Source], offers: [Offer]) -> Bool {
+  every offer in offers {
+    if offer.crew.is_paused
+        and offer.next_job is some(to)
+        and is_open(site, spots, offer.crew, to)
+        and not offer.sections.has(to) {
+      any spot in spots {
+        not could_bear(site, spot, crews, only_next_jobs(offers), offer.crew, to)
+      }
+    }
+  }
+}
+
 // Returns an offer for each crew, which is empty if it's working or there's nowhere for it to go.
 pub fn offer(site: Site, spots: [Spot], crews: [Source], next_jobs: [Section?]) -> List<Offer> {
   require next_jobs.size == crews.size
-  claim result.size == crews.size and every i in 0..crews.size { result[i].crew == crews[i] }
+  claim result.size == crews.size and every i in 0..crews.size {
+    result[i].crew == crews[i] and result[i].next_job == next_jobs[i]
+  }
+
+  claim has_next_jobs(site, spots, crews, result)
   claim every spot in spots { is_spared(site, spot, crews, result) }
   claim every offer in result {
     offer.is_in_order(site) and every to in offer.sections { is_open(site, spots, offer.crew, to) }
   }
 
-  // Nothing is withheld: a section is passed over only for nearer ones, or for lack of room.
+  // Nothing is withheld: a section is passed over only for ones that come before it, or for lack of
+  // room.
   claim every offer in result {
     every to: Section {
       if offer.crew.is_paused
@@ -85,6 +117,7 @@ pub fn offer(site: Site, spots: [Spot], crews: [Source], next_jobs: [Section?]) 
   free = sections_without_mourners(site, spots)
   var headroom = Headroom(site, spots, crews)
   var offers = offer_next_jobs(site, free, edit headroom, crews, next_jobs)
+  spec jobs = offers
   var untried = offers.map(offer => farthest_first(site, free, offer.crew, offer.next_job))
 
   // The crews take turns, so each gets its first suggestion before any gets a second.
@@ -92,7 +125,8 @@ pub fn offer(site: Site, spots: [Spot], crews: [Source], next_jobs: [Section?]) 
     invariant headroom.spots == spots and untried.size == crews.size and offers.size == crews.size
     invariant is_tally(site, headroom, crews, offers)
     invariant every i in 0..crews.size {
-      offers[i].crew == crews[i] and has_searched(site, headroom, offers[i], untried[i], round)
+      goes_on_from(offers[i], jobs[i])
+        and has_searched(site, headroom, offers[i], untried[i], round)
     }
 
     for next in 0..crews.size {
@@ -100,7 +134,8 @@ pub fn offer(site: Site, spots: [Spot], crews: [Source], next_jobs: [Section?]) 
       invariant is_tally(site, headroom, crews, offers)
       invariant every i in 0..crews.size {
         turns = if i < next { round + 1 } else { round }
-        offers[i].crew == crews[i] and has_searched(site, headroom, offers[i], untried[i], turns)
+        goes_on_from(offers[i], jobs[i])
+          and has_searched(site, headroom, offers[i], untried[i], turns)
       }
 
       if offers[next].sections.size > round { continue }  // Its next job was its first turn.
@@ -110,6 +145,7 @@ pub fn offer(site: Site, spots: [Spot], crews: [Source], next_jobs: [Section?]) 
     }
   }
 
+  prove only_next_jobs(offers) == jobs
   offers
 }
 
@@ -121,9 +157,31 @@ fn offer_next_jobs(
   crews: [Source],
   next_jobs: [Section?],
 ) -> List<Offer> {
+  proved require next_jobs.size == crews.size and every s in 0..headroom.spots.size {
+    headroom.used[s] == total(site, crews, headroom.spots[s].section)
+  }
+
+  claim headroom.spots == old headroom.spots and is_tally(site, headroom, crews, result)
+  claim result.size == crews.size and every i in 0..crews.size {
+    result[i].crew == crews[i]
+      and result[i].next_job == next_jobs[i]
+      and has_tried_next_job(site, free, headroom, result[i])
+  }
+
   var offers =
     List.filled_by(crews.size, i => Offer { crew: crews[i], next_job: next_jobs[i], sections: [] })
   for next, crew in crews {
+    invariant headroom.spots == old headroom.spots and is_tally(site, headroom, crews, offers)
+    invariant offers.size == crews.size and every i in 0..crews.size {
+      offers[i].crew == crews[i]
+        and offers[i].next_job == next_jobs[i]
+        and if i < next {
+          has_tried_next_job(site, free, headroom, offers[i])
+        } else {
+          offers[i].sections.size == 0
+        }
+    }
+
     to = next_jobs[next] else continue
     is_wanted = crew.is_paused and to != crew.section and free.has(to)
     if is_wanted and headroom.admit(site, crew.loudness, to) {
@@ -203,7 +261,10 @@ fn reserve_nearest(
 fn add_section(site: Site, edit offers: List<Offer>, index: Size, to: Section) {
   require index < offers.size
   claim offers.size == old offers.size
-  claim every i in 0..offers.size { offers[i].crew == (old offers)[i].crew }
+  claim every i in 0..offers.size {
+    offers[i].crew == (old offers)[i].crew and offers[i].next_job == (old offers)[i].next_job
+  }
+
   claim every i in 0..offers.size {
     offers[i].sections
       == if i == index { (old offers)[i].sections + [to] } else { (old offers)[i].sections }
@@ -242,6 +303,28 @@ spec fn is_farthest_first(site: Site, from: Section, sections: [Section]) -> Boo
   }
 }
 
+// Whether an offer is just the next job of a crew that could go there, or else is empty.
+spec fn has_tried_next_job(site: Site, free: [Section], headroom: Headroom, offer: Offer) -> Bool {
+  crew = offer.crew
+  if offer.next_job is some(to) and crew.is_paused and to != crew.section and free.has(to) {
+    offer.sections == [to]
+      or (offer.sections.size == 0 and not headroom.has_room(site, crew.loudness, to))
+  } else {
+    offer.sections.size == 0
+  }
+}
+
+// Whether an offer is for the same crew as an earlier one, and has its next job just if that did.
+spec fn goes_on_from(offer: Offer, earlier: Offer) -> Bool {
+  offer.crew == earlier.crew
+    and offer.next_job == earlier.next_job
+    and if offer.next_job is some(to) {
+      offer.sections.has(to) == earlier.sections.has(to)
+    } else {
+      true
+    }
+}
+
 // How far the search for one crew has got, after it has had some turns.
 spec fn has_searched(
   site: Site,
@@ -252,15 +335,16 @@ spec fn has_searched(
 ) -> Bool {
   (crew, offered) = (offer.crew, offer.sections)
   offer.is_in_order(site)
-    and offered.size <= turns
-    and (offered.size == turns or untried.size == 0)
+    and offered.size <= max(turns, 1)
+    and (offered.size >= turns or untried.size == 0)
     and has_no_repeats(untried)
     and is_farthest_first(site, crew.section, untried)
     and every to in offered { is_open(site, headroom.spots, crew, to) }
     and every to in untried {
-      crew.is_paused and is_open(site, headroom.spots, crew, to) and every nearer in offered {
-        nearer != to and site.meters(crew.section, nearer) <= site.meters(crew.section, to)
-      }
+      crew.is_paused
+        and offer.next_job != to
+        and is_open(site, headroom.spots, crew, to)
+        and every earlier in offered { earlier != to and offer.may_precede(site, earlier, to) }
     }
     and every to: Section {
       if crew.is_paused

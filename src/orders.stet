@@ -30,12 +30,28 @@ pub spec fn keep_rules(site: Site, services: [Service], now: Moment, crews: [Cre
     and plan.spares_services(site, services, now, sources, offers)
     and plan.offers_open_sections(site, services, now, offers)
     and plan.withholds_nothing(site, services, now, sources, offers)
+    and plan.offers_next_jobs(site, services, now, sources, offers)
+}
+
+// Whether the crews are within every limit, and each pause is needed.
+pub spec fn are_rightly_paused(
+  site: Site,
+  services: [Service],
+  now: Moment,
+  crews: [Crew],
+) -> Bool {
+  sources = sources_of(site, crews)
+  plan.keeps_quiet(site, services, now, sources) and plan.idles_nobody(site, services, now, sources)
 }
 
 // Returns the same crews, with their new orders.
 pub fn decide(site: Site, services: [Service], now: Moment, crews: [Crew]) -> List<Crew> {
   claim result.size == crews.size and every i in 0..crews.size { result[i].is_reordered(crews[i]) }
   claim keep_rules(site, services, now, result)
+  claim if are_rightly_paused(site, services, now, crews) {
+    sources_of(site, result) == sources_of(site, crews)
+  }
+
   claim plan.pauses_loudest_first(
     site,
     services,

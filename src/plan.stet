@@ -141,6 +141,10 @@ pub fn decide(site: Site, services: [Service], now: Moment, edit crews: List<Sou
   claim pauses_loudest_first(site, services, now, old crews, crews)
   claim displaces_nobody(site, services, now, old crews, crews)
   claim releases_smallest_first(site, services, now, old crews, crews)
+  claim if keeps_quiet(site, services, now, old crews)
+      and idles_nobody(site, services, now, old crews) {
+    crews == old crews
+  }
 
   spots = spots_of(services.map(service => current_demand(site, service, now)))
   prove are_current_spots(site, services, now, spots)
@@ -183,8 +187,8 @@ pub spec fn spares_services(
     }
 }
 
-// Only a paused crew is offered sections: up to three, nearest first, and never its own or one with
-// mourners.
+// Only a paused crew is offered sections: up to three, and never its own or one with mourners. If
+// its next job is among them it's first, and the others are nearest first.
 pub spec fn offers_open_sections(
   site: Site,
   services: [Service],
@@ -197,7 +201,7 @@ pub spec fn offers_open_sections(
   }
 }
 
-// An open section is passed over only for three that are at least as near, or because a protected
+// An open section is passed over only for three that may come before it, or because a protected
 // service couldn't bear it on top of what has been offered.
 pub spec fn withholds_nothing(
   site: Site,
@@ -225,6 +229,33 @@ pub spec fn withholds_nothing(
   }
 }
 
+// A paused crew's next job is left out only if it isn't open, or a protected service couldn't bear
+// it on top of the next jobs that have been offered. No other suggestion crowds it out.
+pub spec fn offers_next_jobs(
+  site: Site,
+  services: [Service],
+  now: Moment,
+  crews: [Source],
+  offers: [Offer],
+) -> Bool {
+  every offer in offers {
+    if offer.crew.is_paused
+        and offer.next_job is some(to)
+        and is_open(site, services, now, offer.crew, to)
+        and not offer.sections.has(to) {
+      any service in services {
+        is_protected(site, services, service, now) and any at: Section {
+          used = total(site, crews, at) + moves.reserved(site, moves.only_next_jobs(offers), at)
+          added = site.modeled_noise(offer.crew.loudness, to, at)
+          is_visited(site, service, now, at)
+            and added > 0
+            and used + added > energy_of(service.limit)
+        }
+      }
+    }
+  }
+}
+
 // Returns an offer for each crew, in the same order.
 pub fn suggest(
   site: Site,
@@ -236,6 +267,8 @@ pub fn suggest(
   claim spares_services(site, services, now, crews, result)
   claim offers_open_sections(site, services, now, result)
   claim withholds_nothing(site, services, now, crews, result)
+  claim offers_next_jobs(site, services, now, crews, result)
+  claim result.map(offer => offer.next_job) == next_jobs
 
   last_end = last_current_end(site, services, now)
   protected = services.filter(service => now < service.end and service.start - site.lead < last_end)

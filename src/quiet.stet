@@ -141,6 +141,13 @@ pub fn settle(site: Site, spots: [Spot], edit crews: List<Source>) {
     }
   }
 
+  // Nor is anybody released, if every pause is needed as well.
+  claim if is_quiet(site, spots, old crews) and every crew in old crews {
+    not crew.is_paused or any spot in spots { is_needed(site, spot, old crews, crew) }
+  } {
+    crews == old crews
+  }
+
   // A crew is asked to pause only if pausing all the louder ones wouldn't be enough at some spot.
   claim every i in 0..crews.size {
     if crews[i].is_paused and not (old crews)[i].is_paused {

@@ -173,6 +173,11 @@ pub fn State.place_crew(edit self, site: Site, name: Name, section: Name, machin
       and crew.is_paused() == ((old @crews).row(name)?.is_paused() == true)
   }
 
+  claim if succeeds {
+    job = (old @crews).row(name)?.next_job
+    @crews.row(name)?.next_job == if job == section { none } else { job }
+  }
+
   if site.find(section) is none { fail Rejection.section }
   if @crews.size() >= max_crews and not @crews.has(name) { fail Rejection.full }
   crew = @crews.get(name) else Crew { section, machines }
@@ -181,12 +186,30 @@ pub fn State.place_crew(edit self, site: Site, name: Name, section: Name, machin
 }
 
 pub fn State.set_next_job(edit self, site: Site, name: Name, section: Name?) {
+  claim succeeds
+    == ((old @crews).row(name) is not none
+      and (section is not some(it) or site.find(it) is not none))
+  claim if fails { identical(self, old self) }
+  claim if succeeds {
+    (old @crews).row(name) is some(was)
+      and @crews.row(name) is some(crew)
+      and crew == Crew { ..was, next_job: crew.next_job }
+      and crew.next_job == if section == was.section { none } else { section }
+  }
+
+  // So by the claims of `decide_orders`, nobody is then paused or released.
+  claim every now: Moment {
+    if (old self).is_settled(site, now) { @has_right_pauses(site, now) }
+  }
+
   if section is some(it) and site.find(it) is none { fail Rejection.section }
   crew = @crews.get(name) else fail Rejection.missing
   @crews.put(name, Crew { ..crew, next_job: if section == crew.section { none } else { section } })
 }
 
 pub fn State.confirm_pause(edit self, name: Name) {
+  claim @crews.row(name)?.next_job == (old @crews).row(name)?.next_job
+
   crew = @crews.get(name) else fail Rejection.missing
   :pause(suggestions, _) = crew.order else fail Rejection.working
   @crews.put(name, Crew { ..crew, order: :pause(suggestions, true) })
@@ -231,6 +254,11 @@ pub spec fn State.has_only_aged(self, earlier: State, now: Moment) -> Bool {
 // Whether the saved orders keep the planner's rules at this time, for all of the saved services.
 pub spec fn State.is_settled(self, site: Site, now: Moment) -> Bool {
   @is_as_of(site, now) and orders.keep_rules(site, @service_list(), now, @crew_list())
+}
+
+// The same of the pauses alone, whatever the suggestions are.
+pub spec fn State.has_right_pauses(self, site: Site, now: Moment) -> Bool {
+  @is_as_of(site, now) and orders.are_rightly_paused(site, @service_list(), now, @crew_list())
 }
 
 // Whether a service or a stop has begun or ended since the orders were decided.
@@ -297,6 +325,11 @@ fn State.decide_orders(edit self, site: Site, now: Moment) {
     orders.sources_of(site, (old self).crew_list()),
     orders.sources_of(site, @crew_list()),
   )
+
+  // Pauses that are right already stay just as they are.
+  claim if (old self).has_right_pauses(site, now) {
+    orders.sources_of(site, @crew_list()) == orders.sources_of(site, (old self).crew_list())
+  }
 
   // Only a service that has ended is lost, and nothing about a crew changes but its order.
   claim every id: Name {
