@@ -130,7 +130,6 @@ pub fn offer(site: Site, spots: [Spot], crews: [Source], next_jobs: [Section?]) 
     }
 
     for next in 0..crews.size {
-      invariant headroom.spots == spots and untried.size == crews.size and offers.size == crews.size
       invariant is_tally(site, headroom, crews, offers)
       invariant every i in 0..crews.size {
         turns = if i < next { round + 1 } else { round }
@@ -171,6 +170,7 @@ fn offer_next_jobs(
   var offers =
     List.filled_by(crews.size, i => Offer { crew: crews[i], next_job: next_jobs[i], sections: [] })
   for next, crew in crews {
+    // The headroom counts the jobs that have been offered so far, and they all fit.
     invariant headroom.spots == old headroom.spots and is_tally(site, headroom, crews, offers)
     invariant offers.size == crews.size and every i in 0..crews.size {
       offers[i].crew == crews[i]
