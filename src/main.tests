@@ -1103,6 +1103,17 @@ test "a crew's next job is suggested first, through moves and a restart, until i
   })
 }
 
+test "the README's crew is offered its next job first" {
+  with_example_crews("elm 0", () => {
+    expect send("diggers", "LEAVE") == "OK\nGONE\n"
+    details = "lee rose/112 2020-01-01T10:00:00Z 2099-01-01T11:00:00Z 50 gate chapel"
+    expect send("office", "PUBLISH {details}") == "OK\n"
+    expect send("mowers", "AT lily 94 90")
+      == "OK\nSERVICE {details}\nPAUSE lily TRY oak elm meadow\n"
+    expect send("mowers", "NEXT meadow") == "OK\nPAUSE lily TRY meadow oak elm\n"
+  })
+}
+
 test "a next job outlasts a refused AT, a dropped connection and a release, but not a removal" {
   with_paused_mowers(announcement => {
     paused = "{announcement}PAUSE chapel TRY meadow rose lily\n"
