@@ -25,3 +25,38 @@ The owner has already settled these three, and they still behave as described:
 - A crew that's offline when it's paused counts as silent. With mowers at `chapel 90` offline, the diggers at `chapel 89` work on, and the two make about 51 dB.
 - Noises below `--audible` aren't added up. Five crews at `chapel 76` all get `WORK` under a limit of 40, and make about 41 dB.
 - A suggestion doesn't protect a service whose quiet begins just after the current ones end. That now goes for a next job too: meadow was suggested first, and the crew that went there was paused again seconds later.
+
+## 2027-01-09, at 61ea436
+**Two bugs were found.** This review looked where the last one didn't: a disk that hangs, setting the clock and a phone that vanishes. Everything was run on the built broker, over real sockets. A tracer held or failed the broker's syncs, and shifted the clock that it reads. Unless it says otherwise, a case uses example/distances.csv and the default flags.
+
+### Bugs
+**1. A minute into a hung save, the broker freezes with its connections open, and crews work on through a funeral.**
+- *Input.* The mowers have sent `AT chapel 92`, and stay connected. The office publishes lee at gate/1, with a limit of 50 and a start 6½ minutes from now, so their pause is due in 90 s. The disk then hangs for 200 s, and the diggers send `AT meadow 80`. To hang it, run this before that `AT`:
+
+      strace -f -o /dev/null -e trace=fdatasync -e inject=fdatasync:delay_enter=200s:when=1 -p PID
+
+- *The right answer.* At about 100 s the broker exits with 1, and the mowers see their connection close. NOTES.md promises that when new orders can't be saved within ten seconds, "so that crews don't take its silence for permission".
+- *What it did.* From 60 s after the diggers' `AT`, it answered nothing, not even `CREWS` or a new sign-in. It didn't exit, log that it was stopping or close a connection. The mowers' last order stayed `WORK chapel` until the disk came back, and their `PAUSE` came 113 s late. A pause that was due at 55 s came 148 s late.
+- A second tracer gave the same freeze. With that one, the broker did exit in time when no command was waiting for the disk, which is the case that src/main.tests has.
+
+**2. If the clock is set back by less than a minute, a stop doesn't come back, and crews are told to work at it.**
+- *Input.* `PUBLISH lee meadow/7 2030-05-01T10:00:00Z 2030-05-01T11:00:00Z 50 gate@0-5`, and the mowers send `AT gate 88` and are paused. At 10:05:00 they get `CLEAR lee` and `WORK gate`. At 10:05:02 the clock, which was fast, is set back 50 s.
+- *The right answer.* The `SERVICE` line and `PAUSE gate TRY chapel rose lily`, within about a second. The stop is current again, and they make 62 dB there. NOTES.md says that orders follow the clock to within about a second, and that a stop "does come back if the clock is set back".
+- *What it did.* It sent nothing for the rest of the stop. At 10:04:17 another `AT gate 88` got `WORK gate`, and `CREWS` listed them as `working`.
+- Steps of 20 s and 58 s did the same. Steps of 65 s and 120 s brought the pause back, and so did a restart. After a step of 50 s, a service that still had 39 s to run also got `ERR past`. The harm lasts a minute at most.
+
+### What else was tried
+- Syncs that were slow, failed or found the disk full, a write that was refused, and SIGTERM during a hung save. The broker recovered or exited as NOTES.md says, and nothing that had been confirmed was lost.
+- The clock set forward over a stop and over a service's end, and then back. Leap seconds, the years 0 and 9999, and times less than a microsecond apart.
+- Phones whose packets were all dropped. An idle one was shown as `unreachable` after 191 s, and one that was sent a pause after 15½ minutes, as README.md says.
+- Bursts of 498 commands while up to 500 services became current, one of them on a slow disk. The broker stayed up.
+- 64,000 changes and 32,000 connections, half of them reset. Memory stayed under 7 MB and the folder under 4 MB, and a restart was right.
+- 500 crews reconnecting to 1,000 services with little memory. With 2 GB all were served. With 256 MB, well under what README.md gives, 397 were disconnected and the broker stayed up.
+- Tokens with `/`, `:` or accents, two connections of a crew that signs off and returns, and half a line left waiting while a pause is sent.
+
+### For the owner to decide
+1. **A crew hears nothing while a command of its own waits to be saved.** In a burst of 498 commands, a crew that had just sent `NEXT` got its pause 13 to 17 s after an idle crew beside it. With the disk hung, a paused crew that sent its sign-in and an `AT` together got neither `OK` nor its saved `PAUSE` in 20 s, while the office was shown `asked`. Should a pause go out ahead of a reply?
+2. **A phone that regains its signal may hear of its pause over a minute later.** One was sent a pause while it had no signal, and got the signal back about 4 minutes after that. The pause reached it 79 s later, and until then its last order was `WORK`. README.md warns the office, but doesn't tell a crew to sign in again. Should it?
+
+### Not settled
+When the broker gave up on a save that `strace` was holding, it logged that it was stopping, but its connections stayed open until the sync returned, 160 s later. The other tracer let it exit at once, so this may be `strace`'s doing, and it isn't counted as a bug. A real disk whose sync can't be interrupted may do the same, and wasn't tried.
