@@ -661,11 +661,18 @@ fn listed(diggers: Str, mowers: Str) -> Text {
   "OK 2\nCREW diggers {diggers}\nCREW mowers {mowers}\n"
 }
 
-// Runs `scenario` in the example cemetery, with the diggers at the gate and the mowers at a place.
-fn with_example_crews(mowers: Str, scenario: fn()) {
+// Runs `scenario` in the example cemetery, with only the office signed in.
+fn with_example_office(scenario: fn()) {
   tokens = "CREW_TOKENS=diggers:token-for-testing-diggers,mowers:token-for-testing-mowers"
   scenarios.run(main, settings: settings[..5] + [tokens], files: [("site.csv", example)], () => {
     sign_in_office()
+    scenario()
+  })
+}
+
+// Runs `scenario` in the example cemetery, with the diggers at the gate and the mowers at a place.
+fn with_example_crews(mowers: Str, scenario: fn()) {
+  with_example_office(() => {
     _ = subscribe("diggers", "gate 98")
     _ = subscribe("mowers", mowers)
     scenario()
@@ -1047,6 +1054,59 @@ test "delays that two desks send at once both count, while a crew moves" {
     expect send("office", "SERVICES") == "OK 1\n{late}"
     expect (replies[2] + receive("mowers")).contains(late)
     expect send("office", "CREWS") == listed("asked gate 98", "asked lily 88")
+  })
+}
+
+// Kills the server, starts it again, and signs the office in.
+fn restart() {
+  kill()
+  for connection in ["mowers", "office"] { close(connection) }
+  start([])
+  sign_in_office()
+}
+
+// Sends a LATE at 10:10:30, and returns the service's line as it then stands.
+fn run_late(minutes: Int) -> Text {
+  move_clock(moment("10:10") + 30s - Clock.now())
+  expect send("office", "LATE lee {minutes}") == "OK\n"
+  send("office", "SERVICES").trim_prefix("OK 1\n")
+}
+
+test "short delays add up to bring a stop back, until the service is published again" {
+  with_example_office(() => {
+    route = "gate@0-5 elm@40-45"
+    _ = publish_lee_at("10:10", route)
+    expect subscribe("mowers", "gate 88") == "WORK gate\n"
+    expect run_late(4) == "SERVICE {lee("gate@0-5 elm@44-49", until: "11:04")}\n"
+    expect receive("mowers") == ""
+
+    late = "SERVICE {lee("gate@0-13 elm@48-53", until: "11:08")}\n"
+    expect run_late(4) == late
+    expect receive("mowers") == "{late}PAUSE gate TRY chapel rose lily\n"
+    later = "SERVICE {lee("gate@0-14 elm@49-54", until: "11:09")}\n"
+    expect run_late(1) == later
+    expect receive("mowers") == later
+
+    _ = publish_lee_at("10:10", route)
+    expect receive("mowers") == "CLEAR lee\nWORK gate\n"
+    expect run_late(2) == "SERVICE {lee("gate@0-5 elm@42-47", until: "11:02")}\n"
+    restart()
+    expect run_late(3) == "SERVICE {lee("gate@0-5 elm@45-50", until: "11:05")}\n"
+    expect run_late(1) == "SERVICE {lee("gate@0-11 elm@46-51", until: "11:06")}\n"
+    expect send("office", "CREWS") == "OK 1\nCREW mowers unreachable gate 88\n"
+  })
+}
+
+test "delays that add up to take a stop past a day are refused, and a refused one adds nothing" {
+  with_example_office(() => {
+    move_clock(moment("10:05") + 30s - Clock.now())
+    details = "lee meadow/7 2030-04-30T10:00:00Z"
+    expect send("office", "PUBLISH {details} {at("11:05")} 50 gate@1420-1430") == "OK\n"
+    for (minutes, reply) in [(10, "OK\n"), (10, "ERR times\n"), (5, "OK\n")] {
+      expect send("office", "LATE lee {minutes}") == reply
+    }
+
+    expect send("office", "SERVICES") == "OK 1\nSERVICE {details} {at("11:20")} 50 gate@1420-1430\n"
   })
 }
 
