@@ -116,7 +116,7 @@ const latest_end = Moment.from_seconds(253_402_300_800) - 1us
 
 // Whether this is `earlier` with the minutes added to its end, to each `from` that's still in the
 // future and to each `to` that would then be, and with nothing else changed.
-pub spec fn Service.is_delayed(self, earlier: Service, minutes: Delay, now: Moment) -> Bool {
+pub spec fn Service.is_delayed(self, earlier: Service, minutes: Int, now: Moment) -> Bool {
   self == Service { ..earlier, route: @route, end: earlier.end + 1m * minutes }
     and @route.size == earlier.route.size
     and every i in 0..@route.size { @route[i].is_delayed(earlier.route[i], @start, minutes, now) }
@@ -126,7 +126,7 @@ spec fn Waypoint.is_delayed(
   self,
   earlier: Waypoint,
   start: Moment,
-  minutes: Delay,
+  minutes: Int,
   now: Moment,
 ) -> Bool {
   @section == earlier.section and match (earlier.stop, @stop) {
@@ -137,6 +137,19 @@ spec fn Waypoint.is_delayed(
     }
     (was, stop) => was is none and stop is none
   }
+}
+
+// However many LATEs are sent together, they leave the same times as one for their sum.
+pub proof fn delays_add_up(
+  first: Service,
+  second: Service,
+  third: Service,
+  so_far: u32,
+  minutes: Delay,
+  now: Moment,
+) {
+  require second.is_delayed(first, so_far, now) and third.is_delayed(second, minutes, now)
+  claim third.is_delayed(first, Int(so_far) + minutes, now)
 }
 
 // Whether the quiet at the grave, at each plain section and at each stop whose `from` has come
