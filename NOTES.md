@@ -19,11 +19,12 @@
 12. `LATE` never shortens the quiet at the grave, at a plain section, or at a stop whose `from` has come.
 13. `NEXT` never moves, pauses or releases a crew, or undoes its `STOPPED`.
 14. A dropped connection or a restart never loses a crew's next job.
+15. Several `LATE`s sent together leave the same times as one for their sum.
 
 ## Other rules
 - Each section is held to the limit by itself, so a long route is no stricter than a short one. The grave and the plain sections are kept quiet for the whole service.
 - A stop is current from `--lead` before its `from`, and is over from its `to` on. Each counts by itself, so one that's over takes nothing from another stop, a plain section or a grave in the same section.
-- `LATE` adds its minutes to the end, to each `from` that's still in the future, and to each `to` that would then be in the future. A time that is exactly now isn't in the future. Only a `to` that moves can pass 1440.
+- For `LATE`, a time that is exactly now isn't in the future, and only a `to` that moves can pass 1440. A service that was saved before `LATE`s were totaled counts as published as it stands.
 - `LATE`'s errors come in the order `syntax`, `missing`, `times`. A service is `missing` from the moment of its end. The latest end is the last moment of the year 9999, in UTC.
 - Each `LATE` adds to the last. So after `ERR down` or a lost reply, the office should look at `SERVICES` before it sends one again. Publishing a service again replaces its lateness too.
 - A crew that loses its connection still counts, until it signs off or the office removes it.

@@ -6,8 +6,9 @@ import ./noise { Decibels }
 // Whole minutes after a service's start.
 pub type Minute = Int where 0 <= it <= 1_440
 
-// When the procession is at a section.
-pub data Stop { from: Minute, to: Minute }
+// When the procession is at a section. LATE leaves `to` alone if it would still be in the past, and
+// keeps those minutes in `lag`. So `to + lag` is the published `to`, plus every LATE since.
+pub data Stop { from: Minute, to: Minute, lag: Size = 0 }
 
 // One word of a route. With no stop it's a plain section, which is kept quiet throughout.
 pub data Waypoint { section: Name, stop: Stop? = none }
@@ -114,8 +115,9 @@ pub type Delay = Int where 1 <= it <= 120
 // The end of the year 9999. No later time can be published, or written in a SERVICE line.
 const latest_end = Moment.from_seconds(253_402_300_800) - 1us
 
-// Whether this is `earlier` with the minutes added to its end, to each `from` that's still in the
-// future and to each `to` that would then be, and with nothing else changed.
+// Whether this is `earlier` with the minutes added to its end and to each `from` that's still in
+// the future, with each `to` as late as the whole service if that's in the future, and with nothing
+// else changed.
 pub spec fn Service.is_delayed(self, earlier: Service, minutes: Int, now: Moment) -> Bool {
   self == Service { ..earlier, route: @route, end: earlier.end + 1m * minutes }
     and @route.size == earlier.route.size
@@ -132,8 +134,9 @@ spec fn Waypoint.is_delayed(
   @section == earlier.section and match (earlier.stop, @stop) {
     (some(was), some(stop)) => {
       from = if now < start + 1m * was.from { was.from + minutes } else { was.from }
-      to = if now < start + 1m * (was.to + minutes) { was.to + minutes } else { was.to }
-      stop.from == from and stop.to == to
+      late_to = was.to + was.lag + minutes
+      to = if now < start + 1m * late_to { late_to } else { was.to }
+      stop.from == from and stop.to == to and stop.to + stop.lag == late_to
     }
     (was, stop) => was is none and stop is none
   }
@@ -173,8 +176,8 @@ pub spec fn Service.keeps_quiet_of(self, earlier: Service, now: Moment) -> Bool 
 pub spec fn Service.would_overrun(self, minutes: Delay, now: Moment) -> Bool {
   (@end + 1m * minutes).micros() >= 253_402_300_800_000_000 or any waypoint in @route {
     waypoint.stop is some(stop)
-      and stop.to + minutes > 1_440
-      and now < @start + 1m * (stop.to + minutes)
+      and stop.to + stop.lag + minutes > 1_440
+      and now < @start + 1m * (stop.to + stop.lag + minutes)
   }
 }
 
@@ -190,8 +193,9 @@ pub fn Service.delayed(self, minutes: Delay, now: Moment) -> Service? {
   for edit waypoint in route {
     stop = waypoint.stop else continue
     from = if @time_at(stop.from) > now { stop.from + minutes } else { stop.from }
-    to = if @time_at(stop.to) + 1m * minutes > now { stop.to + minutes } else { stop.to }
-    waypoint.stop = Stop { from: try Minute.of(from), to: try Minute.of(to) }
+    late_to = stop.to + stop.lag + minutes
+    to = if @start + 1m * late_to > now { late_to } else { stop.to }
+    waypoint.stop = Stop { from: try Minute.of(from), to: try Minute.of(to), lag: late_to - to }
   }
 
   Service { ..self, route, end }

@@ -39,7 +39,16 @@ table Limit | level: Int | energy: Int {
 // A stop's times are minutes of the day, like the funeral's own.
 type Place = plain(section: Int) | timed(section: Int, from: Int, to: Int)
 
-data Funeral { section: Int, grave: Int, route: List<Place>, start: Int, end: Int, limit: Limit }
+data Funeral {
+  section: Int,
+  grave: Int,
+  route: List<Place>,
+  start: Int,
+  end: Int,
+  limit: Limit,
+  published: List<Place>,  // the route as it was last published
+  minutes_late: Int = 0,   // since then
+}
 
 fn Funeral.line(self, id: Str) -> Text {
   words = @route.map(place => match place {
@@ -295,7 +304,16 @@ fn publish_any(edit state: State, edit model: Model, site: Site) {
   end = max(start, model.now) + 1 + Sim.below(6)
   route = List.filled_by(Sim.below(4), _ => any_place(start, end))
   (section, grave) = (Sim.below(section_count), Sim.below(9))
-  funeral = Funeral { section, grave, route, start, end, limit: any_of(Limit.all) }
+  funeral = Funeral {
+    section,
+    grave,
+    route,
+    start,
+    end,
+    limit: any_of(Limit.all),
+    published: route,
+  }
+
   service = Service {
     plot: Plot { section: name_of(section), grave: name_of(grave) },
     route: route.map(place => waypoint_of(place, start)),
@@ -317,10 +335,13 @@ fn delay_any(edit state: State, edit model: Model, site: Site) {
 
   state.run_late(site, id, minutes, minute(now))
   funeral.end += minutes
-  for edit place in funeral.route {
-    if edit place is :timed(_, from, to) {
+  funeral.minutes_late += minutes
+  for i, published in funeral.published {
+    :timed(_, _, published_to) = published else continue
+    late_to = published_to + funeral.minutes_late
+    if edit funeral.route[i] is :timed(_, from, to) {
       if from > now { from += minutes }
-      if to + minutes > now { to += minutes }
+      if late_to > now { to = late_to }
     }
   }
 }
