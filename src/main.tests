@@ -1278,6 +1278,33 @@ test "a NEXT that's refused is told why, and changes nothing" {
   })
 }
 
+// ## Confirming a pause
+
+test "a crew that changes its section or its levels has to confirm its pause again" {
+  with_paused_mowers(_ => {
+    for (line, reply, shown) in [
+      ("STOPPED", "OK\n", "stopped chapel 92"),
+      ("AT chapel 92", "OK\nPAUSE chapel TRY rose lily oak\n", "stopped chapel 92"),
+      ("AT gate", "ERR syntax\n", "stopped chapel 92"),
+      ("NEXT oak", "OK\nPAUSE chapel TRY oak rose lily\n", "stopped chapel 92"),
+      ("AT chapel 93", "OK\nPAUSE chapel TRY oak rose lily\n", "asked chapel 93"),
+      ("STOPPED", "OK\n", "stopped chapel 93"),
+      ("AT gate 93", "OK\nPAUSE gate TRY oak rose lily\n", "asked gate 93"),
+      ("STOPPED", "OK\n", "stopped gate 93"),
+      ("AT gate 110", "OK\nPAUSE gate\n", "asked gate 110"),
+    ] {
+      expect send("mowers", line) == reply
+      expect send("office", "CREWS") == "OK 1\nCREW mowers {shown}\n"
+    }
+
+    close("mowers")
+    wait(1s)
+    expect send("office", "CREWS") == "OK 1\nCREW mowers unreachable gate 110\n"
+    restart()
+    expect send("office", "CREWS") == "OK 1\nCREW mowers unreachable gate 110\n"
+  })
+}
+
 // ## Failures
 
 test "a pause outlasts a power failure, and ends if its service ended in the meantime" {
