@@ -39,7 +39,23 @@ pub State is saved_state.Stored {
     kept = tx.keeps_rule("a change to a service gets a new revision", after.counts_changes(before))
     proved require kept
     proved require after.follows(before)
+
+    confirmed = tx.keeps_rule("a STOPPED is for one place and levels", after.holds_still(before))
+    proved require confirmed
   }
+}
+
+// Whether each crew that's shown as stopped was paused already, in the same section and with the
+// same levels. Otherwise the office would trust a STOPPED that was about something else.
+fn State.holds_still(self, before: State) -> Bool {
+  @crews.all_changes(before.crews, (_, earlier, row) => {
+    crew = row else return true
+    crew.order is not :pause(_, true)
+      or (earlier is some(was)
+        and was.order is :pause(_, _)
+        and was.section == crew.section
+        and was.machines == crew.machines)
+  })
 }
 
 // A feed looks only at revisions, so a change that had none would never be announced.

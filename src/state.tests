@@ -507,6 +507,27 @@ test "a crew has one next job, until it gets there, takes it back or is removed"
   expect state.crews.get("ann") == Crew { section: "0", machines: [90] }
 }
 
+// ## Confirming a pause
+
+test "a crew can't be saved as stopped unless it was paused there, with those levels" {
+  paused = Crew { section: "0", machines: [90, 80], order: :pause([], each(true, false)) }
+  var before = State {}
+  before.crews.put(
+    "ann",
+    each(
+      Crew { ..paused, section: "1" },
+      Crew { ..paused, machines: [90] },
+      Crew { ..paused, order: :work },
+    ),
+  )
+
+  var after = copy before
+  after.crews.put(each("ann", "bo"), Crew { ..paused, order: :pause([], true) })
+  var tx = fake_tx("", minute(0))
+  run_rules(before, after, edit tx)
+  expect tx.broken_rule is not none
+}
+
 // ## Quotas
 
 test "a full broker takes no new service or crew, but still takes changes to those that it has" {
