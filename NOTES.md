@@ -20,6 +20,7 @@
 13. `NEXT` never moves, pauses or releases a crew, or undoes its `STOPPED`.
 14. A dropped connection or a restart never loses a crew's next job.
 15. Several `LATE`s sent together leave the same times as one for their sum.
+16. A crew is shown as `stopped` only if it confirmed its pause in its present section, with its present levels.
 
 ## Other rules
 - Each section is held to the limit by itself, so a long route is no stricter than a short one. The grave and the plain sections are kept quiet for the whole service.
@@ -34,7 +35,7 @@
 - Of crews that are equally loud, the one whose name sorts first is paused first. Of crews whose parts are equal, it's released last. Crews also take turns at suggestions in the order of their names.
 - A crew's part is its share divided by the limit's energy, at whichever current service's grave, plain section or current stop makes that greatest. Parts are compared exactly.
 - Room goes first to the crews that were working, in the order of their parts too. A paused crew never displaces one that's working within the limits, even a louder one.
-- A pause goes with a crew when it moves, and so does its `STOPPED`, until it's released.
+- A pause goes with a crew when it moves, until it's released. The same levels in another order count as a change, and take back its `STOPPED`. A crew that an earlier version saved as `stopped` loads that way, since the data doesn't say where it confirmed.
 - Each suggestion reserves its noise as though it were taken, so a crew may be offered fewer sections than would suit it alone. Suggestions change as crews and services do, and a new `PAUSE` line replaces the old ones.
 - Next jobs are given room before any other suggestion, in the order of the crews' names. So one crew's `NEXT` may change another's suggestions. A next job that's suggested counts as its crew's first turn, and a working crew's reserves nothing.
 - A next job that the distance table lacks is kept, and counts again once the broker is started with a table that has it.

@@ -6,7 +6,8 @@ import ./quiet { Source, share }
 import ./services { Service }
 import ./site { Section, Site }
 
-// `has_stopped` is whether the crew has confirmed this pause.
+// `has_stopped` is whether the crew has confirmed this pause, in its present section and with its
+// present levels.
 pub type Order = work | pause(suggestions: List<Name>, has_stopped: Bool)
 
 pub data Crew {

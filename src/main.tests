@@ -63,6 +63,14 @@ fn sign_in_office() {
   expect send("office", "OFFICE token-for-testing-office") == "OK\n"
 }
 
+// Kills the server, starts it again, and signs the office in.
+fn restart() {
+  kill()
+  close("office")
+  start([])
+  sign_in_office()
+}
+
 // Signs in on a connection that's named after the crew, and returns what it's sent.
 fn sign_in(crew: Str) -> Text { send(crew, "CREW token-for-testing-{crew}") }
 
@@ -537,12 +545,7 @@ fn end_connection(connection: Str, ending: Ending, level: Int) {
     }
     :bad_command => expect send(connection, "SING") == "ERR command\n"
     :long_line => expect send(connection, "x".repeat(3_000)) == "ERR long\n"
-    :restart => {
-      kill()
-      close("office")
-      start([])
-      sign_in_office()
-    }
+    :restart => restart()
   }
 }
 
@@ -1055,14 +1058,6 @@ test "delays that two desks send at once both count, while a crew moves" {
     expect (replies[2] + receive("mowers")).contains(late)
     expect send("office", "CREWS") == listed("asked gate 98", "asked lily 88")
   })
-}
-
-// Kills the server, starts it again, and signs the office in.
-fn restart() {
-  kill()
-  for connection in ["mowers", "office"] { close(connection) }
-  start([])
-  sign_in_office()
 }
 
 // Sends a LATE at 10:10:30, and returns the service's line as it then stands.

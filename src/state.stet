@@ -2,7 +2,7 @@
 import server/rules
 import server/saved_state
 import server/store
-import ./crews { Crew }
+import ./crews { Crew, Order }
 import ./names { Name }
 import ./noise { Levels }
 import ./orders
@@ -179,7 +179,7 @@ fn State.remove_booking(edit self, id: Name) {
 // ## Crews
 
 // Records where a crew is, and which machines it has. A pause goes with it, until it's released,
-// and so does its next job, until it gets there.
+// and so does its next job, until it gets there. Its STOPPED doesn't.
 pub fn State.place_crew(edit self, site: Site, name: Name, section: Name, machines: Levels) {
   claim if fails { identical(self, old self) }
   claim if succeeds {
@@ -194,11 +194,23 @@ pub fn State.place_crew(edit self, site: Site, name: Name, section: Name, machin
     @crews.row(name)?.next_job == if job == section { none } else { job }
   }
 
+  claim if succeeds and (old @crews).row(name) is some(was) {
+    is_repeat = was.section == section and was.machines == machines
+    (@crews.row(name)?.order is some(:pause(_, true)))
+      == (was.order is :pause(_, true) and is_repeat)
+  }
+
   if site.find(section) is none { fail Rejection.section }
   if @crews.size() >= max_crews and not @crews.has(name) { fail Rejection.full }
   crew = @crews.get(name) else Crew { section, machines }
   next_job = if crew.next_job == section { none } else { crew.next_job }
-  @crews.put(name, Crew { ..crew, section, machines, next_job })
+  has_changed = crew.section != section or crew.machines != machines
+  order: Order = match crew.order {
+    :pause(suggestions, _) if has_changed => :pause(suggestions, false)
+    else => crew.order
+  }
+
+  @crews.put(name, Crew { ..crew, section, machines, order, next_job })
 }
 
 pub fn State.set_next_job(edit self, site: Site, name: Name, section: Name?) {
