@@ -905,6 +905,24 @@ test "a stop comes back if the clock is set back, and the crew is told what it's
   })
 }
 
+test "a stop comes back if the clock is set back by less than a minute, and replies follow too" {
+  with_example_office(() => {
+    expect sign_in("mowers") == "OK\nGONE\n"
+    move_clock(moment("10:05") - 3s - Clock.now())
+    expect send("office", "PUBLISH {lee("gate@0-5")}") == "OK\n"
+    (announcement, pause) = ("SERVICE {lee("gate@0-5")}\n", "PAUSE gate TRY chapel rose lily\n")
+    expect send("mowers", "AT gate 88") == "OK\n{announcement}{pause}"
+    wait(moment("10:05") + 2s - Clock.now())
+    expect receive("mowers") == "CLEAR lee\nWORK gate\n"
+
+    move_clock(each(-20s, -50s, -58s))
+    expect receive("mowers") == "{announcement}{pause}"
+    wait(4s)
+    expect send("mowers", "AT gate 88") == "OK\n{pause}"
+    expect send("office", "PUBLISH kim elm/1 {at("10:00")} 2030-05-01T10:04:56Z 50") == "OK\n"
+  })
+}
+
 test "after a restart, the orders and announcements are right for the stops at that time" {
   with_example_crews("oak 88", () => {
     announcement = publish_lee_at("10:10", timetable)
