@@ -923,6 +923,28 @@ test "a stop comes back if the clock is set back by less than a minute, and repl
   })
 }
 
+// A time from 10:04 to 10:07, in steps of four seconds.
+type Tick = Int where 0 <= it < 45
+
+test "however the clock is set, the orders and the replies follow it" (ticks: [Tick; 8]) {
+  with_example_office(() => {
+    // The gate needs quiet until 10:05, and again from 10:06.
+    _ = publish_lee_at("10:04", "gate@0-5 gate@11-12")
+    _ = subscribe("mowers", "gate 88")
+    for tick in ticks {
+      now = moment("10:04") + 4s * tick
+      move_clock(now - Clock.now())
+      wait(1s)
+      is_quiet = now < moment("10:05") or moment("10:06") <= now
+      expect statuses() == [if is_quiet { "asked" } else { "working" }]
+
+      for (end, reply) in [(now, "ERR past\n"), (now + 3s, "OK\n")] {
+        expect send("office", "PUBLISH kim elm/1 {at("10:00")} {end} 50") == reply
+      }
+    }
+  })
+}
+
 test "after a restart, the orders and announcements are right for the stops at that time" {
   with_example_crews("oak 88", () => {
     announcement = publish_lee_at("10:10", timetable)
