@@ -44,7 +44,7 @@
 - A section that holds a protected service's grave, a plain section of its route or a stop that isn't over is never suggested, however high the limit.
 - A service is announced as soon as it's published, however far off it is.
 - A service whose end has already passed can't be published, so that a mistyped date doesn't end one that's under way.
-- Orders follow the machine's clock to within about a second. A service that has ended is removed, and doesn't come back if the clock is set back. So a clock that's wrongly set ahead loses the bookings that it passes, and the office has to publish them again. A stop of an unfinished service does come back if the clock is set back, and the crews that had been sent `CLEAR` are told of the service again.
+- Orders and replies follow the machine's clock to within about a second, however small a step it's set by. A service that has ended is removed, and doesn't come back if the clock is set back. So a clock that's wrongly set ahead loses the bookings that it passes, and the office has to publish them again. A stop of an unfinished service does come back if the clock is set back, and the crews that had been sent `CLEAR` are told of the service again.
 - If a service or a stop begins or ends and the new orders can't be saved within ten seconds, the broker exits with 1, so that crews don't take its silence for permission.
 - The broker exits with 2 at startup if the distance table lacks a section that a crew or an unfinished service uses, even in a stop that's over, since `LATE` can bring that back. Start it with the old table, and move or remove them first.
 - `AT` with no levels gets `ERR syntax`, even if its section is unknown too. A crew that an earlier version saved with no levels counts as silent until its next `AT`.

@@ -94,12 +94,12 @@ pub const database = saved_state.Database<State>.new()
 
 // Applies a command.
 pub fn change(site: Site, apply: pure fn(edit State, Moment) fails Rejection uses nothing) {
-  save(site, (state, tx) => apply(edit state, tx.now))
+  save(site, (state, _, now) => apply(edit state, now))
 }
 
 // Decides the orders again, when only the time or the settings have changed.
 pub fn refresh(site: Site) {
-  save(site, (state, tx) => {
+  save(site, (state, tx, _) => {
     claim identical(state, old state)
 
     tx.allow_when_full()
@@ -110,13 +110,16 @@ pub fn refresh(site: Site) {
 // claim in main.stet rules out any other way to save.
 fn save<E: Copy + Owned>(
   site: Site,
-  apply: pure fn(edit State, edit saved_state.Tx) fails E uses nothing,
+  apply: pure fn(edit State, edit saved_state.Tx, Moment) fails E uses nothing,
 ) {
   database.change(rules.no_caller(), (state, tx) => {
-    claim if succeeds { state.is_settled(site, tx.now) }
+    claim if succeeds {
+      last Clock.now returned time and state.is_settled(site, time)
+    }
 
-    apply(edit state, edit tx)
-    state.decide_orders(site, tx.now)
+    now = Clock.now()  // `tx.now` stands still if the clock is set back by up to a minute.
+    apply(edit state, edit tx, now)
+    state.decide_orders(site, now)
   })
 }
 
