@@ -1541,3 +1541,57 @@ test "if a pause is due and can't be saved, the server stops, so the crews aren'
     expect write_bytes("ann", "", 1s).is_closed()
   })
 }
+
+// ## A hung disk
+
+const mowers_pause = "PAUSE chapel TRY rose lily oak\n"
+
+// Runs `scenario` on a server that has just started, some time before the mowers' pause is due at
+// 09:55. It's given the line that announces the service. The diggers have only signed in.
+fn with_pause_due_in(time: Duration, scenario: fn(Text)) {
+  with_example_office(() => {
+    move_clock(moment("09:55") - time - Clock.now())
+    restart()  // The store tidies its files a minute after it starts, which needs the disk too.
+    _ = subscribe("mowers", "chapel 92")
+    _ = sign_in("diggers")
+    announcement = publish("lee", "gate/1", "10:00", "11:00")
+    expect receive("mowers") == announcement
+    scenario(announcement)
+  })
+}
+
+fn wait_until(time: Moment) {
+  if Clock.now() < time { wait(time - Clock.now()) }
+}
+
+fn is_closed(connection: Str) -> Bool { write_bytes(connection, "", 100ms).is_closed() }
+
+test "if the disk hangs, the connections close within about ten seconds of a pause being due" {
+  with_pause_due_in(each(90s, 55s, 20s), announcement => {
+    since = checkpoint()
+    set_disk_fault(:slow(200s))
+    if each(true, false) { expect send("diggers", "AT meadow 80") == "" }
+    wait_until(moment("09:55") + 11s)
+    expect is_closed("mowers") and is_closed("diggers") and is_closed("office")
+    expect since.exit_codes() == [1]
+
+    set_disk_fault(:ok)
+    start([])
+    expect send("radio", "CREW token-for-testing-mowers") == "OK\n{announcement}{mowers_pause}"
+  })
+}
+
+test "a save that's held for five seconds closes no connection, and delays no later pause" {
+  with_pause_due_in(each(90s, 55s, 20s), _ => {
+    set_disk_fault(:slow(5s))
+    expect send("diggers", "AT meadow 80") == ""
+    set_disk_fault(:ok)
+    wait(5s)
+    expect receive("diggers") == "OK\nWORK meadow\n"
+
+    wait_until(moment("09:55") + 100ms)
+    expect receive("mowers") == mowers_pause
+    wait(30s)
+    expect not (is_closed("mowers") or is_closed("diggers") or is_closed("office"))
+  })
+}
