@@ -1595,3 +1595,37 @@ test "a save that's held for five seconds closes no connection, and delays no la
     expect not (is_closed("mowers") or is_closed("diggers") or is_closed("office"))
   })
 }
+
+type Seconds = Int where 1 <= it <= 75
+
+// What's sent as the disk hangs.
+type Bystander = nothing | diggers_move | mowers_move | office_publishes | diggers_keep_erring
+
+test "whenever the disk hangs, a crew has its pause or a closed connection ten seconds on" (
+  due_in: Seconds,
+  hangs_in: Seconds,
+  bystander: Bystander,
+) {
+  with_pause_due_in(1s * (due_in + 1), _ => {
+    since = checkpoint()
+    var due = moment("09:55")
+    wait(1s * min(hangs_in, due_in) - 1s)
+    set_disk_fault(:slow(200s))
+    match bystander {
+      :nothing => {}
+      :diggers_move => _ = send("diggers", "AT meadow 80")
+      :mowers_move => _ = send("mowers", "AT chapel 93")
+      :office_publishes => {
+        due = min(due, Clock.now())
+        _ = send("office", "PUBLISH kim gate/2 {at("09:00")} {at("11:00")} 50")
+      }
+      :diggers_keep_erring => _ = send("diggers", "STOPPED{"\nSTOPPED".repeat(20)}")
+    }
+
+    wait_until(due + 11s)
+    told = write_bytes("mowers", "", 100ms)
+    expect told.is_closed() or told.bytes().ends_with(mowers_pause)
+    expect since.exit_codes() == if told.is_closed() { [1] } else { [] }
+    set_disk_fault(:ok)
+  })
+}
