@@ -4,14 +4,17 @@
 // protocol. OFFICE_TOKENS and CREW_TOKENS each hold `name:token` pairs.
 
 import cli
+import cores
 import io
 import net
 import system
 import tasks
 import server/config
 import server/listener
+import server/mailbox
 import server/saved_state
 import ./access { Access }
+import ./keeper { Requests, Saved, Snapshot }
 import ./noise { Decibels }
 import ./presence { Connections, Presence }
 import ./site { Site }
@@ -25,7 +28,9 @@ claim never uses saved_state.Database.write
 
 // Nothing is edited but by a command, and talk.stet says who may give which.
 claim never uses state.save except [state.change, state.refresh]
-claim never uses state.change except [talk.run_office_command, talk.run_crew_command]
+claim never uses state.change except [keeper.carry_out]
+claim never uses mailbox.call except [keeper.ask]
+claim never uses keeper.ask except [talk.handle_connection, timer.refresh_until_saved]
 
 data Options is cli.Cli {
   listen: net.Address,     // where the office and the crews connect
@@ -46,6 +51,7 @@ fn serve(address: net.Address, site: Site, access: Access) {
     background: () => timer.run(site),
   )
   if not has_listened { tasks.quit(1) }
+  Requests.close()
 }
 
 fn main() {
@@ -60,8 +66,11 @@ fn main() {
     }
 
     state.refresh(site)  // The table, the settings or the time may have changed since the last run.
-    with Presence = Connections() {
-      database.upkeep().run(() => serve(options.listen, site, access))
+    with Requests = mailbox.new(), Saved = Snapshot(), Presence = Connections() {
+      // The upkeep stays on core 0, with the rest of the store's work.
+      database.upkeep().run(() => cores.each(2, core => {
+        if core == 0 { keeper.run(site) } else { serve(options.listen, site, access) }
+      }))
     }
   }
 }

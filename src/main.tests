@@ -934,7 +934,7 @@ test "however the clock is set, the orders and the replies follow it" (ticks: [T
     for tick in ticks {
       now = moment("10:04") + 4s * tick
       move_clock(now - Clock.now())
-      wait(1s)
+      wait(1_100ms)  // The server looks once a second, and then has to save.
       is_quiet = now < moment("10:05") or moment("10:06") <= now
       expect statuses() == [if is_quiet { "asked" } else { "working" }]
 

@@ -3,7 +3,7 @@ import net
 import tasks
 import ./names { Name }
 
-pub shared port Presence = Connections { add, remove, crews }
+pub locked port Presence = Connections { add, remove, crews }
 
 pub type Connections { crew_by_id: Map<Int, Name> = Map(), last_id: Int = 0 }
 

@@ -10,19 +10,28 @@ import ./services { Delay, Minute, Plot, Route, Service, Stop, Waypoint }
 
 // ## Reading
 
-pub type OfficeCommand =
+pub type OfficeChange =
   | publish(id: Name, service: Service)
   | late(id: Name, minutes: Delay)
   | end(id: Name)
   | remove(crew: Name)
-  | list_services
-  | list_crews
+
+pub type OfficeCommand = change(OfficeChange) | list_services | list_crews
 
 // A crew's commands name no crew. They're always about the one that signed in.
 pub type CrewCommand = at(section: Name, machines: Levels) | next(section: Name?) | stopped | leave
 
 pub fn parse_office_command(line: Str) -> OfficeCommand {
   words = line.words().list()
+  match words {
+    ["SERVICES"] => :list_services
+    ["CREWS"] => :list_crews
+    ["SERVICES" | "CREWS", ..] => fail Rejection.syntax
+    else => :change(parse_office_change(words))
+  }
+}
+
+fn parse_office_change(words: [Str]) -> OfficeChange {
   match words {
     ["PUBLISH", id, plot, start, end, limit, ..] => :publish(parse_name(id), Service {
       plot: parse_plot(plot),
@@ -34,9 +43,7 @@ pub fn parse_office_command(line: Str) -> OfficeCommand {
     ["LATE", id, minutes] => :late(parse_name(id), parse_delay(minutes))
     ["END", id] => :end(parse_name(id))
     ["REMOVE", crew] => :remove(parse_name(crew))
-    ["SERVICES"] => :list_services
-    ["CREWS"] => :list_crews
-    ["PUBLISH" | "LATE" | "END" | "REMOVE" | "SERVICES" | "CREWS", ..] => fail Rejection.syntax
+    ["PUBLISH" | "LATE" | "END" | "REMOVE", ..] => fail Rejection.syntax
     else => fail Rejection.command
   }
 }

@@ -1,15 +1,14 @@
 // Handles one connection. A change gets its reply only once it's on disk.
-import error
 import net
 import server/listener
 import ./access { Access }
 import ./feed { Feed }
+import ./keeper { Down, Saved }
 import ./names { Name }
 import ./presence { Presence }
-import ./protocol { CrewCommand, crew_line, service_line }
+import ./protocol { crew_line, service_line }
 import ./rejection { Rejection }
 import ./site { Site }
-import ./state { change, database }
 
 const max_line_size = 2_048
 
@@ -22,9 +21,12 @@ pub const options: listener.Options = listener.Options {
 
 pub fn handle_connection(edit connection: listener.Connection, site: Site, access: Access) {
   // A command runs only as the caller who signed in on this connection.
-  claim before run_office_command(_, _) { Access.sign_in returned :office }
-  claim before run_crew_command(_, name, _) {
-    last Access.sign_in returned :crew(caller) and caller == name
+  claim before keeper.ask(request) {
+    last Access.sign_in returned caller and match request {
+      :office(_) => caller is :office
+      :crew(name, _) => caller is :crew(signed_in) and signed_in == name
+      :refresh => false
+    }
   }
 
   connection.mark_idle()  // A shutdown doesn't wait for a connection that is between requests.
@@ -35,7 +37,7 @@ pub fn handle_connection(edit connection: listener.Connection, site: Site, acces
 
   connection.idle_timeout = forever  // A client may only listen. TCP keepalive drops a dead one.
   match caller {
-    :office => serve_office(edit connection, site)
+    :office => serve_office(edit connection)
     :crew(name) =>
       presence.track(connection.socket, name, () => serve_crew(edit connection, site, name))
   }
@@ -44,19 +46,17 @@ pub fn handle_connection(edit connection: listener.Connection, site: Site, acces
 fn serve_crew(edit connection: listener.Connection, site: Site, name: Name) {
   connection.send("OK\n")  // By now, the office can see that the crew is connected.
   var feed = Feed(name)
+  news = keeper.news_for(name)
   loop {
     send_news(edit connection, site, edit feed)
-    news = database.watch(state => feed.is_behind(state)) catch _ {
-      fail listener.EndReason.aborted
-    }
-
     connection.mark_idle()
-    line = connection.read_line_or(max_line_size, news.key, () => news.is_due()) else continue
+    line = connection.read_line_or(max_line_size, news, () => feed.is_behind(Saved.state()))
+      else continue
     stays_open = answer(edit connection, () => {
       command = protocol.parse_crew_command(line.utf8_lossy())
-      reply = run_crew_command(site, name, command)
+      keeper.ask(:crew(name, command))
       if command is :at(_, _) { feed.repeat_order() }
-      reply
+      "OK\n"
     })
 
     if not stays_open { return }
@@ -65,24 +65,21 @@ fn serve_crew(edit connection: listener.Connection, site: Site, name: Name) {
 
 // The lines can take over a megabyte. This frees them before the connection waits for its client.
 fn send_news(edit connection: listener.Connection, site: Site, edit feed: Feed) {
-  lines = feed.update(site, database.state())
+  lines = feed.update(site, Saved.state())
   connection.send(lines)
 }
 
-fn serve_office(edit connection: listener.Connection, site: Site) {
+fn serve_office(edit connection: listener.Connection) {
   connection.send("OK\n")
   loop {
     connection.mark_idle()
     line = connection.read_line(max_line_size).utf8_lossy()
-    if not answer(edit connection, () => run_office_command(site, line)) { return }
+    if not answer(edit connection, () => run_office_command(line)) { return }
   }
 }
 
 // Runs a command and sends its reply. Returns whether the connection should stay open.
-fn answer(
-  edit connection: listener.Connection,
-  run: fn() -> Text fails Rejection | error.Error,
-) -> Bool {
+fn answer(edit connection: listener.Connection, run: fn() -> Text fails Rejection | Down) -> Bool {
   reply = run() catch e {
     match e {
       // The client may be speaking another protocol, so its later lines mustn't run as commands.
@@ -91,10 +88,7 @@ fn answer(
         return false
       }
       Rejection(reason) => "ERR {reason.name}\n"
-      error.Error(failure) => {
-        Log.line("can't save a change: {failure}")
-        "ERR down\n"
-      }
+      Down(_) => "ERR down\n"
     }
   }
 
@@ -102,45 +96,23 @@ fn answer(
   true
 }
 
-fn run_office_command(site: Site, line: Str) -> Text {
+fn run_office_command(line: Str) -> Text {
   match protocol.parse_office_command(line) {
-    :publish(id, service) => change(site, (state, now) => state.publish(site, id, service, now))
-    :late(id, minutes) => change(site, (state, now) => state.run_late(site, id, minutes, now))
-    :end(id) => change(site, (state, _) => state.end_service(id))
-    :remove(crew) => change(site, (state, _) => state.remove_crew(crew))
-    :list_services => return listing(
-      database.state().bookings.all().map(row => service_line(row.key(), row.value().service))
-    )
+    :change(change) => {
+      keeper.ask(:office(change))
+      "OK\n"
+    }
+    :list_services =>
+      listing(Saved.state().bookings.all().map(row => service_line(row.key(), row.value().service)))
     :list_crews => {
       connected = Presence.crews()
-      rows = database.state().crews.all().to_list()
-      return listing(rows.map(((name, crew)) => crew_line(name, crew, connected.has(name))))
+      rows = Saved.state().crews.all().to_list()
+      listing(rows.map(((name, crew)) => crew_line(name, crew, connected.has(name))))
     }
   }
-
-  "OK\n"
 }
 
 fn listing(lines: [Text]) -> Text { "OK {lines.size}\n{lines.join("")}" }
-
-fn run_crew_command(site: Site, name: Name, command: CrewCommand) -> Text {
-  change(site, (state, _) => {
-    // A crew speaks only for itself.
-    claim identical(state.bookings, (old state).bookings)
-    claim every other: Name {
-      other == name or state.crews.row(other) == (old state).crews.row(other)
-    }
-
-    match command {
-      :at(section, machines) => state.place_crew(site, name, section, machines)
-      :next(section) => state.set_next_job(site, name, section)
-      :stopped => state.confirm_pause(name)
-      :leave => state.remove_crew(name)
-    }
-  })
-
-  "OK\n"
-}
 
 pub fn send_goodbye(socket: net.Conn, reason: listener.EndReason) {
   match reason {

@@ -1,0 +1,112 @@
+// Keeps the store on a core of its own, since a hung disk can block that whole core, and any other
+// that asks the store for anything. The connections' core sends it changes, and reads what's saved
+// from `Saved`.
+import error
+import tasks
+import server/mailbox
+import ./names { Name }
+import ./protocol { CrewCommand, OfficeChange }
+import ./rejection { Rejection }
+import ./site { Site }
+import ./state { State, change, database }
+
+pub type Request = office(OfficeChange) | crew(Name, CrewCommand) | refresh
+
+pub type Outcome = saved | rejected(Rejection) | down
+
+// A change may or may not have been saved.
+pub data Down {}
+
+pub locked port Requests = mailbox.Mailbox<Request, Outcome>
+
+pub locked port Saved = Snapshot { state, update }
+
+pub type Snapshot { latest: Frozen<State> }
+
+const updated = tasks.Notify.new()
+
+// This is woken when a crew's row changes in `Saved`, or it's counted and the services change.
+pub fn news_for(crew: Name) -> tasks.Notify { updated.derive_from_text(crew) }
+
+pub fn Snapshot.new() -> Snapshot { Snapshot { latest: database.state() } }
+
+fn Snapshot.state(self) -> Frozen<State> { @latest }
+
+fn Snapshot.update(edit self, take latest: Frozen<State>) {
+  earlier = replace(edit @latest, latest)
+  for row in earlier.crews.all() {
+    if @latest.revision != earlier.revision or @latest.crews.get(row.key()) != row.value() {
+      news_for(row.key()).wake_all()
+    }
+  }
+
+  for row in @latest.crews.all() {
+    if not earlier.crews.has(row.key()) { news_for(row.key()).wake_all() }
+  }
+}
+
+// ## On the connections' core
+
+// Returns once the change is on disk, and in `Saved`.
+pub fn ask(request: Request) {
+  outcome = mailbox.call(Requests, request) catch _ { fail Down {} }
+  match outcome {
+    :saved => {}
+    :rejected(reason) => fail reason
+    :down => fail Down {}
+  }
+}
+
+// ## On the store's core
+
+// Carries out requests until `Requests` is closed.
+pub fn run(site: Site) {
+  tasks.cancel_when(
+    () => mailbox.serve_each(Requests, request => answer(site, request)),
+    () => {
+      // The store may finish a save by itself, if the task that began it was stopped.
+      while tasks.sleep(1s) is :woke { Saved.update(database.state()) }
+    },
+  )
+}
+
+fn answer(site: Site, request: Request) -> Outcome {
+  carry_out(site, request) catch e {
+    match e {
+      Rejection(reason) => return :rejected(reason)
+      error.Error(failure) => {
+        Log.line("can't save a change: {failure}")
+        return :down
+      }
+    }
+  }
+
+  Saved.update(database.state())
+  :saved
+}
+
+fn carry_out(site: Site, request: Request) {
+  match request {
+    :office(command) => change(site, (state, now) => match command {
+      :publish(id, service) => state.publish(site, id, service, now)
+      :late(id, minutes) => state.run_late(site, id, minutes, now)
+      :end(id) => state.end_service(id)
+      :remove(crew) => state.remove_crew(crew)
+    })
+    :crew(name, command) => change(site, (state, _) => {
+      // A crew speaks only for itself.
+      claim identical(state.bookings, (old state).bookings)
+      claim every other: Name {
+        other == name or state.crews.row(other) == (old state).crews.row(other)
+      }
+
+      match command {
+        :at(section, machines) => state.place_crew(site, name, section, machines)
+        :next(section) => state.set_next_job(site, name, section)
+        :stopped => state.confirm_pause(name)
+        :leave => state.remove_crew(name)
+      }
+    })
+    :refresh => state.refresh(site)
+  }
+}
