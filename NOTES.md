@@ -21,6 +21,7 @@
 14. A dropped connection or a restart never loses a crew's next job.
 15. Several `LATE`s sent together leave the same times as one for their sum.
 16. A crew is shown as `stopped` only if it confirmed its pause in its present section, with its present levels.
+17. A hung disk never leaves a connected crew with `WORK` more than about ten seconds after its pause is due.
 
 ## Other rules
 - Each section is held to the limit by itself, so a long route is no stricter than a short one. The grave and the plain sections are kept quiet for the whole service.
@@ -45,7 +46,7 @@
 - A service is announced as soon as it's published, however far off it is.
 - A service whose end has already passed can't be published, so that a mistyped date doesn't end one that's under way.
 - Orders and replies follow the machine's clock to within about a second, however small a step it's set by. A service that has ended is removed, and doesn't come back if the clock is set back. So a clock that's wrongly set ahead loses the bookings that it passes, and the office has to publish them again. A stop of an unfinished service does come back if the clock is set back, and the crews that had been sent `CLEAR` are told of the service again.
-- If a service or a stop begins or ends and the new orders can't be saved within ten seconds, the broker exits with 1, so that crews don't take its silence for permission.
+- A command that's still waiting when the broker gives up on its disk gets `ERR down` before its connection closes. The disk may hang for longer than ten seconds without stopping the broker, so long as nothing needs saving.
 - The broker exits with 2 at startup if the distance table lacks a section that a crew or an unfinished service uses, even in a stop that's over, since `LATE` can bring that back. Start it with the old table, and move or remove them first.
 - `AT` with no levels gets `ERR syntax`, even if its section is unknown too. A crew that an earlier version saved with no levels counts as silent until its next `AT`.
 - If a crew is removed just after its `AT`, the order that follows the `OK` is `GONE`.

@@ -9,6 +9,7 @@ import ./protocol { CrewCommand, OfficeChange }
 import ./rejection { Rejection }
 import ./site { Site }
 import ./state { State, change, database }
+import ./watchdog { Saves, Watched }
 
 pub type Request = office(OfficeChange) | crew(Name, CrewCommand) | refresh
 
@@ -17,7 +18,8 @@ pub type Outcome = saved | rejected(Rejection) | down
 // A change may or may not have been saved.
 pub data Down {}
 
-pub locked port Requests = mailbox.Mailbox<Request, Outcome>
+// Each request comes with the id that the watchdog knows it by.
+pub locked port Requests = mailbox.Mailbox<(Int, Request), Outcome>
 
 pub locked port Saved = Snapshot { state, update }
 
@@ -49,12 +51,21 @@ fn Snapshot.update(edit self, take latest: Frozen<State>) {
 
 // Returns once the change is on disk, and in `Saved`.
 pub fn ask(request: Request) {
-  outcome = mailbox.call(Requests, request) catch _ { fail Down {} }
-  match outcome {
+  match send(watchdog.watch(), request) {
     :saved => {}
     :rejected(reason) => fail reason
     :down => fail Down {}
   }
+}
+
+// Has the orders decided again. However that fails, it counts as stuck until they're saved.
+pub fn refresh() {
+  watched = watchdog.watch()
+  while send(watched, :refresh) is :down and tasks.sleep(1s) is :woke {}
+}
+
+fn send(watched: Watched, request: Request) -> Outcome {
+  mailbox.call(Requests, (watched.id, request)) catch _ { :down }
 }
 
 // ## On the store's core
@@ -62,16 +73,19 @@ pub fn ask(request: Request) {
 // Carries out requests until `Requests` is closed.
 pub fn run(site: Site) {
   tasks.cancel_when(
-    () => mailbox.serve_each(Requests, request => answer(site, request)),
-    () => {
-      // The store may finish a save by itself, if the task that began it was stopped.
-      while tasks.sleep(1s) is :woke { Saved.update(database.state()) }
-    },
+    () => mailbox.serve_each(Requests, ((id, request)) => {
+      outcome = answer(site, request)
+      will_be_retried = request is :refresh and outcome is :down
+      if not will_be_retried { Saves.end(id) }
+      outcome
+    }),
+    // The store may finish a save by itself, if the task that began it was stopped.
+    () => while tasks.sleep(1s) is :woke { Saved.update(database.state()) },
   )
 }
 
 fn answer(site: Site, request: Request) -> Outcome {
-  carry_out(site, request) catch e {
+  decided = carry_out(site, request) catch e {
     match e {
       Rejection(reason) => return :rejected(reason)
       error.Error(failure) => {
@@ -82,10 +96,12 @@ fn answer(site: Site, request: Request) -> Outcome {
   }
 
   Saved.update(database.state())
+  Saves.note_saved(decided)
   :saved
 }
 
-fn carry_out(site: Site, request: Request) {
+// Returns when the orders were decided.
+fn carry_out(site: Site, request: Request) -> MonotonicTime {
   match request {
     :office(command) => change(site, (state, now) => match command {
       :publish(id, service) => state.publish(site, id, service, now)

@@ -21,6 +21,7 @@ import ./site { Site }
 import ./state { database }
 import ./talk
 import ./timer
+import ./watchdog { Progress, Saves, patience }
 
 // Nothing is saved but by `state.save`, which is proved to leave the orders within the rules.
 claim never uses saved_state.Database.change except [state.save]
@@ -29,8 +30,9 @@ claim never uses saved_state.Database.write
 // Nothing is edited but by a command, and talk.stet says who may give which.
 claim never uses state.save except [state.change, state.refresh]
 claim never uses state.change except [keeper.carry_out]
-claim never uses mailbox.call except [keeper.ask]
-claim never uses keeper.ask except [talk.handle_connection, timer.refresh_until_saved]
+claim never uses keeper.carry_out except [keeper.run]
+claim never uses mailbox.call except [keeper.ask, keeper.refresh]
+claim never uses keeper.ask except [talk.handle_connection]
 
 data Options is cli.Cli {
   listen: net.Address,     // where the office and the crews connect
@@ -40,8 +42,8 @@ data Options is cli.Cli {
   data: cli.File?,         // the folder that holds the services and crews (data by default)
 }
 
-fn serve(address: net.Address, site: Site, access: Access) {
-  has_listened = listener.serve(
+fn listen(address: net.Address, site: Site, access: Access) -> Bool {
+  listener.serve(
     address.host,
     address.port,
     talk.options,
@@ -50,7 +52,22 @@ fn serve(address: net.Address, site: Site, access: Access) {
     talk.send_goodbye,
     background: () => timer.run(site),
   )
-  if not has_listened { tasks.quit(1) }
+}
+
+fn serve(address: net.Address, site: Site, access: Access) {
+  // Otherwise a hung disk could block the connections' core too.
+  claim never uses saved_state.Store
+  claim never uses files
+
+  // A crew would take silence for permission to go on, but it can see a closed connection. So the
+  // listener is canceled first. Quitting would close nothing while a thread is stuck on the disk.
+  (has_listened, is_stuck) =
+    tasks.race(() => listen(address, site, access), watchdog.wait_until_stuck)
+  if is_stuck {
+    Log.line("stopping, since a save has been stuck for {patience}")
+  }
+
+  if is_stuck or not has_listened { tasks.quit(1) }
   Requests.close()
 }
 
@@ -65,8 +82,12 @@ fn main() {
       fail config.exit_error(2, "the distance table lacks {name}, which a service or a crew uses")
     }
 
-    state.refresh(site)  // The table, the settings or the time may have changed since the last run.
-    with Requests = mailbox.new(), Saved = Snapshot(), Presence = Connections() {
+    // The table, the settings or the time may have changed since the last run.
+    _ = state.refresh(site)
+    with Requests = mailbox.new(),
+        Saved = Snapshot(),
+        Saves = Progress(),
+        Presence = Connections() {
       // The upkeep stays on core 0, with the rest of the store's work.
       database.upkeep().run(() => cores.each(2, core => {
         if core == 0 { keeper.run(site) } else { serve(options.listen, site, access) }

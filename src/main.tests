@@ -1546,12 +1546,14 @@ test "if a pause is due and can't be saved, the server stops, so the crews aren'
 
 const mowers_pause = "PAUSE chapel TRY rose lily oak\n"
 
-// Runs `scenario` on a server that has just started, some time before the mowers' pause is due at
-// 09:55. It's given the line that announces the service. The diggers have only signed in.
+// Runs `scenario` some time before the mowers' pause is due at 09:55. It's given the line that
+// announces the service. The diggers have only signed in.
 fn with_pause_due_in(time: Duration, scenario: fn(Text)) {
   with_example_office(() => {
-    move_clock(moment("09:55") - time - Clock.now())
-    restart()  // The store tidies its files a minute after it starts, which needs the disk too.
+    // This lets the store tidy its files first. A slow disk would then block its core, which stops
+    // a whole simulation, so slow/hung_upkeep.py tries that on the built broker.
+    move_clock(moment("09:53") - time - Clock.now())
+    wait(2m)
     _ = subscribe("mowers", "chapel 92")
     _ = sign_in("diggers")
     announcement = publish("lee", "gate/1", "10:00", "11:00")
@@ -1571,13 +1573,26 @@ test "if the disk hangs, the connections close within about ten seconds of a pau
     since = checkpoint()
     set_disk_fault(:slow(200s))
     if each(true, false) { expect send("diggers", "AT meadow 80") == "" }
-    wait_until(moment("09:55") + 11s)
+    wait_until(moment("09:55") + 11_100ms)
     expect is_closed("mowers") and is_closed("diggers") and is_closed("office")
     expect since.exit_codes() == [1]
 
     set_disk_fault(:ok)
     start([])
     expect send("radio", "CREW token-for-testing-mowers") == "OK\n{announcement}{mowers_pause}"
+  })
+}
+
+test "if a command's save hangs, the connections close ten seconds on, with no pause due" {
+  with_pause_due_in(90s, _ => {
+    (since, sent) = (checkpoint(), Clock.now())
+    set_disk_fault(:slow(200s))
+    expect send("office", "PUBLISH kim gate/2 {at("09:00")} {at("11:00")} 50") == ""
+    wait_until(sent + 9_500ms)
+    expect not is_closed("mowers")
+    wait(1s)
+    expect is_closed("mowers") and since.exit_codes() == [1]
+    expect receive("office") == "ERR down\n"
   })
 }
 
@@ -1596,10 +1611,23 @@ test "a save that's held for five seconds closes no connection, and delays no la
   })
 }
 
-type Seconds = Int where 1 <= it <= 75
+fn keep_sending(connection: Str, line: Str, until: Moment) {
+  while Clock.now() < until {
+    _ = send(connection, line)
+    wait(500ms)
+  }
+}
+
+type Seconds = Int where 1 <= it <= 30
 
 // What's sent as the disk hangs.
-type Bystander = nothing | diggers_move | mowers_move | office_publishes | diggers_keep_erring
+type Bystander =
+  | nothing
+  | diggers_move
+  | mowers_move
+  | office_publishes
+  | diggers_repeat
+  | diggers_err
 
 test "whenever the disk hangs, a crew has its pause or a closed connection ten seconds on" (
   due_in: Seconds,
@@ -1608,6 +1636,7 @@ test "whenever the disk hangs, a crew has its pause or a closed connection ten s
 ) {
   with_pause_due_in(1s * (due_in + 1), _ => {
     since = checkpoint()
+    expect send("diggers", "AT elm 0") == "OK\nWORK elm\n"
     var due = moment("09:55")
     wait(1s * min(hangs_in, due_in) - 1s)
     set_disk_fault(:slow(200s))
@@ -1619,13 +1648,32 @@ test "whenever the disk hangs, a crew has its pause or a closed connection ten s
         due = min(due, Clock.now())
         _ = send("office", "PUBLISH kim gate/2 {at("09:00")} {at("11:00")} 50")
       }
-      :diggers_keep_erring => _ = send("diggers", "STOPPED{"\nSTOPPED".repeat(20)}")
+
+      // Neither of these writes anything, so an answer to one isn't a sign that the disk is well.
+      :diggers_repeat => keep_sending("diggers", "AT elm 0", due + 9s)
+      :diggers_err => keep_sending("diggers", "STOPPED", due + 9s)
     }
 
-    wait_until(due + 11s)
+    wait_until(due + 11_100ms)
     told = write_bytes("mowers", "", 100ms)
     expect told.is_closed() or told.bytes().ends_with(mowers_pause)
     expect since.exit_codes() == if told.is_closed() { [1] } else { [] }
     set_disk_fault(:ok)
+  })
+}
+
+test "commands that keep a slow disk busy don't stop the server, and a pause gets through" {
+  with_pause_due_in(20s, _ => {
+    expect send("desk", "OFFICE token-for-testing-office") == "OK\n"
+    set_disk_fault(:slow(2s))
+    tasks.map(["office", "desk"], desk => {
+      for _ in 0..12 {
+        reply = write_bytes(desk, "LATE lee 1\n", 5s)
+        expect reply.bytes() == "OK\n"
+      }
+    })
+
+    expect receive("mowers").contains(mowers_pause)
+    expect send("office", "SERVICES") == "OK 1\nSERVICE lee gate/1 {at("10:00")} {at("11:24")} 50\n"
   })
 }

@@ -93,12 +93,15 @@ pub proof fn a_revision_names_one_service(earlier: State, later: State, id: Name
 pub const database = saved_state.Database<State>.new()
 
 // Applies a command.
-pub fn change(site: Site, apply: pure fn(edit State, Moment) fails Rejection uses nothing) {
+pub fn change(
+  site: Site,
+  apply: pure fn(edit State, Moment) fails Rejection uses nothing,
+) -> MonotonicTime {
   save(site, (state, _, now) => apply(edit state, now))
 }
 
 // Decides the orders again, when only the time or the settings have changed.
-pub fn refresh(site: Site) {
+pub fn refresh(site: Site) -> MonotonicTime {
   save(site, (state, tx, _) => {
     claim identical(state, old state)
 
@@ -107,11 +110,11 @@ pub fn refresh(site: Site) {
 }
 
 // Every change goes through here, so it's saved together with the orders that follow from it. A
-// claim in main.stet rules out any other way to save.
+// claim in main.stet rules out any other way to save. Returns when the orders were decided.
 fn save<E: Copy + Owned>(
   site: Site,
   apply: pure fn(edit State, edit saved_state.Tx, Moment) fails E uses nothing,
-) {
+) -> MonotonicTime {
   database.change(rules.no_caller(), (state, tx) => {
     claim if succeeds {
       last Clock.now returned time and state.is_settled(site, time)
@@ -120,6 +123,7 @@ fn save<E: Copy + Owned>(
     now = Clock.now()  // `tx.now` stands still if the clock is set back by up to a minute.
     apply(edit state, edit tx, now)
     state.decide_orders(site, now)
+    Clock.monotonic()
   })
 }
 

@@ -110,9 +110,25 @@ def check_largest(server):
     name_next_jobs(crews)
     assert office.listing("CREWS") == orders
 
+    check_burst(office, crews)
+    orders = office.listing("CREWS")
+
     server.kill()
     server.wait()
     return orders
+
+
+def check_burst(office, crews):
+    """The last commands wait for longer than a save may be stuck, which mustn't stop the broker."""
+    assert publish(office, 1, 0, 199) == "OK"  # This pauses every crew, and slows each change.
+    began = time.monotonic()
+    for crew in crews:
+        print("STOPPED", file=crew.stream, flush=True)
+    for crew in crews:
+        crew.read_until("OK")
+    print(f"a burst of {CREWS} commands took {time.monotonic() - began:.2f} s")
+    assert sum(" stopped " in line for line in office.listing("CREWS")) == CREWS
+    assert publish(office, 1, 24, 1) == "OK"
 
 
 def name_next_jobs(crews):
