@@ -1,8 +1,7 @@
 # Notes
 
 ## Open questions
-- **Should a crew be told why its next job isn't suggested?** The ticket for `NEXT` puts a paused crew's next job first, with no exception. But working there may push a service over its limit, which rule 3 forbids. So the job is left out of `TRY` for as long as that's so. `NEXT` still gets `OK`, and the job is kept.
-- **May a next job be suggested where there are mourners, if their limit could bear it?** Such a section has never been suggested, and the ticket doesn't name that rule, so it stands for a next job too.
+None.
 
 ## Rules that must always hold
 1. During a service, the crews left working are never, together, louder than its limit at the grave, at a plain section of its route, or at a stop that's current.
@@ -37,12 +36,12 @@
 - A crew's part is its share divided by the limit's energy, at whichever current service's grave, plain section or current stop makes that greatest. Parts are compared exactly.
 - Room goes first to the crews that were working, in the order of their parts too. A paused crew never displaces one that's working within the limits, even a louder one.
 - A pause goes with a crew when it moves, until it's released. The same levels in another order count as a change, and take back its `STOPPED`. A crew that an earlier version saved as `stopped` loads that way, since the data doesn't say where it confirmed.
-- Each suggestion reserves its noise as though it were taken, so a crew may be offered fewer sections than would suit it alone. Suggestions change as crews and services do, and a new `PAUSE` line replaces the old ones.
+- Each suggestion reserves its noise as though it were taken, so a crew may be offered fewer sections than would suit it alone. That goes for an `unreachable` crew's too, since it may be on its way. Suggestions change as crews and services do, and a new `PAUSE` line replaces the old ones.
 - Next jobs are given room before any other suggestion, in the order of the crews' names. So one crew's `NEXT` may change another's suggestions. A next job that's suggested counts as its crew's first turn, and a working crew's reserves nothing.
 - A next job that the distance table lacks is kept, and counts again once the broker is started with a table that has it.
 - Like any change, `NEXT` brings the orders up to the clock. So a pause or a release that had just come due may follow its `OK`, up to a second before the timer would have sent it.
 - Suggestions protect the current services, and those that become current before the last of them ends. So a crew may be sent to a grave whose quiet begins just after that, and be paused again there.
-- A section that holds a protected service's grave, a plain section of its route or a stop that isn't over is never suggested, however high the limit.
+- A section that holds a protected service's grave, a plain section of its route or a stop that isn't over is never suggested, however high the limit, even as a next job.
 - A service is announced as soon as it's published, however far off it is.
 - A service whose end has already passed can't be published, so that a mistyped date doesn't end one that's under way.
 - Orders and replies follow the machine's clock to within about a second, however small a step it's set by. A service that has ended is removed, and doesn't come back if the clock is set back. So a clock that's wrongly set ahead loses the bookings that it passes, and the office has to publish them again. A stop of an unfinished service does come back if the clock is set back, and the crews that had been sent `CLEAR` are told of the service again.

@@ -1,4 +1,5 @@
 # Reviews
+Nothing below is still open. The bugs are fixed, the owner has decided each case, and README.md and NOTES.md say what holds today.
 
 ## 2027-01-09, at 8869c82
 **No bug was found.** Everything below was run on the built broker, over real sockets.
