@@ -1,67 +1,25 @@
 // These tests run the real main on a simulated network, disk and clock.
 import tasks
-import time
 import server/rules
 import server/scenarios {
-  checkpoint, close, kill, move_clock, power_loss, set_disk_fault, wait, send_sigterm, start,
-  stored_rows, write_file, write_bytes,
+  checkpoint, close, kill, move_clock, power_loss, send_sigterm, set_disk_fault, start, stored_rows,
+  wait, write_bytes, write_file,
 }
 import server/store
 import ./crews { Order }
 import ./names { Name }
 import ./services { Plot }
+import ./scenes/fixtures {
+  example_table, small_table, with_both_crews_paused, with_both_crews_working,
+  with_example_cemetery, with_new_machine, with_pause_due_in, with_paused_mowers,
+  with_small_cemetery,
+}
+import ./scenes/helpers {
+  at, is_closed, lee, listed, moment, publish, publish_lee_at, publish_with_limit, receive, send,
+  set_clock, sign_in, sign_in_office, start_broker, statuses, subscribe, timetable, wait_until,
+}
 
 with scenarios
-
-// From 100 m, a machine of 90 dB makes 50 dB. From 1000 m it makes 30 dB, and isn't heard.
-const distances = """
-  meters, gate, rose, lily,  oak,  elm
-  gate,     10, 1000, 1000,  100, 2000
-  rose,   1000,   10,  100, 1000, 2000
-  lily,   1000,  100,   10,  900, 1900
-  oak,     100, 1000,  900,   10, 1000
-  elm,    2000, 2000, 1900, 1000,   10
-  """
-
-// A time on the day of the tests, such as at("10:30").
-fn at(time_of_day: Str) -> Text { "2030-05-01T{time_of_day}:00Z" }
-
-fn moment(time_of_day: Str) -> Moment { time.parse(at(time_of_day)) else panic("not a time") }
-
-fn set_clock(time_of_day: Str) {
-  move_clock(moment(time_of_day) - Clock.now())
-  wait(1s)  // The server looks at the clock once a second.
-}
-
-const settings = [
-  "--listen",
-  "127.0.0.1:8090",
-  "--distances",
-  "site.csv",
-  "OFFICE_TOKENS=records:token-for-testing-office",
-  "CREW_TOKENS=ann:token-for-testing-ann,bo:token-for-testing-bo,cy:token-for-testing-cy",
-]
-
-// Starts the server, and runs `scenario` against it at nine in the morning, with the office signed
-// in.
-fn with_server(scenario: fn()) {
-  scenarios.run(main, settings: settings, files: [("site.csv", distances)], () => {
-    set_clock("09:00")
-    sign_in_office()
-    scenario()
-  })
-}
-
-// Sends a line on the named connection, which stays open. Returns what arrives within a second.
-fn send(connection: Str, line: Str) -> Text {
-  write_bytes(connection, "{line}\n", 1s).bytes().utf8_lossy()
-}
-
-fn receive(connection: Str) -> Text { write_bytes(connection, "", 1s).bytes().utf8_lossy() }
-
-fn sign_in_office() {
-  expect send("office", "OFFICE token-for-testing-office") == "OK\n"
-}
 
 // Kills the server, starts it again, and signs the office in.
 fn restart() {
@@ -71,24 +29,8 @@ fn restart() {
   sign_in_office()
 }
 
-// Signs in on a connection that's named after the crew, and returns what it's sent.
-fn sign_in(crew: Str) -> Text { send(crew, "CREW token-for-testing-{crew}") }
-
-// Signs a crew in, and says where it is. Returns what follows the OK.
-fn subscribe(crew: Str, place: Str) -> Text {
-  expect sign_in(crew) == "OK\nGONE\n"
-  send(crew, "AT {place}").strip_prefix("OK\n") else panic("the crew was rejected")
-}
-
-// Publishes a service with a limit of 50 dB, and returns the line that announces it.
-fn publish(id: Str, plot: Str, from: Str, until: Str, route: [Str] = []) -> Text {
-  details = "{id} {plot} {at(from)} {at(until)} 50{route.map(section => " {section}").join("")}"
-  expect send("office", "PUBLISH {details}") == "OK\n"
-  "SERVICE {details}\n"
-}
-
 test "a client that doesn't begin with a token of its own kind is disconnected" {
-  with_server(() => {
+  with_small_cemetery(() => {
     for line in [
       "CREW guess",
       "CREW token-for-testing-office",
@@ -106,7 +48,7 @@ test "a client that doesn't begin with a token of its own kind is disconnected" 
 }
 
 test "a crew can't publish a service, and the office can't speak for a crew" {
-  with_server(() => {
+  with_small_cemetery(() => {
     expect sign_in("ann") == "OK\nGONE\n"
     expect send("ann", "PUBLISH lee rose/12 {at("10:00")} {at("11:00")} 50") == "ERR command\n"
     expect send("office", "AT rose 90") == "ERR command\n"
@@ -115,7 +57,7 @@ test "a crew can't publish a service, and the office can't speak for a crew" {
 }
 
 test "the server doesn't start with a shared token, or a crew's name that can't be sent" {
-  with_server(() => {
+  with_small_cemetery(() => {
     send_sigterm()
     since = checkpoint()
     start([
@@ -126,7 +68,7 @@ test "the server doesn't start with a shared token, or a crew's name that can't 
 }
 
 test "a crew subscribes, moves and signs off" {
-  with_server(() => {
+  with_small_cemetery(() => {
     expect sign_in("ann") == "OK\nGONE\n"
     expect send("ann", "AT moon 90") == "ERR section\n"
     for line in [
@@ -150,7 +92,7 @@ test "a crew subscribes, moves and signs off" {
 }
 
 test "publishing a service again replaces it" {
-  with_server(() => {
+  with_small_cemetery(() => {
     expect send("office", "PUBLISH lee rose/12 {at("10:00")} {at("11:00")} 50 gate") == "OK\n"
     expect send("office", "PUBLISH lee rose/12 {at("10:30")} {at("11:30")} 50") == "OK\n"
     expect stored_rows("bookings").size == 1
@@ -158,7 +100,7 @@ test "publishing a service again replaces it" {
 }
 
 test "a time with an offset is the same moment, and is sent back in UTC" {
-  with_server(() => {
+  with_small_cemetery(() => {
     times = "2030-05-01T12:00:00+02:00 2030-05-01T05:30:00-05:30"
     expect send("office", "PUBLISH lee rose/12 {times} 50") == "OK\n"
     expect send("office", "SERVICES")
@@ -167,7 +109,7 @@ test "a time with an offset is the same moment, and is sent back in UTC" {
 }
 
 test "a service that's rejected is told why, and isn't saved" {
-  with_server(() => {
+  with_small_cemetery(() => {
     times = "{at("10:00")} {at("11:00")}"
     for (arguments, reason) in [
       ("lee rose/12 {times}", "syntax"),
@@ -191,7 +133,7 @@ test "a service that's rejected is told why, and isn't saved" {
 }
 
 test "a line that isn't a command, or is too long, closes the connection" {
-  with_server(() => {
+  with_small_cemetery(() => {
     for (line, reason) in [("SING", "command"), ("x".repeat(3_000)[..], "long")] {
       reply = write_bytes("office", "{line}\nPUBLISH\n", 1s)
       expect reply.bytes() == "ERR {reason}\n"
@@ -203,7 +145,7 @@ test "a line that isn't a command, or is too long, closes the connection" {
 }
 
 test "a shutdown doesn't wait for an idle client" {
-  with_server(() => {
+  with_small_cemetery(() => {
     expect send("office", "PUBLISH") == "ERR syntax\n"
     since = checkpoint()
     send_sigterm()
@@ -215,7 +157,7 @@ test "a shutdown doesn't wait for an idle client" {
 // ## Announcements
 
 test "a service is announced only to crews that would be heard at the grave or on the route" {
-  with_server(() => {
+  with_small_cemetery(() => {
     for (crew, place) in [("ann", "lily 90"), ("bo", "oak 90"), ("cy", "elm 90")] {
       _ = subscribe(crew, place)
     }
@@ -232,7 +174,7 @@ test "a service is announced only to crews that would be heard at the grave or o
 }
 
 test "a crew is told when a service changes, moves out of earshot or is called off" {
-  with_server(() => {
+  with_small_cemetery(() => {
     first = publish("lee", "rose/12", "10:00", "11:00")
     expect subscribe("ann", "lily 90") == "{first}WORK lily\n"
 
@@ -253,7 +195,7 @@ test "a crew is told when a service changes, moves out of earshot or is called o
 }
 
 test "the server doesn't start with a table that lacks a section in use" {
-  with_server(() => {
+  with_small_cemetery(() => {
     if each(true, false) {
       _ = subscribe("ann", "lily 90")
     } else {
@@ -271,7 +213,7 @@ test "the server doesn't start with a table that lacks a section in use" {
 // ## Pauses
 
 test "the loudest crew pauses from five minutes before a service until it ends" {
-  with_server(() => {
+  with_small_cemetery(() => {
     _ = publish("lee", "rose/12", "10:00", "11:00")
     _ = subscribe("ann", "lily 88")
     _ = subscribe("bo", "lily 87")
@@ -290,7 +232,7 @@ test "the loudest crew pauses from five minutes before a service until it ends" 
 }
 
 test "a pause follows a service that's brought forward, runs late or is put off" {
-  with_server(() => {
+  with_small_cemetery(() => {
     _ = publish("lee", "rose/12", "10:00", "11:00", ["gate"])
     _ = subscribe("ann", "oak 95")
 
@@ -307,7 +249,7 @@ test "a pause follows a service that's brought forward, runs late or is put off"
 }
 
 test "a crew stays paused until the last service that needs its silence has ended" {
-  with_server(() => {
+  with_small_cemetery(() => {
     _ = publish("kim", "rose/1", "09:00", "10:00")
     _ = publish("lee", "lily/2", "10:05", "11:00")
     expect subscribe("ann", "lily 95").ends_with("PAUSE lily TRY oak gate elm\n")
@@ -320,7 +262,7 @@ test "a crew stays paused until the last service that needs its silence has ende
 }
 
 test "where two services meet, the lower limit holds" {
-  with_server(() => {
+  with_small_cemetery(() => {
     _ = publish("lee", "rose/12", "09:00", "10:00")
     expect subscribe("ann", "lily 90").ends_with("WORK lily\n")
     id = each("kim", "ong")
@@ -330,7 +272,7 @@ test "where two services meet, the lower limit holds" {
 }
 
 test "of two equally loud crews, the same one waits whether they're being paused or released" {
-  with_server(() => {
+  with_small_cemetery(() => {
     for crew in ["ann", "bo"] { _ = subscribe(crew, "lily 88") }
     _ = publish("lee", "rose/12", "09:00", "10:00")
     orders = "OK 2\nCREW ann asked lily 88\nCREW bo working lily 88\n"
@@ -343,7 +285,7 @@ test "of two equally loud crews, the same one waits whether they're being paused
 }
 
 test "a newcomer that has to pause doesn't cost a working crew its place" {
-  with_server(() => {
+  with_small_cemetery(() => {
     // At the gate, there's room for ann's 49 dB or for bo's 46 dB.
     _ = publish("lee", "rose/12", "09:00", "10:00", ["gate"])
     expect subscribe("ann", "oak 89").ends_with("WORK oak\n")
@@ -357,7 +299,7 @@ test "a newcomer that has to pause doesn't cost a working crew its place" {
 }
 
 test "a paused crew that forgets its levels is refused, and stays paused" {
-  with_server(() => {
+  with_small_cemetery(() => {
     _ = publish("lee", "rose/12", "09:00", "10:00")
     _ = subscribe("ann", "lily 95")
     expect send("ann", "STOPPED") == "OK\n"
@@ -371,7 +313,7 @@ test "a paused crew that forgets its levels is refused, and stays paused" {
 }
 
 test "whatever an AT lacks or gets wrong, it's refused and nothing changes" {
-  with_server(() => {
+  with_small_cemetery(() => {
     // Either of bo's levels would leave room for ann, if the other were lost.
     _ = publish("lee", "rose/12", "09:00", "10:00")
     _ = subscribe("bo", "lily 84 84")
@@ -399,7 +341,7 @@ test "whatever an AT lacks or gets wrong, it's refused and nothing changes" {
 }
 
 test "a crew that loses its connection still counts, until it signs off" {
-  with_server(() => {
+  with_small_cemetery(() => {
     announcement = publish("lee", "rose/12", "09:00", "10:00")
     expect subscribe("bo", "lily 87") == "{announcement}WORK lily\n"
     close("bo")
@@ -412,7 +354,7 @@ test "a crew that loses its connection still counts, until it signs off" {
 }
 
 test "each of a crew's connections is sent the same news" {
-  with_server(() => {
+  with_small_cemetery(() => {
     _ = subscribe("ann", "elm 95")
     expect send("radio", "CREW token-for-testing-ann") == "OK\nWORK elm\n"
     announcement = publish("lee", "rose/12", "09:00", "10:00")
@@ -422,7 +364,7 @@ test "each of a crew's connections is sent the same news" {
 }
 
 test "a service that the clock jumps over is cleared" {
-  with_server(() => {
+  with_small_cemetery(() => {
     _ = publish("lee", "rose/12", "10:00", "11:00")
     _ = subscribe("ann", "lily 95")
     set_clock("12:00")
@@ -431,7 +373,7 @@ test "a service that the clock jumps over is cleared" {
 }
 
 test "a service that has ended doesn't come back if the clock is set back" {
-  with_server(() => {
+  with_small_cemetery(() => {
     _ = publish("lee", "rose/12", "09:00", "10:00")
     _ = subscribe("ann", "lily 95")
     set_clock("10:00")
@@ -441,7 +383,7 @@ test "a service that has ended doesn't come back if the clock is set back" {
 }
 
 test "of crews that arrive at once where there's room for one, only one is left working" {
-  with_server(() => {
+  with_small_cemetery(() => {
     _ = publish("lee", "rose/12", "09:00", "10:00")
     crews = ["ann", "bo", "cy"]
     for crew in crews { expect sign_in(crew) == "OK\nGONE\n" }
@@ -456,7 +398,7 @@ test "of crews that arrive at once where there's room for one, only one is left 
 // ## Suggestions
 
 test "a crew that takes a suggestion is released, and one that goes somewhere too near isn't" {
-  with_server(() => {
+  with_small_cemetery(() => {
     announcement = publish("lee", "rose/12", "09:00", "10:00")
     expect subscribe("ann", "rose 95") == "{announcement}PAUSE rose TRY gate oak elm\n"
     expect send("ann", "AT lily 95") == "OK\nPAUSE lily TRY oak gate elm\n"
@@ -465,7 +407,7 @@ test "a crew that takes a suggestion is released, and one that goes somewhere to
 }
 
 test "suggestions avoid a service that will begin during the pause, but not a later one" {
-  with_server(() => {
+  with_small_cemetery(() => {
     _ = publish("lee", "rose/12", "09:00", "10:00")
     _ = subscribe("ann", "lily 90 90")
     _ = publish("kim", "gate/1", "10:04", "11:00")
@@ -476,7 +418,7 @@ test "suggestions avoid a service that will begin during the pause, but not a la
 }
 
 test "crews that all take a suggestion at once are all released" {
-  with_server(() => {
+  with_small_cemetery(() => {
     // From gate or oak each would make 48 dB at the grave, so only one of them can go there.
     _ = publish("lee", "rose/12", "09:00", "10:00")
     expect subscribe("ann", "rose 108").ends_with("PAUSE rose TRY gate elm\n")
@@ -492,7 +434,7 @@ test "crews that all take a suggestion at once are all released" {
 // ## The office's view
 
 test "the office sees which crews have yet to confirm a pause" {
-  with_server(() => {
+  with_small_cemetery(() => {
     expect send("office", "CREWS") == "OK 0\n"
     _ = subscribe("ann", "lily 95 80")
     _ = subscribe("bo", "elm 90")
@@ -512,11 +454,6 @@ test "the office sees which crews have yet to confirm a pause" {
     _ = publish("lee", "rose/12", "09:00", "10:00")
     expect send("office", "CREWS").contains("CREW ann asked lily")
   })
-}
-
-// The status that the office is shown for each crew.
-fn statuses() -> List<Text> {
-  send("office", "CREWS").lines()[1..].map(line => copy line.words().list()[2])
 }
 
 // Each of two crews has two phones.
@@ -553,7 +490,7 @@ fn end_connection(connection: Str, ending: Ending, level: Int) {
 test "however connections come and go, a paused crew is shown as asked just while it has one" (
   steps: [(Phone, Ending); 8],
 ) {
-  with_server(() => {
+  with_small_cemetery(() => {
     announcement = publish("lee", "rose/12", "09:00", "10:00")
     for crew in ["ann", "bo"] {
       _ = subscribe(crew, "lily 95")
@@ -585,7 +522,7 @@ test "however connections come and go, a paused crew is shown as asked just whil
 }
 
 test "crews that connect and disconnect at once are each shown as they end up" {
-  with_server(() => {
+  with_small_cemetery(() => {
     _ = publish("lee", "rose/12", "09:00", "10:00")
     crews = ["ann", "bo", "cy"]
     for crew in crews { _ = subscribe(crew, "lily 95") }
@@ -603,7 +540,7 @@ test "crews that connect and disconnect at once are each shown as they end up" {
 }
 
 test "a crew is unreachable once it hangs up, though its command is still being saved" {
-  with_server(() => {
+  with_small_cemetery(() => {
     _ = publish("lee", "rose/12", "09:00", "10:00")
     _ = subscribe("ann", "lily 95")
     end_connection("ann", :closes_mid_save, 80)
@@ -615,7 +552,7 @@ test "a crew is unreachable once it hangs up, though its command is still being 
 }
 
 test "the office can remove a crew that went home without signing off" {
-  with_server(() => {
+  with_small_cemetery(() => {
     _ = publish("lee", "rose/12", "09:00", "10:00")
     _ = subscribe("bo", "lily 87")
     _ = subscribe("ann", "lily 88")
@@ -629,7 +566,7 @@ test "the office can remove a crew that went home without signing off" {
 }
 
 test "a crew that was removed while it had no connection is told so when it signs in" {
-  with_server(() => {
+  with_small_cemetery(() => {
     expect subscribe("ann", "lily 95") == "WORK lily\n"
     close("ann")
     expect send("office", "REMOVE ann") == "OK\n"
@@ -638,7 +575,7 @@ test "a crew that was removed while it had no connection is told so when it sign
 }
 
 test "a crew that's removed just as it moves is told where it stands" {
-  with_server(() => {
+  with_small_cemetery(() => {
     _ = subscribe("ann", "lily 90")
     set_disk_fault(:slow(100ms))  // so that both changes can be saved before ann is sent any news
     lines = [("ann", "AT oak 90"), ("office", "REMOVE ann")]
@@ -651,49 +588,8 @@ test "a crew that's removed just as it moves is told where it stands" {
 
 // ## The example cemetery
 
-const example = embed "../example/distances.csv"
-
-// Publishes a service that's under way, and returns the line that announces it.
-fn publish_with_limit(id: Str, plot: Str, limit: Int) -> Text {
-  details = "{id} {plot} 2020-01-01T10:00:00Z 2099-01-01T11:00:00Z {limit}"
-  expect send("office", "PUBLISH {details}") == "OK\n"
-  "SERVICE {details}\n"
-}
-
-fn listed(diggers: Str, mowers: Str) -> Text {
-  "OK 2\nCREW diggers {diggers}\nCREW mowers {mowers}\n"
-}
-
-// Runs `scenario` in the example cemetery, with only the office signed in.
-fn with_example_office(scenario: fn()) {
-  tokens = "CREW_TOKENS=diggers:token-for-testing-diggers,mowers:token-for-testing-mowers"
-  scenarios.run(main, settings: settings[..5] + [tokens], files: [("site.csv", example)], () => {
-    sign_in_office()
-    scenario()
-  })
-}
-
-// Runs `scenario` in the example cemetery, with the diggers at the gate and the mowers at a place.
-fn with_example_crews(mowers: Str, scenario: fn()) {
-  with_example_office(() => {
-    _ = subscribe("diggers", "gate 98")
-    _ = subscribe("mowers", mowers)
-    scenario()
-  })
-}
-
-// Runs `scenario` in the example cemetery, with the diggers and the mowers both paused for lee.
-fn with_example(scenario: fn()) {
-  with_example_crews("elm 100", () => {
-    _ = publish_with_limit("kim", "meadow/7", 70)
-    _ = publish_with_limit("lee", "rose/112", 36)
-    expect send("office", "CREWS") == listed("asked gate 98", "asked elm 100")
-    scenario()
-  })
-}
-
 test "room for one crew goes to the one that would use the smaller part of a limit" {
-  with_example(() => {
+  with_both_crews_paused(() => {
     // The diggers would use 93,344 of 100,000 at rose. The mowers would use 36,983 of that, and
     // 147,929 of 10,000,000 at meadow.
     _ = publish_with_limit("lee", "rose/112", 50)
@@ -709,7 +605,7 @@ test "room for one crew goes to the one that would use the smaller part of a lim
 }
 
 test "the office is shown which pauses have reached nobody" {
-  with_example(() => {
+  with_both_crews_paused(() => {
     expect send("mowers", "STOPPED").ends_with("\nOK\n")
     _ = publish_with_limit("kim", "meadow/7", 52)
     lee = publish_with_limit("lee", "rose/112", 50)
@@ -752,22 +648,8 @@ test "the office is shown which pauses have reached nobody" {
 
 // ## Timed stops
 
-const timetable = "gate@0-5 chapel@5-30 lily@30-33 oak@40-45"
-
-// A funeral in the example cemetery that starts at ten.
-fn lee(route: Str, until: Str = "11:00") -> Text {
-  "lee meadow/7 {at("10:00")} {at(until)} 50 {route}"
-}
-
-// Sets the clock, publishes that funeral, and returns the line that announces it.
-fn publish_lee_at(time_of_day: Str, route: Str) -> Text {
-  set_clock(time_of_day)
-  expect send("office", "PUBLISH {lee(route)}") == "OK\n"
-  "SERVICE {lee(route)}\n"
-}
-
 test "a route is listed in its order, with the stops that are over and without leading zeros" {
-  with_example_crews("oak 88", () => {
+  with_both_crews_working("oak 88", () => {
     _ = publish_lee_at("10:10", "gate@0-5 oak gate@055-060")
     expect send("office", "SERVICES") == "OK 1\nSERVICE {lee("gate@0-5 oak gate@55-60")}\n"
 
@@ -780,7 +662,7 @@ test "a route is listed in its order, with the stops that are over and without l
 }
 
 test "a service with a bad stop is told why, and changes nothing" {
-  with_example_crews("oak 88", () => {
+  with_both_crews_working("oak 88", () => {
     announcement = publish_lee_at("10:10", "gate@0-5 oak")
     for crew in ["diggers", "mowers"] { _ = receive(crew) }
     for (reason, routes) in [
@@ -807,7 +689,7 @@ test "a service with a bad stop is told why, and changes nothing" {
 }
 
 test "only a current stop pauses a crew, but one that's coming limits the suggestions" {
-  with_example_crews("oak 88", () => {
+  with_both_crews_working("oak 88", () => {
     // The mowers are too loud for oak already, and the diggers would be heard there from anywhere.
     announcement = publish_lee_at("10:10", timetable)
     expect receive("diggers") == "{announcement}PAUSE gate\n"
@@ -819,7 +701,7 @@ test "only a current stop pauses a crew, but one that's coming limits the sugges
 }
 
 test "a stop that's over pauses nobody, and its section can be suggested" {
-  with_example_crews("oak 88", () => {
+  with_both_crews_working("oak 88", () => {
     _ = publish_lee_at("10:10", timetable)
     for crew in ["diggers", "mowers"] { _ = receive(crew) }
 
@@ -832,7 +714,7 @@ test "a stop that's over pauses nobody, and its section can be suggested" {
 }
 
 test "each stop counts by itself, beside a plain section or another stop in the same place" {
-  with_example_crews("oak 88", () => {
+  with_both_crews_working("oak 88", () => {
     _ = publish_lee_at("10:10", "gate@0-5 oak gate@055-060")
     expect statuses() == ["working", "asked"]
     _ = publish_lee_at("10:52", "gate@0-5 oak gate@055-060")
@@ -843,7 +725,7 @@ test "each stop counts by itself, beside a plain section or another stop in the 
 }
 
 test "the orders follow the procession, with no command sent" {
-  with_example_crews("oak 88", () => {
+  with_both_crews_working("oak 88", () => {
     _ = publish_lee_at("09:00", timetable)
     for (time_of_day, before, after) in [
       ("09:55", "working working", "asked working"),
@@ -873,7 +755,7 @@ fn pass_the_last_stop() -> Text {
 }
 
 test "a crew is cleared once the last stop where it would be heard is over" {
-  with_example_crews("oak 88", () => {
+  with_both_crews_working("oak 88", () => {
     announcement = pass_the_last_stop()
     expect receive("mowers") == "CLEAR lee\nWORK oak\n"
     expect receive("diggers") == ""  // They can be heard at the grave.
@@ -883,7 +765,7 @@ test "a crew is cleared once the last stop where it would be heard is over" {
 }
 
 test "a working crew is cleared too, and no stop's beginning or end repeats a service" {
-  with_server(() => {
+  with_small_cemetery(() => {
     announcement = publish("lee", "rose/12", "10:00", "11:00", ["gate@0-5", "gate@20-25"])
     expect subscribe("ann", "oak 85") == "{announcement}WORK oak\n"
     for time_of_day in ["09:55", "10:05", "10:15", "10:24"] {
@@ -897,7 +779,7 @@ test "a working crew is cleared too, and no stop's beginning or end repeats a se
 }
 
 test "a stop comes back if the clock is set back, and the crew is told what it's pausing for" {
-  with_example_crews("oak 88", () => {
+  with_both_crews_working("oak 88", () => {
     announcement = pass_the_last_stop()
     expect receive("mowers") == "CLEAR lee\nWORK oak\n"
     set_clock("10:40")
@@ -906,7 +788,7 @@ test "a stop comes back if the clock is set back, and the crew is told what it's
 }
 
 test "a stop comes back if the clock is set back by less than a minute, and replies follow too" {
-  with_example_office(() => {
+  with_example_cemetery(() => {
     expect sign_in("mowers") == "OK\nGONE\n"
     move_clock(moment("10:05") - 3s - Clock.now())
     expect send("office", "PUBLISH {lee("gate@0-5")}") == "OK\n"
@@ -927,7 +809,7 @@ test "a stop comes back if the clock is set back by less than a minute, and repl
 type Tick = Int where 0 <= it < 45
 
 test "however the clock is set, the orders and the replies follow it" (ticks: [Tick; 8]) {
-  with_example_office(() => {
+  with_example_cemetery(() => {
     // The gate needs quiet until 10:05, and again from 10:06.
     _ = publish_lee_at("10:04", "gate@0-5 gate@11-12")
     _ = subscribe("mowers", "gate 88")
@@ -946,7 +828,7 @@ test "however the clock is set, the orders and the replies follow it" (ticks: [T
 }
 
 test "after a restart, the orders and announcements are right for the stops at that time" {
-  with_example_crews("oak 88", () => {
+  with_both_crews_working("oak 88", () => {
     announcement = publish_lee_at("10:10", timetable)
     for (time_of_day, told) in [
       ("10:38", "OK\n{announcement}PAUSE oak TRY lily rose elm\n"),
@@ -965,7 +847,7 @@ test "after a restart, the orders and announcements are right for the stops at t
 // ## Running late
 
 test "running late puts off a stop that's current but hasn't been reached, and releases its crew" {
-  with_example_crews("oak 88", () => {
+  with_both_crews_working("oak 88", () => {
     announcement = publish_lee_at("10:38", timetable)
     expect receive("diggers") == announcement
     expect receive("mowers") == "{announcement}PAUSE oak TRY lily rose elm\n"
@@ -978,7 +860,7 @@ test "running late puts off a stop that's current but hasn't been reached, and r
 }
 
 test "the README's timed funeral runs on to its end" {
-  with_example_crews("oak 88", () => {
+  with_both_crews_working("oak 88", () => {
     announcement = publish_lee_at("09:00", timetable)
     set_clock("10:35")
     expect receive("mowers") == "{announcement}PAUSE oak TRY lily rose elm\n"
@@ -993,7 +875,7 @@ test "the README's timed funeral runs on to its end" {
 }
 
 test "running late brings back a stop that's just over, and tells the crew that was cleared" {
-  with_example_crews("oak 88", () => {
+  with_both_crews_working("oak 88", () => {
     _ = pass_the_last_stop()
     expect receive("mowers") == "CLEAR lee\nWORK oak\n"
 
@@ -1005,7 +887,7 @@ test "running late brings back a stop that's just over, and tells the crew that 
 }
 
 test "lateness and the pause that it makes outlast a restart" {
-  with_example_crews("oak 88", () => {
+  with_both_crews_working("oak 88", () => {
     announcement = publish_lee_at("10:32", timetable)
     expect receive("diggers") == announcement and receive("mowers") == announcement
     expect statuses() == ["working", "working"]
@@ -1026,7 +908,7 @@ test "lateness and the pause that it makes outlast a restart" {
 }
 
 test "a service with no stops runs late too, and each delay adds to the last" {
-  with_server(() => {
+  with_small_cemetery(() => {
     _ = publish("lee", "rose/12", "09:00", "10:00", ["gate"])
     _ = subscribe("ann", "oak 95")
     for (minutes, until) in [("120", "12:00"), ("01", "12:01")] {
@@ -1043,7 +925,7 @@ test "a service with no stops runs late too, and each delay adds to the last" {
 }
 
 test "a LATE that's malformed, is for no service or comes from a crew changes nothing" {
-  with_example_crews("oak 88", () => {
+  with_both_crews_working("oak 88", () => {
     announcement = publish_lee_at("10:10", timetable)
     for crew in ["diggers", "mowers"] { _ = receive(crew) }
     for arguments in [
@@ -1060,7 +942,7 @@ test "a LATE that's malformed, is for no service or comes from a crew changes no
 }
 
 test "before a service begins, its start stays, and no stop can be put off past a day" {
-  with_example_crews("oak 88", () => {
+  with_both_crews_working("oak 88", () => {
     set_clock("09:00")
     kim = "kim rose/112 {at("11:00")} 2030-05-02T11"
     expect send("office", "PUBLISH {kim}:00:00Z 50 gate@0-5 chapel gate@1400-1430") == "OK\n"
@@ -1073,7 +955,7 @@ test "before a service begins, its start stays, and no stop can be put off past 
 }
 
 test "a service can be made to end as late as one can be published, and no later" {
-  with_server(() => {
+  with_small_cemetery(() => {
     details = "lee rose/12 {at("09:00")} 9999-12-31T23"
     expect send("office", "PUBLISH {details}:59:00-00:01 50") == "ERR syntax\n"
     expect send("office", "PUBLISH {details}:59:00Z 50") == "OK\n"
@@ -1086,7 +968,7 @@ test "a service can be made to end as late as one can be published, and no later
 }
 
 test "delays that two desks send at once both count, while a crew moves" {
-  with_example_crews("elm 88", () => {
+  with_both_crews_working("elm 88", () => {
     _ = publish_lee_at("10:32", timetable)
     expect send("desk", "OFFICE token-for-testing-office") == "OK\n"
     lines = [("office", "LATE lee 4"), ("desk", "LATE lee 6"), ("mowers", "AT lily 88")]
@@ -1108,7 +990,7 @@ fn run_late(minutes: Int) -> Text {
 }
 
 test "short delays add up to bring a stop back, until the service is published again" {
-  with_example_office(() => {
+  with_example_cemetery(() => {
     route = "gate@0-5 elm@40-45"
     _ = publish_lee_at("10:10", route)
     expect subscribe("mowers", "gate 88") == "WORK gate\n"
@@ -1133,7 +1015,7 @@ test "short delays add up to bring a stop back, until the service is published a
 }
 
 test "delays that add up to take a stop past a day are refused, and a refused one adds nothing" {
-  with_example_office(() => {
+  with_example_cemetery(() => {
     move_clock(moment("10:05") + 30s - Clock.now())
     details = "lee meadow/7 2030-04-30T10:00:00Z"
     expect send("office", "PUBLISH {details} {at("11:05")} 50 gate@1420-1430") == "OK\n"
@@ -1146,17 +1028,6 @@ test "delays that add up to take a stop past a day are refused, and a refused on
 }
 
 // ## Next jobs
-
-// Runs `scenario` in the example cemetery, with the mowers paused at the chapel for a service at
-// the gate. It's given the line that announces the service. The diggers aren't counted yet.
-fn with_paused_mowers(scenario: fn(Text)) {
-  with_example_crews("elm 0", () => {
-    expect send("diggers", "LEAVE") == "OK\nGONE\n"
-    announcement = publish_with_limit("lee", "gate/1", 50)
-    expect send("mowers", "AT chapel 92") == "OK\n{announcement}PAUSE chapel TRY rose lily oak\n"
-    scenario(announcement)
-  })
-}
 
 fn restart_with_table(table: [u8]) {
   if each(true, false) { kill() } else { power_loss() }
@@ -1182,8 +1053,7 @@ test "a crew's next job is suggested first, through moves and a restart, until i
     expect send("mowers", "NEXT meadow") == "OK\n"
     expect send("mowers", "AT chapel 92") == "OK\n{meadow_first}"
 
-    close("diggers")
-    restart_with_table(example)
+    restart_with_table(example_table)
     expect sign_in("mowers") == "OK\n{announcement}{meadow_first}"
 
     // The diggers' next job is their own, and goes when they sign off.
@@ -1199,8 +1069,8 @@ test "a crew's next job is suggested first, through moves and a restart, until i
 }
 
 test "the README's crew is offered its next job first" {
-  with_example_crews("elm 0", () => {
-    expect send("diggers", "LEAVE") == "OK\nGONE\n"
+  with_example_cemetery(() => {
+    _ = subscribe("mowers", "elm 0")
     details = "lee rose/112 2020-01-01T10:00:00Z 2099-01-01T11:00:00Z 50 gate chapel"
     expect send("office", "PUBLISH {details}") == "OK\n"
     expect send("mowers", "AT lily 94 90")
@@ -1257,13 +1127,13 @@ test "a next job that a new distance table lacks is ignored, until the table has
     expect sign_in("mowers") == "OK\n{announcement}PAUSE chapel TRY rose oak\n"
     expect send("mowers", "AT chapel 92") == "OK\nPAUSE chapel TRY rose oak\n"
 
-    restart_with_table(example)
+    restart_with_table(example_table)
     expect sign_in("mowers") == "OK\n{announcement}PAUSE chapel TRY meadow rose lily\n"
   })
 }
 
 test "of crews that name one next job at once, only as many are offered it as there's room for" {
-  with_server(() => {
+  with_small_cemetery(() => {
     // From gate or oak each would make 48 dB at the grave, so only one of them can go there.
     _ = publish("lee", "rose/12", "09:00", "10:00")
     crews = ["ann", "bo", "cy"]
@@ -1278,7 +1148,7 @@ test "of crews that name one next job at once, only as many are offered it as th
 }
 
 test "whatever fails, a next job that was confirmed is kept, and the pause stays as it was" {
-  with_server(() => {
+  with_small_cemetery(() => {
     announcement = publish("lee", "rose/12", "09:00", "18:00")
     _ = subscribe("ann", "lily 95")
     expect send("ann", "STOPPED") == "OK\n"
@@ -1297,6 +1167,7 @@ test "whatever fails, a next job that was confirmed is kept, and the pause stays
 test "a NEXT that's refused is told why, and changes nothing" {
   with_paused_mowers(_ => {
     expect send("mowers", "NEXT meadow") == "OK\nPAUSE chapel TRY meadow rose lily\n"
+    expect sign_in("diggers") == "OK\nGONE\n"
     saved = stored_rows("crews")
     for crew in ["diggers", "mowers"] {
       for arguments in ["oak elm", "oak@0-5", "nowhere oak", "oak/1", "x".repeat(33)[..]] {
@@ -1343,7 +1214,7 @@ test "a crew that changes its section or its levels has to confirm its pause aga
 // ## Failures
 
 test "a pause outlasts a power failure, and ends if its service ended in the meantime" {
-  with_server(() => {
+  with_small_cemetery(() => {
     announcement = publish("lee", "rose/12", "09:00", "10:00")
     _ = subscribe("bo", "lily 87")
     _ = subscribe("ann", "lily 88")
@@ -1366,12 +1237,13 @@ test "a pause outlasts a power failure, and ends if its service ended in the mea
 fn ann_after_restart(flags: [Text]) -> Text {
   send_sigterm()
   close("ann")
-  start(settings.map(word => copy word) + copy flags)
+  close("office")
+  start_broker(flags)
   sign_in("ann")
 }
 
 test "a restart with a longer lead, a keener ear or a new table decides the orders again" {
-  with_server(() => {
+  with_small_cemetery(() => {
     // From 1000 m, ann makes 30 dB.
     details = "lee rose/12 {at("09:30")} {at("10:00")} 29"
     expect send("office", "PUBLISH {details}") == "OK\n"
@@ -1414,33 +1286,21 @@ fn save_earlier(fill: pure fn(edit EarlierState) uses nothing) {
   }
 }
 
-// Like `with_server`, on a folder that the earlier version wrote.
-fn with_earlier_data(fill: pure fn(edit EarlierState) uses nothing, scenario: fn()) {
-  scenarios.run(
-    main,
-    autostart: false,
-    settings: settings,
-    files: [("site.csv", distances)],
-    () => {
-      scenarios.main_host().run_function(() => save_earlier(fill) catch e { panic("{e}") })
-      start(settings.map(word => copy word))
-      set_clock("09:00")
-      sign_in_office()
-      scenario()
-    },
-  )
+// Starts the broker on a folder that the earlier version wrote, and sets the clock to nine.
+fn upgrade_from(fill: pure fn(edit EarlierState) uses nothing) {
+  scenarios.main_host().run_function(() => save_earlier(fill) catch e { panic("{e}") })
+  start_broker()
+  set_clock("09:00")
 }
 
 test "a crew that was saved with no levels loads, and is silent until its next AT" {
-  with_earlier_data(
-    saved => saved.crews.put("ann", EarlierCrew { section: "rose", machines: [] }),
-    () => {
-      announcement = publish("lee", "rose/12", "09:00", "10:00")
-      expect send("office", "CREWS") == "OK 1\nCREW ann working rose\n"
-      expect sign_in("ann") == "OK\nWORK rose\n"
-      expect send("ann", "AT rose 95") == "OK\n{announcement}PAUSE rose TRY gate oak elm\n"
-    },
-  )
+  with_new_machine(small_table, () => {
+    upgrade_from(saved => saved.crews.put("ann", EarlierCrew { section: "rose", machines: [] }))
+    announcement = publish("lee", "rose/12", "09:00", "10:00")
+    expect send("office", "CREWS") == "OK 1\nCREW ann working rose\n"
+    expect sign_in("ann") == "OK\nWORK rose\n"
+    expect send("ann", "AT rose 95") == "OK\n{announcement}PAUSE rose TRY gate oak elm\n"
+  })
 }
 
 fn book_before_stops(edit saved: EarlierState) {
@@ -1457,7 +1317,8 @@ fn book_before_stops(edit saved: EarlierState) {
 }
 
 test "a route that was saved before there were stops loads, and is kept quiet throughout" {
-  with_earlier_data(book_before_stops, () => {
+  with_new_machine(small_table, () => {
+    upgrade_from(book_before_stops)
     announcement = "SERVICE lee rose/12 {at("09:00")} {at("10:00")} 50 gate lily\n"
     expect subscribe("ann", "oak 95") == "{announcement}PAUSE oak TRY elm\n"
     set_clock("09:59")
@@ -1483,7 +1344,8 @@ fn pause_before_next_jobs(edit saved: EarlierState) {
 }
 
 test "a paused crew that was saved before there were next jobs loads, and can name one" {
-  with_earlier_data(pause_before_next_jobs, () => {
+  with_new_machine(small_table, () => {
+    upgrade_from(pause_before_next_jobs)
     expect sign_in("ann").ends_with("\nPAUSE lily TRY oak gate elm\n")
     expect send("ann", "NEXT elm") == "OK\nPAUSE lily TRY elm oak gate\n"
     expect send("office", "CREWS") == "OK 1\nCREW ann stopped lily 95\n"
@@ -1491,7 +1353,7 @@ test "a paused crew that was saved before there were next jobs loads, and can na
 }
 
 test "whatever fails, a service and its pause are saved together, and a confirmed one is kept" {
-  with_server(() => {
+  with_small_cemetery(() => {
     _ = subscribe("ann", "lily 95")
     close("ann")
     details = "lee rose/12 {at("09:00")} {at("18:00")} 50"
@@ -1505,7 +1367,7 @@ test "whatever fails, a service and its pause are saved together, and a confirme
 }
 
 test "a crew that signs in during a save is told its old order, and then the new one" {
-  with_server(() => {
+  with_small_cemetery(() => {
     _ = subscribe("ann", "lily 95")
     close("ann")
     details = "lee rose/12 {at("09:00")} {at("18:00")} 50"
@@ -1520,7 +1382,7 @@ test "a crew that signs in during a save is told its old order, and then the new
 }
 
 test "a change that can't be saved is reported, and releases nobody" {
-  with_server(() => {
+  with_small_cemetery(() => {
     _ = publish("lee", "rose/12", "09:00", "10:00")
     _ = subscribe("ann", "lily 95")
     set_disk_fault(:full)
@@ -1530,7 +1392,7 @@ test "a change that can't be saved is reported, and releases nobody" {
 }
 
 test "if a pause is due and can't be saved, the server stops, so the crews aren't misled" {
-  with_server(() => {
+  with_small_cemetery(() => {
     _ = publish("lee", "rose/12", "10:00", "11:00")
     _ = subscribe("ann", "lily 95")
     since = checkpoint()
@@ -1545,28 +1407,6 @@ test "if a pause is due and can't be saved, the server stops, so the crews aren'
 // ## A hung disk
 
 const mowers_pause = "PAUSE chapel TRY rose lily oak\n"
-
-// Runs `scenario` some time before the mowers' pause is due at 09:55. It's given the line that
-// announces the service. The diggers have only signed in.
-fn with_pause_due_in(time: Duration, scenario: fn(Text)) {
-  with_example_office(() => {
-    // This lets the store tidy its files first. A slow disk would then block its core, which stops
-    // a whole simulation, so slow/hung_upkeep.py tries that on the built broker.
-    move_clock(moment("09:53") - time - Clock.now())
-    wait(2m)
-    _ = subscribe("mowers", "chapel 92")
-    _ = sign_in("diggers")
-    announcement = publish("lee", "gate/1", "10:00", "11:00")
-    expect receive("mowers") == announcement
-    scenario(announcement)
-  })
-}
-
-fn wait_until(time: Moment) {
-  if Clock.now() < time { wait(time - Clock.now()) }
-}
-
-fn is_closed(connection: Str) -> Bool { write_bytes(connection, "", 100ms).is_closed() }
 
 test "if the disk hangs, the connections close within about ten seconds of a pause being due" {
   with_pause_due_in(each(90s, 55s, 20s), announcement => {

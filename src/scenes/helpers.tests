@@ -1,0 +1,94 @@
+// The steps that scenes share. Each connection has a name: "office", or by default its crew's.
+import time
+import server/scenarios { move_clock, start, wait, write_bytes }
+
+// ## The clock
+
+// A time on the day of the tests, such as at("10:30").
+pub fn at(time_of_day: Str) -> Text { "2030-05-01T{time_of_day}:00Z" }
+
+pub fn moment(time_of_day: Str) -> Moment { time.parse(at(time_of_day)) else panic("not a time") }
+
+pub fn set_clock(time_of_day: Str) {
+  move_clock(moment(time_of_day) - Clock.now())
+  wait(1s)  // The server looks at the clock once a second.
+}
+
+pub fn wait_until(time: Moment) {
+  if Clock.now() < time { wait(time - Clock.now()) }
+}
+
+// ## Connections
+
+// Sends a line on the named connection, which stays open. Returns what arrives within a second.
+pub fn send(connection: Str, line: Str) -> Text {
+  write_bytes(connection, "{line}\n", 1s).bytes().utf8_lossy()
+}
+
+pub fn receive(connection: Str) -> Text { write_bytes(connection, "", 1s).bytes().utf8_lossy() }
+
+pub fn is_closed(connection: Str) -> Bool { write_bytes(connection, "", 100ms).is_closed() }
+
+// ## Crews
+
+// Signs in on a connection that's named after the crew, and returns what it's sent.
+pub fn sign_in(crew: Str) -> Text { send(crew, "CREW token-for-testing-{crew}") }
+
+// Signs a crew in, and says where it is. Returns what follows the OK.
+pub fn subscribe(crew: Str, place: Str) -> Text {
+  expect sign_in(crew) == "OK\nGONE\n"
+  send(crew, "AT {place}").strip_prefix("OK\n") else panic("the crew was rejected")
+}
+
+// ## The office
+
+pub fn sign_in_office() {
+  expect send("office", "OFFICE token-for-testing-office") == "OK\n"
+}
+
+// Publishes a service with a limit of 50 dB, and returns the line that announces it.
+pub fn publish(id: Str, plot: Str, from: Str, until: Str, route: [Str] = []) -> Text {
+  details = "{id} {plot} {at(from)} {at(until)} 50{route.map(section => " {section}").join("")}"
+  expect send("office", "PUBLISH {details}") == "OK\n"
+  "SERVICE {details}\n"
+}
+
+// Publishes a service that's under way, and returns the line that announces it.
+pub fn publish_with_limit(id: Str, plot: Str, limit: Int) -> Text {
+  details = "{id} {plot} 2020-01-01T10:00:00Z 2099-01-01T11:00:00Z {limit}"
+  expect send("office", "PUBLISH {details}") == "OK\n"
+  "SERVICE {details}\n"
+}
+
+pub const timetable = "gate@0-5 chapel@5-30 lily@30-33 oak@40-45"
+
+// A funeral in the example cemetery that starts at ten.
+pub fn lee(route: Str, until: Str = "11:00") -> Text {
+  "lee meadow/7 {at("10:00")} {at(until)} 50 {route}"
+}
+
+// Sets the clock, publishes that funeral, and returns the line that announces it.
+pub fn publish_lee_at(time_of_day: Str, route: Str) -> Text {
+  set_clock(time_of_day)
+  expect send("office", "PUBLISH {lee(route)}") == "OK\n"
+  "SERVICE {lee(route)}\n"
+}
+
+// The status that the office is shown for each crew.
+pub fn statuses() -> List<Text> {
+  send("office", "CREWS").lines()[1..].map(line => copy line.words().list()[2])
+}
+
+pub fn listed(diggers: Str, mowers: Str) -> Text {
+  "OK 2\nCREW diggers {diggers}\nCREW mowers {mowers}\n"
+}
+
+// ## Starting the broker
+
+const required_flags: List<Text> = ["--listen", "127.0.0.1:8090", "--distances", "site.csv"]
+
+// Starts the broker, with the default of any flag that isn't given, and signs the office in.
+pub fn start_broker(flags: [Text] = []) {
+  start(required_flags + copy flags)
+  sign_in_office()
+}
