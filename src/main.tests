@@ -15,8 +15,8 @@ import ./scenes/fixtures {
   with_small_cemetery,
 }
 import ./scenes/helpers {
-  at, is_closed, lee, listed, moment, publish, publish_lee_at, publish_with_limit, receive, send,
-  set_clock, sign_in, sign_in_office, start_broker, statuses, subscribe, timetable, wait_until,
+  at, hours, is_closed, lee, listed, moment, publish, receive, send, set_clock, sign_in,
+  sign_in_office, start_broker, statuses, subscribe, timetable, under_way, wait_until,
 }
 
 with scenarios
@@ -50,7 +50,7 @@ test "a client that doesn't begin with a token of its own kind is disconnected" 
 test "a crew can't publish a service, and the office can't speak for a crew" {
   with_small_cemetery(() => {
     expect sign_in("ann") == "OK\nGONE\n"
-    expect send("ann", "PUBLISH lee rose/12 {at("10:00")} {at("11:00")} 50") == "ERR command\n"
+    expect send("ann", "PUBLISH lee rose/12 {hours("10:00", "11:00")} 50") == "ERR command\n"
     expect send("office", "AT rose 90") == "ERR command\n"
     expect stored_rows("bookings").is_empty() and stored_rows("crews").is_empty()
   })
@@ -93,8 +93,8 @@ test "a crew subscribes, moves and signs off" {
 
 test "publishing a service again replaces it" {
   with_small_cemetery(() => {
-    expect send("office", "PUBLISH lee rose/12 {at("10:00")} {at("11:00")} 50 gate") == "OK\n"
-    expect send("office", "PUBLISH lee rose/12 {at("10:30")} {at("11:30")} 50") == "OK\n"
+    _ = publish("lee rose/12 {hours("10:00", "11:00")} 50 gate")
+    _ = publish("lee rose/12 {hours("10:30", "11:30")} 50")
     expect stored_rows("bookings").size == 1
   })
 }
@@ -102,15 +102,14 @@ test "publishing a service again replaces it" {
 test "a time with an offset is the same moment, and is sent back in UTC" {
   with_small_cemetery(() => {
     times = "2030-05-01T12:00:00+02:00 2030-05-01T05:30:00-05:30"
-    expect send("office", "PUBLISH lee rose/12 {times} 50") == "OK\n"
-    expect send("office", "SERVICES")
-      == "OK 1\nSERVICE lee rose/12 {at("10:00")} {at("11:00")} 50\n"
+    _ = publish("lee rose/12 {times} 50")
+    expect send("office", "SERVICES") == "OK 1\nSERVICE lee rose/12 {hours("10:00", "11:00")} 50\n"
   })
 }
 
 test "a service that's rejected is told why, and isn't saved" {
   with_small_cemetery(() => {
-    times = "{at("10:00")} {at("11:00")}"
+    times = hours("10:00", "11:00")
     for (arguments, reason) in [
       ("lee rose/12 {times}", "syntax"),
       ("lee rose {times} 50", "syntax"),
@@ -122,8 +121,8 @@ test "a service that's rejected is told why, and isn't saved" {
       ("lee rose/12 10:00 11:00 50", "syntax"),
       ("lee moon/12 {times} 50", "section"),
       ("lee rose/12 {times} 50 gate moon", "section"),
-      ("lee rose/12 {at("10:00")} {at("10:00")} 50", "times"),
-      ("lee rose/12 {at("08:00")} {at("09:00")} 50", "past"),
+      ("lee rose/12 {hours("10:00", "10:00")} 50", "times"),
+      ("lee rose/12 {hours("08:00", "09:00")} 50", "past"),
     ] {
       expect send("office", "PUBLISH {arguments}") == "ERR {reason}\n"
     }
@@ -162,7 +161,7 @@ test "a service is announced only to crews that would be heard at the grave or o
       _ = subscribe(crew, place)
     }
 
-    announcement = publish("lee", "rose/12", "10:00", "11:00", ["gate"])
+    announcement = publish("lee rose/12 {hours("10:00", "11:00")} 50 gate")
     expect receive("ann") == announcement
     expect receive("bo") == announcement
     expect receive("cy") == ""
@@ -175,18 +174,18 @@ test "a service is announced only to crews that would be heard at the grave or o
 
 test "a crew is told when a service changes, moves out of earshot or is called off" {
   with_small_cemetery(() => {
-    first = publish("lee", "rose/12", "10:00", "11:00")
+    first = publish("lee rose/12 {hours("10:00", "11:00")} 50")
     expect subscribe("ann", "lily 90") == "{first}WORK lily\n"
 
-    later = publish("lee", "rose/12", "10:30", "11:30")
+    later = publish("lee rose/12 {hours("10:30", "11:30")} 50")
     expect receive("ann") == later
     expect send("ann", "AT elm 90") == "OK\nCLEAR lee\nWORK elm\n"
     expect send("ann", "AT lily 90") == "OK\n{later}WORK lily\n"
 
-    _ = publish("lee", "elm/3", "10:30", "11:30")
+    _ = publish("lee elm/3 {hours("10:30", "11:30")} 50")
     expect receive("ann") == "CLEAR lee\n"
 
-    other = publish("kim", "lily/1", "12:00", "13:00")
+    other = publish("kim lily/1 {hours("12:00", "13:00")} 50")
     expect receive("ann") == other
     expect send("office", "END kim") == "OK\n"
     expect receive("ann") == "CLEAR kim\n"
@@ -199,7 +198,7 @@ test "the server doesn't start with a table that lacks a section in use" {
     if each(true, false) {
       _ = subscribe("ann", "lily 90")
     } else {
-      _ = publish("lee", "rose/12", "10:00", "11:00", ["gate"])
+      _ = publish("lee rose/12 {hours("10:00", "11:00")} 50 gate")
     }
 
     send_sigterm()
@@ -214,7 +213,7 @@ test "the server doesn't start with a table that lacks a section in use" {
 
 test "the loudest crew pauses from five minutes before a service until it ends" {
   with_small_cemetery(() => {
-    _ = publish("lee", "rose/12", "10:00", "11:00")
+    _ = publish("lee rose/12 {hours("10:00", "11:00")} 50")
     _ = subscribe("ann", "lily 88")
     _ = subscribe("bo", "lily 87")
 
@@ -233,25 +232,25 @@ test "the loudest crew pauses from five minutes before a service until it ends" 
 
 test "a pause follows a service that's brought forward, runs late or is put off" {
   with_small_cemetery(() => {
-    _ = publish("lee", "rose/12", "10:00", "11:00", ["gate"])
+    _ = publish("lee rose/12 {hours("10:00", "11:00")} 50 gate")
     _ = subscribe("ann", "oak 95")
 
-    early = publish("lee", "rose/12", "09:00", "09:30", ["gate"])
+    early = publish("lee rose/12 {hours("09:00", "09:30")} 50 gate")
     expect receive("ann") == "{early}PAUSE oak TRY elm\n"
 
-    late = publish("lee", "rose/12", "09:00", "09:45", ["gate"])
+    late = publish("lee rose/12 {hours("09:00", "09:45")} 50 gate")
     set_clock("09:40")
     expect receive("ann") == late
 
-    put_off = publish("lee", "rose/12", "14:00", "15:00", ["gate"])
+    put_off = publish("lee rose/12 {hours("14:00", "15:00")} 50 gate")
     expect receive("ann") == "{put_off}WORK oak\n"
   })
 }
 
 test "a crew stays paused until the last service that needs its silence has ended" {
   with_small_cemetery(() => {
-    _ = publish("kim", "rose/1", "09:00", "10:00")
-    _ = publish("lee", "lily/2", "10:05", "11:00")
+    _ = publish("kim rose/1 {hours("09:00", "10:00")} 50")
+    _ = publish("lee lily/2 {hours("10:05", "11:00")} 50")
     expect subscribe("ann", "lily 95").ends_with("PAUSE lily TRY oak gate elm\n")
 
     set_clock("10:00")
@@ -263,10 +262,10 @@ test "a crew stays paused until the last service that needs its silence has ende
 
 test "where two services meet, the lower limit holds" {
   with_small_cemetery(() => {
-    _ = publish("lee", "rose/12", "09:00", "10:00")
+    _ = publish("lee rose/12 {hours("09:00", "10:00")} 50")
     expect subscribe("ann", "lily 90").ends_with("WORK lily\n")
     id = each("kim", "ong")
-    expect send("office", "PUBLISH {id} rose/1 {at("09:00")} {at("10:00")} 49") == "OK\n"
+    _ = publish("{id} rose/1 {hours("09:00", "10:00")} 49")
     expect receive("ann").ends_with("PAUSE lily TRY oak gate elm\n")
   })
 }
@@ -274,11 +273,11 @@ test "where two services meet, the lower limit holds" {
 test "of two equally loud crews, the same one waits whether they're being paused or released" {
   with_small_cemetery(() => {
     for crew in ["ann", "bo"] { _ = subscribe(crew, "lily 88") }
-    _ = publish("lee", "rose/12", "09:00", "10:00")
+    _ = publish("lee rose/12 {hours("09:00", "10:00")} 50")
     orders = "OK 2\nCREW ann asked lily 88\nCREW bo working lily 88\n"
     expect send("office", "CREWS") == orders
 
-    expect send("office", "PUBLISH kim rose/1 {at("09:00")} {at("10:00")} 40") == "OK\n"
+    _ = publish("kim rose/1 {hours("09:00", "10:00")} 40")
     expect send("office", "END kim") == "OK\n"
     expect send("office", "CREWS") == orders
   })
@@ -287,7 +286,7 @@ test "of two equally loud crews, the same one waits whether they're being paused
 test "a newcomer that has to pause doesn't cost a working crew its place" {
   with_small_cemetery(() => {
     // At the gate, there's room for ann's 49 dB or for bo's 46 dB.
-    _ = publish("lee", "rose/12", "09:00", "10:00", ["gate"])
+    _ = publish("lee rose/12 {hours("09:00", "10:00")} 50 gate")
     expect subscribe("ann", "oak 89").ends_with("WORK oak\n")
     _ = subscribe("bo", "rose 86")
     expect send("bo", "AT oak 86") == "OK\nPAUSE oak TRY lily elm\n"
@@ -300,7 +299,7 @@ test "a newcomer that has to pause doesn't cost a working crew its place" {
 
 test "a paused crew that forgets its levels is refused, and stays paused" {
   with_small_cemetery(() => {
-    _ = publish("lee", "rose/12", "09:00", "10:00")
+    _ = publish("lee rose/12 {hours("09:00", "10:00")} 50")
     _ = subscribe("ann", "lily 95")
     expect send("ann", "STOPPED") == "OK\n"
     expect send("ann", "AT oak") == "ERR syntax\n"
@@ -315,7 +314,7 @@ test "a paused crew that forgets its levels is refused, and stays paused" {
 test "whatever an AT lacks or gets wrong, it's refused and nothing changes" {
   with_small_cemetery(() => {
     // Either of bo's levels would leave room for ann, if the other were lost.
-    _ = publish("lee", "rose/12", "09:00", "10:00")
+    _ = publish("lee rose/12 {hours("09:00", "10:00")} 50")
     _ = subscribe("bo", "lily 84 84")
     _ = subscribe("ann", "lily 88")
     crew = each("ann", "bo")
@@ -342,7 +341,7 @@ test "whatever an AT lacks or gets wrong, it's refused and nothing changes" {
 
 test "a crew that loses its connection still counts, until it signs off" {
   with_small_cemetery(() => {
-    announcement = publish("lee", "rose/12", "09:00", "10:00")
+    announcement = publish("lee rose/12 {hours("09:00", "10:00")} 50")
     expect subscribe("bo", "lily 87") == "{announcement}WORK lily\n"
     close("bo")
     expect subscribe("ann", "lily 88") == "{announcement}PAUSE lily TRY oak gate elm\n"
@@ -357,7 +356,7 @@ test "each of a crew's connections is sent the same news" {
   with_small_cemetery(() => {
     _ = subscribe("ann", "elm 95")
     expect send("radio", "CREW token-for-testing-ann") == "OK\nWORK elm\n"
-    announcement = publish("lee", "rose/12", "09:00", "10:00")
+    announcement = publish("lee rose/12 {hours("09:00", "10:00")} 50")
     expect send("radio", "AT lily 95") == "OK\n{announcement}PAUSE lily TRY oak gate elm\n"
     expect receive("ann") == "{announcement}PAUSE lily TRY oak gate elm\n"
   })
@@ -365,7 +364,7 @@ test "each of a crew's connections is sent the same news" {
 
 test "a service that the clock jumps over is cleared" {
   with_small_cemetery(() => {
-    _ = publish("lee", "rose/12", "10:00", "11:00")
+    _ = publish("lee rose/12 {hours("10:00", "11:00")} 50")
     _ = subscribe("ann", "lily 95")
     set_clock("12:00")
     expect receive("ann") == "CLEAR lee\n"
@@ -374,7 +373,7 @@ test "a service that the clock jumps over is cleared" {
 
 test "a service that has ended doesn't come back if the clock is set back" {
   with_small_cemetery(() => {
-    _ = publish("lee", "rose/12", "09:00", "10:00")
+    _ = publish("lee rose/12 {hours("09:00", "10:00")} 50")
     _ = subscribe("ann", "lily 95")
     set_clock("10:00")
     set_clock("09:30")
@@ -384,7 +383,7 @@ test "a service that has ended doesn't come back if the clock is set back" {
 
 test "of crews that arrive at once where there's room for one, only one is left working" {
   with_small_cemetery(() => {
-    _ = publish("lee", "rose/12", "09:00", "10:00")
+    _ = publish("lee rose/12 {hours("09:00", "10:00")} 50")
     crews = ["ann", "bo", "cy"]
     for crew in crews { expect sign_in(crew) == "OK\nGONE\n" }
 
@@ -399,7 +398,7 @@ test "of crews that arrive at once where there's room for one, only one is left 
 
 test "a crew that takes a suggestion is released, and one that goes somewhere too near isn't" {
   with_small_cemetery(() => {
-    announcement = publish("lee", "rose/12", "09:00", "10:00")
+    announcement = publish("lee rose/12 {hours("09:00", "10:00")} 50")
     expect subscribe("ann", "rose 95") == "{announcement}PAUSE rose TRY gate oak elm\n"
     expect send("ann", "AT lily 95") == "OK\nPAUSE lily TRY oak gate elm\n"
     expect send("ann", "AT elm 95") == "OK\nCLEAR lee\nWORK elm\n"
@@ -408,11 +407,11 @@ test "a crew that takes a suggestion is released, and one that goes somewhere to
 
 test "suggestions avoid a service that will begin during the pause, but not a later one" {
   with_small_cemetery(() => {
-    _ = publish("lee", "rose/12", "09:00", "10:00")
+    _ = publish("lee rose/12 {hours("09:00", "10:00")} 50")
     _ = subscribe("ann", "lily 90 90")
-    _ = publish("kim", "gate/1", "10:04", "11:00")
+    _ = publish("kim gate/1 {hours("10:04", "11:00")} 50")
     expect receive("ann") == "PAUSE lily TRY elm\n"
-    _ = publish("kim", "gate/1", "10:05", "11:00")
+    _ = publish("kim gate/1 {hours("10:05", "11:00")} 50")
     expect receive("ann") == "PAUSE lily TRY oak gate elm\n"
   })
 }
@@ -420,7 +419,7 @@ test "suggestions avoid a service that will begin during the pause, but not a la
 test "crews that all take a suggestion at once are all released" {
   with_small_cemetery(() => {
     // From gate or oak each would make 48 dB at the grave, so only one of them can go there.
-    _ = publish("lee", "rose/12", "09:00", "10:00")
+    _ = publish("lee rose/12 {hours("09:00", "10:00")} 50")
     expect subscribe("ann", "rose 108").ends_with("PAUSE rose TRY gate elm\n")
     expect subscribe("bo", "rose 108").ends_with("PAUSE rose TRY elm\n")
     expect receive("ann") == ""
@@ -440,18 +439,18 @@ test "the office sees which crews have yet to confirm a pause" {
     _ = subscribe("bo", "elm 90")
     expect send("ann", "STOPPED") == "ERR working\n"
 
-    announcement = publish("lee", "rose/12", "09:00", "10:00")
+    announcement = publish("lee rose/12 {hours("09:00", "10:00")} 50")
     expect send("office", "SERVICES") == "OK 1\n{announcement}"
     expect send("office", "CREWS") == "OK 2\nCREW ann asked lily 95 80\nCREW bo working elm 90\n"
 
     _ = receive("ann")
     expect send("ann", "STOPPED") == "OK\n"
-    _ = publish("kim", "gate/1", "09:30", "10:00")
+    _ = publish("kim gate/1 {hours("09:30", "10:00")} 50")
     expect send("office", "CREWS").contains("CREW ann stopped lily")
 
     // Each pause has to be confirmed afresh.
     expect send("office", "END lee") == "OK\n"
-    _ = publish("lee", "rose/12", "09:00", "10:00")
+    _ = publish("lee rose/12 {hours("09:00", "10:00")} 50")
     expect send("office", "CREWS").contains("CREW ann asked lily")
   })
 }
@@ -491,7 +490,7 @@ test "however connections come and go, a paused crew is shown as asked just whil
   steps: [(Phone, Ending); 8],
 ) {
   with_small_cemetery(() => {
-    announcement = publish("lee", "rose/12", "09:00", "10:00")
+    announcement = publish("lee rose/12 {hours("09:00", "10:00")} 50")
     for crew in ["ann", "bo"] {
       _ = subscribe(crew, "lily 95")
       close(crew)
@@ -523,7 +522,7 @@ test "however connections come and go, a paused crew is shown as asked just whil
 
 test "crews that connect and disconnect at once are each shown as they end up" {
   with_small_cemetery(() => {
-    _ = publish("lee", "rose/12", "09:00", "10:00")
+    _ = publish("lee rose/12 {hours("09:00", "10:00")} 50")
     crews = ["ann", "bo", "cy"]
     for crew in crews { _ = subscribe(crew, "lily 95") }
 
@@ -541,7 +540,7 @@ test "crews that connect and disconnect at once are each shown as they end up" {
 
 test "a crew is unreachable once it hangs up, though its command is still being saved" {
   with_small_cemetery(() => {
-    _ = publish("lee", "rose/12", "09:00", "10:00")
+    _ = publish("lee rose/12 {hours("09:00", "10:00")} 50")
     _ = subscribe("ann", "lily 95")
     end_connection("ann", :closes_mid_save, 80)
     wait(1s)
@@ -553,7 +552,7 @@ test "a crew is unreachable once it hangs up, though its command is still being 
 
 test "the office can remove a crew that went home without signing off" {
   with_small_cemetery(() => {
-    _ = publish("lee", "rose/12", "09:00", "10:00")
+    _ = publish("lee rose/12 {hours("09:00", "10:00")} 50")
     _ = subscribe("bo", "lily 87")
     _ = subscribe("ann", "lily 88")
     expect send("office", "REMOVE bo") == "OK\n"
@@ -592,14 +591,14 @@ test "room for one crew goes to the one that would use the smaller part of a lim
   with_both_crews_paused(() => {
     // The diggers would use 93,344 of 100,000 at rose. The mowers would use 36,983 of that, and
     // 147,929 of 10,000,000 at meadow.
-    _ = publish_with_limit("lee", "rose/112", 50)
+    _ = publish("lee rose/112 {under_way} 50")
     expect send("office", "CREWS") == listed("asked gate 98", "working elm 100")
     expect receive("mowers").ends_with("WORK elm\n")
 
     // Now the mowers would use 147,929 of 158,000 at meadow, which is a slightly larger part.
-    _ = publish_with_limit("lee", "rose/112", 36)
-    _ = publish_with_limit("kim", "meadow/7", 52)
-    _ = publish_with_limit("lee", "rose/112", 50)
+    _ = publish("lee rose/112 {under_way} 36")
+    _ = publish("kim meadow/7 {under_way} 52")
+    _ = publish("lee rose/112 {under_way} 50")
     expect send("office", "CREWS") == listed("working gate 98", "asked elm 100")
   })
 }
@@ -607,8 +606,8 @@ test "room for one crew goes to the one that would use the smaller part of a lim
 test "the office is shown which pauses have reached nobody" {
   with_both_crews_paused(() => {
     expect send("mowers", "STOPPED").ends_with("\nOK\n")
-    _ = publish_with_limit("kim", "meadow/7", 52)
-    lee = publish_with_limit("lee", "rose/112", 50)
+    _ = publish("kim meadow/7 {under_way} 52")
+    lee = publish("lee rose/112 {under_way} 50")
     expect receive("mowers").contains(lee)
     for line in ["AT oak", "AT nowhere"] { expect send("mowers", line) == "ERR syntax\n" }
     expect send("office", "CREWS") == listed("working gate 98", "stopped elm 100")
@@ -617,7 +616,7 @@ test "the office is shown which pauses have reached nobody" {
     close("diggers")
     wait(1s)
     expect send("office", "CREWS") == listed("working gate 98", "working oak 0")
-    _ = publish_with_limit("lee", "rose/112", 45)
+    _ = publish("lee rose/112 {under_way} 45")
     expect send("office", "CREWS") == listed("unreachable gate 98", "working oak 0")
 
     for phone in ["diggers", "radio"] {
@@ -650,20 +649,22 @@ test "the office is shown which pauses have reached nobody" {
 
 test "a route is listed in its order, with the stops that are over and without leading zeros" {
   with_both_crews_working("oak 88", () => {
-    _ = publish_lee_at("10:10", "gate@0-5 oak gate@055-060")
+    set_clock("10:10")
+    _ = publish(lee("gate@0-5 oak gate@055-060"))
     expect send("office", "SERVICES") == "OK 1\nSERVICE {lee("gate@0-5 oak gate@55-60")}\n"
 
-    _ = publish_lee_at("10:10", "oak@9-{"0".repeat(40)}20 oak@0-10 oak@0-10")
+    _ = publish(lee("oak@9-{"0".repeat(40)}20 oak@0-10 oak@0-10"))
     expect send("office", "SERVICES") == "OK 1\nSERVICE {lee("oak@9-20 oak@0-10 oak@0-10")}\n"
 
-    longest = publish_lee_at("10:10", "elm@0-60{" elm@0-60".repeat(31)}")
+    longest = publish(lee("elm@0-60{" elm@0-60".repeat(31)}"))
     expect send("office", "SERVICES") == "OK 1\n{longest}"
   })
 }
 
 test "a service with a bad stop is told why, and changes nothing" {
   with_both_crews_working("oak 88", () => {
-    announcement = publish_lee_at("10:10", "gate@0-5 oak")
+    set_clock("10:10")
+    announcement = publish(lee("gate@0-5 oak"))
     for crew in ["diggers", "mowers"] { _ = receive(crew) }
     for (reason, routes) in [
       ("syntax", "gate@5,gate@5-,gate@-1-5,gate@0-1441,gate@1441-5,gate@,@0-5,gate@-5,gate@+1-5"),
@@ -690,43 +691,48 @@ test "a service with a bad stop is told why, and changes nothing" {
 
 test "only a current stop pauses a crew, but one that's coming limits the suggestions" {
   with_both_crews_working("oak 88", () => {
+    set_clock("10:10")
+
     // The mowers are too loud for oak already, and the diggers would be heard there from anywhere.
-    announcement = publish_lee_at("10:10", timetable)
+    announcement = publish(lee(timetable))
     expect receive("diggers") == "{announcement}PAUSE gate\n"
     expect receive("mowers") == announcement
 
-    _ = publish_lee_at("10:10", "gate chapel lily oak")
+    _ = publish(lee("gate chapel lily oak"))
     expect statuses() == ["asked", "asked"]
   })
 }
 
 test "a stop that's over pauses nobody, and its section can be suggested" {
   with_both_crews_working("oak 88", () => {
-    _ = publish_lee_at("10:10", timetable)
+    set_clock("10:10")
+    _ = publish(lee(timetable))
     for crew in ["diggers", "mowers"] { _ = receive(crew) }
 
     // The funeral is moved back, so that no time passes.
-    details = "lee meadow/7 {at("09:32")} {at("10:32")} 50 {timetable}"
-    expect send("office", "PUBLISH {details}") == "OK\n"
-    expect receive("diggers") == "SERVICE {details}\nWORK gate\n"
-    expect receive("mowers") == "SERVICE {details}\nPAUSE oak TRY lily rose elm\n"
+    earlier = publish("lee meadow/7 {hours("09:32", "10:32")} 50 {timetable}")
+    expect receive("diggers") == "{earlier}WORK gate\n"
+    expect receive("mowers") == "{earlier}PAUSE oak TRY lily rose elm\n"
   })
 }
 
 test "each stop counts by itself, beside a plain section or another stop in the same place" {
   with_both_crews_working("oak 88", () => {
-    _ = publish_lee_at("10:10", "gate@0-5 oak gate@055-060")
+    set_clock("10:10")
+    _ = publish(lee("gate@0-5 oak gate@055-060"))
     expect statuses() == ["working", "asked"]
-    _ = publish_lee_at("10:52", "gate@0-5 oak gate@055-060")
+    set_clock("10:52")
+    _ = publish(lee("gate@0-5 oak gate@055-060"))
     expect statuses() == ["asked", "asked"]
-    _ = publish_lee_at("10:52", "gate@50-55 gate@0-5 oak oak@0-5")
+    _ = publish(lee("gate@50-55 gate@0-5 oak oak@0-5"))
     expect statuses() == ["asked", "asked"]
   })
 }
 
 test "the orders follow the procession, with no command sent" {
   with_both_crews_working("oak 88", () => {
-    _ = publish_lee_at("09:00", timetable)
+    set_clock("09:00")
+    _ = publish(lee(timetable))
     for (time_of_day, before, after) in [
       ("09:55", "working working", "asked working"),
       ("10:30", "asked working", "working working"),
@@ -745,8 +751,7 @@ test "the orders follow the procession, with no command sent" {
 // Publishes the funeral three seconds before its last stop is over, and waits until it is.
 fn pass_the_last_stop() -> Text {
   move_clock(moment("10:45") - 3s - Clock.now())
-  expect send("office", "PUBLISH {lee(timetable)}") == "OK\n"
-  announcement = "SERVICE {lee(timetable)}\n"
+  announcement = publish(lee(timetable))
   expect receive("mowers") == "{announcement}PAUSE oak TRY lily rose elm\n"
   expect receive("diggers") == announcement
   expect receive("mowers") == ""
@@ -766,7 +771,7 @@ test "a crew is cleared once the last stop where it would be heard is over" {
 
 test "a working crew is cleared too, and no stop's beginning or end repeats a service" {
   with_small_cemetery(() => {
-    announcement = publish("lee", "rose/12", "10:00", "11:00", ["gate@0-5", "gate@20-25"])
+    announcement = publish("lee rose/12 {hours("10:00", "11:00")} 50 gate@0-5 gate@20-25")
     expect subscribe("ann", "oak 85") == "{announcement}WORK oak\n"
     for time_of_day in ["09:55", "10:05", "10:15", "10:24"] {
       set_clock(time_of_day)
@@ -791,8 +796,8 @@ test "a stop comes back if the clock is set back by less than a minute, and repl
   with_example_cemetery(() => {
     expect sign_in("mowers") == "OK\nGONE\n"
     move_clock(moment("10:05") - 3s - Clock.now())
-    expect send("office", "PUBLISH {lee("gate@0-5")}") == "OK\n"
-    (announcement, pause) = ("SERVICE {lee("gate@0-5")}\n", "PAUSE gate TRY chapel rose lily\n")
+    announcement = publish(lee("gate@0-5"))
+    pause = "PAUSE gate TRY chapel rose lily\n"
     expect send("mowers", "AT gate 88") == "OK\n{announcement}{pause}"
     wait(moment("10:05") + 2s - Clock.now())
     expect receive("mowers") == "CLEAR lee\nWORK gate\n"
@@ -801,7 +806,7 @@ test "a stop comes back if the clock is set back by less than a minute, and repl
     expect receive("mowers") == "{announcement}{pause}"
     wait(4s)
     expect send("mowers", "AT gate 88") == "OK\n{pause}"
-    expect send("office", "PUBLISH kim elm/1 {at("10:00")} 2030-05-01T10:04:56Z 50") == "OK\n"
+    _ = publish("kim elm/1 {at("10:00")} 2030-05-01T10:04:56Z 50")
   })
 }
 
@@ -810,8 +815,10 @@ type Tick = Int where 0 <= it < 45
 
 test "however the clock is set, the orders and the replies follow it" (ticks: [Tick; 8]) {
   with_example_cemetery(() => {
+    set_clock("10:04")
+
     // The gate needs quiet until 10:05, and again from 10:06.
-    _ = publish_lee_at("10:04", "gate@0-5 gate@11-12")
+    _ = publish(lee("gate@0-5 gate@11-12"))
     _ = subscribe("mowers", "gate 88")
     for tick in ticks {
       now = moment("10:04") + 4s * tick
@@ -829,7 +836,8 @@ test "however the clock is set, the orders and the replies follow it" (ticks: [T
 
 test "after a restart, the orders and announcements are right for the stops at that time" {
   with_both_crews_working("oak 88", () => {
-    announcement = publish_lee_at("10:10", timetable)
+    set_clock("10:10")
+    announcement = publish(lee(timetable))
     for (time_of_day, told) in [
       ("10:38", "OK\n{announcement}PAUSE oak TRY lily rose elm\n"),
       ("10:45", "OK\nWORK oak\n"),
@@ -848,7 +856,8 @@ test "after a restart, the orders and announcements are right for the stops at t
 
 test "running late puts off a stop that's current but hasn't been reached, and releases its crew" {
   with_both_crews_working("oak 88", () => {
-    announcement = publish_lee_at("10:38", timetable)
+    set_clock("10:38")
+    announcement = publish(lee(timetable))
     expect receive("diggers") == announcement
     expect receive("mowers") == "{announcement}PAUSE oak TRY lily rose elm\n"
 
@@ -861,7 +870,8 @@ test "running late puts off a stop that's current but hasn't been reached, and r
 
 test "the README's timed funeral runs on to its end" {
   with_both_crews_working("oak 88", () => {
-    announcement = publish_lee_at("09:00", timetable)
+    set_clock("09:00")
+    announcement = publish(lee(timetable))
     set_clock("10:35")
     expect receive("mowers") == "{announcement}PAUSE oak TRY lily rose elm\n"
     set_clock("10:38")
@@ -888,7 +898,8 @@ test "running late brings back a stop that's just over, and tells the crew that 
 
 test "lateness and the pause that it makes outlast a restart" {
   with_both_crews_working("oak 88", () => {
-    announcement = publish_lee_at("10:32", timetable)
+    set_clock("10:32")
+    announcement = publish(lee(timetable))
     expect receive("diggers") == announcement and receive("mowers") == announcement
     expect statuses() == ["working", "working"]
 
@@ -909,11 +920,11 @@ test "lateness and the pause that it makes outlast a restart" {
 
 test "a service with no stops runs late too, and each delay adds to the last" {
   with_small_cemetery(() => {
-    _ = publish("lee", "rose/12", "09:00", "10:00", ["gate"])
+    _ = publish("lee rose/12 {hours("09:00", "10:00")} 50 gate")
     _ = subscribe("ann", "oak 95")
     for (minutes, until) in [("120", "12:00"), ("01", "12:01")] {
       expect send("office", "LATE lee {minutes}") == "OK\n"
-      expect receive("ann") == "SERVICE lee rose/12 {at("09:00")} {at(until)} 50 gate\n"
+      expect receive("ann") == "SERVICE lee rose/12 {hours("09:00", until)} 50 gate\n"
     }
 
     set_clock("12:00")
@@ -926,7 +937,8 @@ test "a service with no stops runs late too, and each delay adds to the last" {
 
 test "a LATE that's malformed, is for no service or comes from a crew changes nothing" {
   with_both_crews_working("oak 88", () => {
-    announcement = publish_lee_at("10:10", timetable)
+    set_clock("10:10")
+    announcement = publish(lee(timetable))
     for crew in ["diggers", "mowers"] { _ = receive(crew) }
     for arguments in [
       "", "lee", "lee 0", "kim 121", "lee -5", "lee +5", "lee 5m", "lee 5 5", "l.e 5",
@@ -945,7 +957,7 @@ test "before a service begins, its start stays, and no stop can be put off past 
   with_both_crews_working("oak 88", () => {
     set_clock("09:00")
     kim = "kim rose/112 {at("11:00")} 2030-05-02T11"
-    expect send("office", "PUBLISH {kim}:00:00Z 50 gate@0-5 chapel gate@1400-1430") == "OK\n"
+    _ = publish("{kim}:00:00Z 50 gate@0-5 chapel gate@1400-1430")
     listing = "OK 1\nSERVICE {kim}:10:00Z 50 gate@10-15 chapel gate@1410-1440\n"
     for (minutes, reply) in [(10, "OK\n"), (1, "ERR times\n")] {
       expect send("office", "LATE kim {minutes}") == reply
@@ -958,10 +970,10 @@ test "a service can be made to end as late as one can be published, and no later
   with_small_cemetery(() => {
     details = "lee rose/12 {at("09:00")} 9999-12-31T23"
     expect send("office", "PUBLISH {details}:59:00-00:01 50") == "ERR syntax\n"
-    expect send("office", "PUBLISH {details}:59:00Z 50") == "OK\n"
+    _ = publish("{details}:59:00Z 50")
     expect send("office", "LATE lee 1") == "ERR times\n"
 
-    expect send("office", "PUBLISH {details}:58:59.999999Z 50") == "OK\n"
+    _ = publish("{details}:58:59.999999Z 50")
     expect send("office", "LATE lee 1") == "OK\n"
     expect send("office", "SERVICES") == "OK 1\nSERVICE {details}:59:59.999999Z 50\n"
   })
@@ -969,7 +981,8 @@ test "a service can be made to end as late as one can be published, and no later
 
 test "delays that two desks send at once both count, while a crew moves" {
   with_both_crews_working("elm 88", () => {
-    _ = publish_lee_at("10:32", timetable)
+    set_clock("10:32")
+    _ = publish(lee(timetable))
     expect send("desk", "OFFICE token-for-testing-office") == "OK\n"
     lines = [("office", "LATE lee 4"), ("desk", "LATE lee 6"), ("mowers", "AT lily 88")]
     replies = simulate(only: [], () => tasks.map(lines, ((who, line)) => send(who, line)))
@@ -992,7 +1005,8 @@ fn run_late(minutes: Int) -> Text {
 test "short delays add up to bring a stop back, until the service is published again" {
   with_example_cemetery(() => {
     route = "gate@0-5 elm@40-45"
-    _ = publish_lee_at("10:10", route)
+    set_clock("10:10")
+    _ = publish(lee(route))
     expect subscribe("mowers", "gate 88") == "WORK gate\n"
     expect run_late(4) == "SERVICE {lee("gate@0-5 elm@44-49", until: "11:04")}\n"
     expect receive("mowers") == ""
@@ -1004,7 +1018,8 @@ test "short delays add up to bring a stop back, until the service is published a
     expect run_late(1) == later
     expect receive("mowers") == later
 
-    _ = publish_lee_at("10:10", route)
+    set_clock("10:10")
+    _ = publish(lee(route))
     expect receive("mowers") == "CLEAR lee\nWORK gate\n"
     expect run_late(2) == "SERVICE {lee("gate@0-5 elm@42-47", until: "11:02")}\n"
     restart()
@@ -1018,7 +1033,7 @@ test "delays that add up to take a stop past a day are refused, and a refused on
   with_example_cemetery(() => {
     move_clock(moment("10:05") + 30s - Clock.now())
     details = "lee meadow/7 2030-04-30T10:00:00Z"
-    expect send("office", "PUBLISH {details} {at("11:05")} 50 gate@1420-1430") == "OK\n"
+    _ = publish("{details} {at("11:05")} 50 gate@1420-1430")
     for (minutes, reply) in [(10, "OK\n"), (10, "ERR times\n"), (5, "OK\n")] {
       expect send("office", "LATE lee {minutes}") == reply
     }
@@ -1071,10 +1086,8 @@ test "a crew's next job is suggested first, through moves and a restart, until i
 test "the README's crew is offered its next job first" {
   with_example_cemetery(() => {
     _ = subscribe("mowers", "elm 0")
-    details = "lee rose/112 2020-01-01T10:00:00Z 2099-01-01T11:00:00Z 50 gate chapel"
-    expect send("office", "PUBLISH {details}") == "OK\n"
-    expect send("mowers", "AT lily 94 90")
-      == "OK\nSERVICE {details}\nPAUSE lily TRY oak elm meadow\n"
+    announcement = publish("lee rose/112 {under_way} 50 gate chapel")
+    expect send("mowers", "AT lily 94 90") == "OK\n{announcement}PAUSE lily TRY oak elm meadow\n"
     expect send("mowers", "NEXT meadow") == "OK\nPAUSE lily TRY meadow oak elm\n"
   })
 }
@@ -1089,7 +1102,7 @@ test "a next job outlasts a refused AT, a dropped connection and a release, but 
 
     expect send("office", "END lee") == "OK\n"
     expect receive("mowers") == "CLEAR lee\nWORK chapel\n"
-    _ = publish_with_limit("lee", "gate/1", 50)
+    _ = publish("lee gate/1 {under_way} 50")
     expect receive("mowers") == paused
 
     expect send("office", "REMOVE mowers") == "OK\n"
@@ -1103,7 +1116,7 @@ test "a next job that would disturb a service is kept, and is suggested once it 
     // From meadow, the mowers would make 44 dB at elm and 66 dB at meadow itself. From the
     // chapel they're heard only at elm.
     (plot, limit, cleared) = each(("elm/7", 43, "CLEAR kim\n"), ("meadow/7", 70, ""))
-    _ = publish_with_limit("kim", plot, limit)
+    _ = publish("kim {plot} {under_way} {limit}")
     _ = receive("mowers")
     expect send("mowers", "NEXT meadow") == "OK\n"
 
@@ -1135,7 +1148,7 @@ test "a next job that a new distance table lacks is ignored, until the table has
 test "of crews that name one next job at once, only as many are offered it as there's room for" {
   with_small_cemetery(() => {
     // From gate or oak each would make 48 dB at the grave, so only one of them can go there.
-    _ = publish("lee", "rose/12", "09:00", "10:00")
+    _ = publish("lee rose/12 {hours("09:00", "10:00")} 50")
     crews = ["ann", "bo", "cy"]
     for crew in crews { _ = subscribe(crew, "rose 108") }
 
@@ -1149,7 +1162,7 @@ test "of crews that name one next job at once, only as many are offered it as th
 
 test "whatever fails, a next job that was confirmed is kept, and the pause stays as it was" {
   with_small_cemetery(() => {
-    announcement = publish("lee", "rose/12", "09:00", "18:00")
+    announcement = publish("lee rose/12 {hours("09:00", "18:00")} 50")
     _ = subscribe("ann", "lily 95")
     expect send("ann", "STOPPED") == "OK\n"
     reply = simulate(() => send("ann", "NEXT elm"))
@@ -1215,7 +1228,7 @@ test "a crew that changes its section or its levels has to confirm its pause aga
 
 test "a pause outlasts a power failure, and ends if its service ended in the meantime" {
   with_small_cemetery(() => {
-    announcement = publish("lee", "rose/12", "09:00", "10:00")
+    announcement = publish("lee rose/12 {hours("09:00", "10:00")} 50")
     _ = subscribe("bo", "lily 87")
     _ = subscribe("ann", "lily 88")
 
@@ -1245,11 +1258,10 @@ fn ann_after_restart(flags: [Text]) -> Text {
 test "a restart with a longer lead, a keener ear or a new table decides the orders again" {
   with_small_cemetery(() => {
     // From 1000 m, ann makes 30 dB.
-    details = "lee rose/12 {at("09:30")} {at("10:00")} 29"
-    expect send("office", "PUBLISH {details}") == "OK\n"
+    announcement = publish("lee rose/12 {hours("09:30", "10:00")} 29")
     expect subscribe("ann", "gate 90") == "WORK gate\n"
 
-    announced = "OK\nSERVICE {details}\n"
+    announced = "OK\n{announcement}"
     expect ann_after_restart(["--audible", "30"]) == "{announced}WORK gate\n"
     expect ann_after_restart(["--audible", "30", "--lead", "30m"])
       == "{announced}PAUSE gate TRY elm\n"
@@ -1296,7 +1308,7 @@ fn upgrade_from(fill: pure fn(edit EarlierState) uses nothing) {
 test "a crew that was saved with no levels loads, and is silent until its next AT" {
   with_new_machine(small_table, () => {
     upgrade_from(saved => saved.crews.put("ann", EarlierCrew { section: "rose", machines: [] }))
-    announcement = publish("lee", "rose/12", "09:00", "10:00")
+    announcement = publish("lee rose/12 {hours("09:00", "10:00")} 50")
     expect send("office", "CREWS") == "OK 1\nCREW ann working rose\n"
     expect sign_in("ann") == "OK\nWORK rose\n"
     expect send("ann", "AT rose 95") == "OK\n{announcement}PAUSE rose TRY gate oak elm\n"
@@ -1319,7 +1331,7 @@ fn book_before_stops(edit saved: EarlierState) {
 test "a route that was saved before there were stops loads, and is kept quiet throughout" {
   with_new_machine(small_table, () => {
     upgrade_from(book_before_stops)
-    announcement = "SERVICE lee rose/12 {at("09:00")} {at("10:00")} 50 gate lily\n"
+    announcement = "SERVICE lee rose/12 {hours("09:00", "10:00")} 50 gate lily\n"
     expect subscribe("ann", "oak 95") == "{announcement}PAUSE oak TRY elm\n"
     set_clock("09:59")
     expect receive("ann") == ""
@@ -1356,7 +1368,7 @@ test "whatever fails, a service and its pause are saved together, and a confirme
   with_small_cemetery(() => {
     _ = subscribe("ann", "lily 95")
     close("ann")
-    details = "lee rose/12 {at("09:00")} {at("18:00")} 50"
+    details = "lee rose/12 {hours("09:00", "18:00")} 50"
     reply = simulate(() => send("office", "PUBLISH {details}"))
     if reply != "OK\n" { wait(5s) }  // The save may still be under way.
 
@@ -1370,7 +1382,7 @@ test "a crew that signs in during a save is told its old order, and then the new
   with_small_cemetery(() => {
     _ = subscribe("ann", "lily 95")
     close("ann")
-    details = "lee rose/12 {at("09:00")} {at("18:00")} 50"
+    details = "lee rose/12 {hours("09:00", "18:00")} 50"
     set_disk_fault(:slow(2s))
     expect send("office", "PUBLISH {details}") == ""
     close("office")
@@ -1383,17 +1395,17 @@ test "a crew that signs in during a save is told its old order, and then the new
 
 test "a change that can't be saved is reported, and releases nobody" {
   with_small_cemetery(() => {
-    _ = publish("lee", "rose/12", "09:00", "10:00")
+    _ = publish("lee rose/12 {hours("09:00", "10:00")} 50")
     _ = subscribe("ann", "lily 95")
     set_disk_fault(:full)
-    expect send("office", "PUBLISH lee rose/12 {at("14:00")} {at("15:00")} 50") == "ERR down\n"
+    expect send("office", "PUBLISH lee rose/12 {hours("14:00", "15:00")} 50") == "ERR down\n"
     expect receive("ann") == ""
   })
 }
 
 test "if a pause is due and can't be saved, the server stops, so the crews aren't misled" {
   with_small_cemetery(() => {
-    _ = publish("lee", "rose/12", "10:00", "11:00")
+    _ = publish("lee rose/12 {hours("10:00", "11:00")} 50")
     _ = subscribe("ann", "lily 95")
     since = checkpoint()
     set_disk_fault(each(:error, :slow(10m)))
@@ -1427,7 +1439,7 @@ test "if a command's save hangs, the connections close ten seconds on, with no p
   with_pause_due_in(90s, _ => {
     (since, sent) = (checkpoint(), Clock.now())
     set_disk_fault(:slow(200s))
-    expect send("office", "PUBLISH kim gate/2 {at("09:00")} {at("11:00")} 50") == ""
+    expect send("office", "PUBLISH kim gate/2 {hours("09:00", "11:00")} 50") == ""
     wait_until(sent + 9_500ms)
     expect not is_closed("mowers")
     wait(1s)
@@ -1486,7 +1498,7 @@ test "whenever the disk hangs, a crew has its pause or a closed connection ten s
       :mowers_move => _ = send("mowers", "AT chapel 93")
       :office_publishes => {
         due = min(due, Clock.now())
-        _ = send("office", "PUBLISH kim gate/2 {at("09:00")} {at("11:00")} 50")
+        _ = send("office", "PUBLISH kim gate/2 {hours("09:00", "11:00")} 50")
       }
 
       // Neither of these writes anything, so an answer to one isn't a sign that the disk is well.
@@ -1514,6 +1526,6 @@ test "commands that keep a slow disk busy don't stop the server, and a pause get
     })
 
     expect receive("mowers").contains(mowers_pause)
-    expect send("office", "SERVICES") == "OK 1\nSERVICE lee gate/1 {at("10:00")} {at("11:24")} 50\n"
+    expect send("office", "SERVICES") == "OK 1\nSERVICE lee gate/1 {hours("10:00", "11:24")} 50\n"
   })
 }

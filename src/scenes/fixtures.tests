@@ -3,8 +3,8 @@
 import server/scenarios { move_clock, wait }
 import ../main
 import ./helpers {
-  listed, moment, publish, publish_with_limit, receive, send, set_clock, sign_in, start_broker,
-  subscribe,
+  hours, listed, moment, publish, receive, send, set_clock, sign_in, start_broker, subscribe,
+  under_way,
 }
 
 // From 100 m, a machine of 90 dB makes 50 dB. From 1000 m it makes 30 dB, and isn't heard.
@@ -67,8 +67,8 @@ pub fn with_both_crews_working(mowers: Str, scenario: fn()) {
 // Runs `scenario` with kim and lee under way, and the diggers and the mowers both paused for lee.
 pub fn with_both_crews_paused(scenario: fn()) {
   with_both_crews_working("elm 100", () => {
-    _ = publish_with_limit("kim", "meadow/7", 70)
-    _ = publish_with_limit("lee", "rose/112", 36)
+    _ = publish("kim meadow/7 {under_way} 70")
+    _ = publish("lee rose/112 {under_way} 36")
     expect send("office", "CREWS") == listed("asked gate 98", "asked elm 100")
     scenario()
   })
@@ -78,7 +78,7 @@ pub fn with_both_crews_paused(scenario: fn()) {
 // It's given the line that announces the service.
 pub fn with_paused_mowers(scenario: fn(Text)) {
   with_example_cemetery(() => {
-    announcement = publish_with_limit("lee", "gate/1", 50)
+    announcement = publish("lee gate/1 {under_way} 50")
     expect subscribe("mowers", "chapel 92") == "{announcement}PAUSE chapel TRY rose lily oak\n"
     scenario(announcement)
   })
@@ -94,7 +94,7 @@ pub fn with_pause_due_in(time: Duration, scenario: fn(Text)) {
     wait(2m)
     _ = subscribe("mowers", "chapel 92")
     _ = sign_in("diggers")
-    announcement = publish("lee", "gate/1", "10:00", "11:00")
+    announcement = publish("lee gate/1 {hours("10:00", "11:00")} 50")
     expect receive("mowers") == announcement
     scenario(announcement)
   })

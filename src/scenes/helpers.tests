@@ -46,32 +46,23 @@ pub fn sign_in_office() {
   expect send("office", "OFFICE token-for-testing-office") == "OK\n"
 }
 
-// Publishes a service with a limit of 50 dB, and returns the line that announces it.
-pub fn publish(id: Str, plot: Str, from: Str, until: Str, route: [Str] = []) -> Text {
-  details = "{id} {plot} {at(from)} {at(until)} 50{route.map(section => " {section}").join("")}"
+// Publishes a service, and returns the line that announces it.
+pub fn publish(details: Str) -> Text {
   expect send("office", "PUBLISH {details}") == "OK\n"
   "SERVICE {details}\n"
 }
 
-// Publishes a service that's under way, and returns the line that announces it.
-pub fn publish_with_limit(id: Str, plot: Str, limit: Int) -> Text {
-  details = "{id} {plot} 2020-01-01T10:00:00Z 2099-01-01T11:00:00Z {limit}"
-  expect send("office", "PUBLISH {details}") == "OK\n"
-  "SERVICE {details}\n"
-}
+// A service's start and end, on the day of the tests.
+pub fn hours(from: Str, until: Str) -> Text { "{at(from)} {at(until)}" }
+
+// The start and end of a service that's under way, wherever a scene sets the clock.
+pub const under_way = "2020-01-01T10:00:00Z 2099-01-01T11:00:00Z"
 
 pub const timetable = "gate@0-5 chapel@5-30 lily@30-33 oak@40-45"
 
 // A funeral in the example cemetery that starts at ten.
 pub fn lee(route: Str, until: Str = "11:00") -> Text {
-  "lee meadow/7 {at("10:00")} {at(until)} 50 {route}"
-}
-
-// Sets the clock, publishes that funeral, and returns the line that announces it.
-pub fn publish_lee_at(time_of_day: Str, route: Str) -> Text {
-  set_clock(time_of_day)
-  expect send("office", "PUBLISH {lee(route)}") == "OK\n"
-  "SERVICE {lee(route)}\n"
+  "lee meadow/7 {hours("10:00", until)} 50 {route}"
 }
 
 // The status that the office is shown for each crew.
