@@ -2,8 +2,8 @@
 import tasks
 import server/rules
 import server/scenarios {
-  checkpoint, close, kill, move_clock, power_loss, send_sigterm, set_disk_fault, start, stored_rows,
-  wait, write_bytes, write_file,
+  checkpoint, close, kill, move_clock, power_loss, send_sigterm, set_disk_fault, stored_rows, wait,
+  write_bytes, write_file,
 }
 import server/store
 import ./crews { Order }
@@ -15,19 +15,12 @@ import ./scenes/fixtures {
   with_small_cemetery,
 }
 import ./scenes/helpers {
-  at, hours, is_closed, lee, listed, moment, publish, receive, send, set_clock, sign_in,
-  sign_in_office, start_broker, statuses, subscribe, timetable, under_way, wait_until,
+  at, crash, hours, is_closed, lee, listed, moment, publish, receive, refuses_to_start, send,
+  set_clock, sign_in, sign_in_office, start_again, start_broker, statuses, subscribe, timetable,
+  under_way, wait_until,
 }
 
 with scenarios
-
-// Kills the server, starts it again, and signs the office in.
-fn restart() {
-  kill()
-  close("office")
-  start([])
-  sign_in_office()
-}
 
 test "a client that doesn't begin with a token of its own kind is disconnected" {
   with_small_cemetery(() => {
@@ -59,11 +52,8 @@ test "a crew can't publish a service, and the office can't speak for a crew" {
 test "the server doesn't start with a shared token, or a crew's name that can't be sent" {
   with_small_cemetery(() => {
     send_sigterm()
-    since = checkpoint()
-    start([
-      each("CREW_TOKENS=ann:token-for-testing-office", "CREW_TOKENS=a/b:token-for-testing-ab"),
-    ])
-    expect since.exit_codes() == [2]
+    tokens = each("ann:token-for-testing-office", "a/b:token-for-testing-ab")
+    expect refuses_to_start(["CREW_TOKENS={tokens}"])
   })
 }
 
@@ -203,9 +193,7 @@ test "the server doesn't start with a table that lacks a section in use" {
 
     send_sigterm()
     write_file("site.csv", ",rose\nrose,10\n")
-    since = checkpoint()
-    start([])
-    expect since.exit_codes() == [2]
+    expect refuses_to_start()
   })
 }
 
@@ -481,7 +469,10 @@ fn end_connection(connection: Str, ending: Ending, level: Int) {
     }
     :bad_command => expect send(connection, "SING") == "ERR command\n"
     :long_line => expect send(connection, "x".repeat(3_000)) == "ERR long\n"
-    :restart => restart()
+    :restart => {
+      kill()
+      start_again()
+    }
   }
 }
 
@@ -632,9 +623,7 @@ test "the office is shown which pauses have reached nobody" {
 
     _ = sign_in("diggers")
     kill()
-    for connection in ["diggers", "office"] { close(connection) }
-    start([])
-    sign_in_office()
+    start_again()
     expect send("office", "CREWS") == listed("unreachable gate 98", "working oak 0")
 
     _ = sign_in("diggers")
@@ -843,9 +832,8 @@ test "after a restart, the orders and announcements are right for the stops at t
       ("10:45", "OK\nWORK oak\n"),
     ] {
       power_loss()
-      for crew in ["diggers", "mowers"] { close(crew) }
       set_clock(time_of_day)
-      start([])
+      start_again()
       expect sign_in("mowers") == told
       expect sign_in("diggers") == "OK\n{announcement}WORK gate\n"
     }
@@ -907,10 +895,8 @@ test "lateness and the pause that it makes outlast a restart" {
     late = "SERVICE {lee("gate@0-5 chapel@5-40 lily@30-43 oak@50-55", until: "11:10")}\n"
     expect receive("diggers") == "{late}PAUSE gate\n"
 
-    if each(true, false) { kill() } else { power_loss() }
-    for connection in ["diggers", "mowers", "office"] { close(connection) }
-    start([])
-    sign_in_office()
+    crash()
+    start_again()
     expect sign_in("diggers") == "OK\n{late}PAUSE gate\n"
     expect sign_in("mowers") == "OK\n{late}WORK oak\n"
     expect send("office", "SERVICES") == "OK 1\n{late}"
@@ -1022,7 +1008,8 @@ test "short delays add up to bring a stop back, until the service is published a
     _ = publish(lee(route))
     expect receive("mowers") == "CLEAR lee\nWORK gate\n"
     expect run_late(2) == "SERVICE {lee("gate@0-5 elm@42-47", until: "11:02")}\n"
-    restart()
+    kill()
+    start_again()
     expect run_late(3) == "SERVICE {lee("gate@0-5 elm@45-50", until: "11:05")}\n"
     expect run_late(1) == "SERVICE {lee("gate@0-11 elm@46-51", until: "11:06")}\n"
     expect send("office", "CREWS") == "OK 1\nCREW mowers unreachable gate 88\n"
@@ -1044,13 +1031,6 @@ test "delays that add up to take a stop past a day are refused, and a refused on
 
 // ## Next jobs
 
-fn restart_with_table(table: [u8]) {
-  if each(true, false) { kill() } else { power_loss() }
-  close("mowers")
-  write_file("site.csv", table)
-  start([])
-}
-
 test "a crew's next job is suggested first, through moves and a restart, until it gets there" {
   with_paused_mowers(announcement => {
     nearest = "PAUSE chapel TRY rose lily oak\n"
@@ -1068,7 +1048,8 @@ test "a crew's next job is suggested first, through moves and a restart, until i
     expect send("mowers", "NEXT meadow") == "OK\n"
     expect send("mowers", "AT chapel 92") == "OK\n{meadow_first}"
 
-    restart_with_table(example_table)
+    crash()
+    start_again()
     expect sign_in("mowers") == "OK\n{announcement}{meadow_first}"
 
     // The diggers' next job is their own, and goes when they sign off.
@@ -1130,17 +1111,24 @@ test "a next job that a new distance table lacks is ignored, until the table has
     _ = send("mowers", "NEXT meadow")
 
     // Oak is the table's first section, so it would show if that stood in for the missing one.
-    restart_with_table("""
-      meters, oak, gate, chapel, rose
-      oak,     20,  420,    330,  300
-      gate,   420,   20,    120,  260
-      chapel, 330,  120,     20,  150
-      rose,   300,  260,    150,   20
-      """)
+    crash()
+    write_file(
+      "site.csv",
+      """
+        meters, oak, gate, chapel, rose
+        oak,     20,  420,    330,  300
+        gate,   420,   20,    120,  260
+        chapel, 330,  120,     20,  150
+        rose,   300,  260,    150,   20
+        """,
+    )
+    start_again()
     expect sign_in("mowers") == "OK\n{announcement}PAUSE chapel TRY rose oak\n"
     expect send("mowers", "AT chapel 92") == "OK\nPAUSE chapel TRY rose oak\n"
 
-    restart_with_table(example_table)
+    crash()
+    write_file("site.csv", example_table)
+    start_again()
     expect sign_in("mowers") == "OK\n{announcement}PAUSE chapel TRY meadow rose lily\n"
   })
 }
@@ -1219,7 +1207,8 @@ test "a crew that changes its section or its levels has to confirm its pause aga
     close("mowers")
     wait(1s)
     expect send("office", "CREWS") == "OK 1\nCREW mowers unreachable gate 110\n"
-    restart()
+    kill()
+    start_again()
     expect send("office", "CREWS") == "OK 1\nCREW mowers unreachable gate 110\n"
   })
 }
@@ -1233,26 +1222,14 @@ test "a pause outlasts a power failure, and ends if its service ended in the mea
     _ = subscribe("ann", "lily 88")
 
     power_loss()
-    close("ann")
-    start([])
+    start_again()
     expect sign_in("ann") == "OK\n{announcement}PAUSE lily TRY oak gate elm\n"
 
     kill()
-    close("ann")
     set_clock("10:00")
-    start([])
+    start_again()
     expect sign_in("ann") == "OK\nWORK lily\n"
   })
-}
-
-// Stops the server, starts it with more flags, and returns what ann is told when she signs in
-// again.
-fn ann_after_restart(flags: [Text]) -> Text {
-  send_sigterm()
-  close("ann")
-  close("office")
-  start_broker(flags)
-  sign_in("ann")
 }
 
 test "a restart with a longer lead, a keener ear or a new table decides the orders again" {
@@ -1261,13 +1238,18 @@ test "a restart with a longer lead, a keener ear or a new table decides the orde
     announcement = publish("lee rose/12 {hours("09:30", "10:00")} 29")
     expect subscribe("ann", "gate 90") == "WORK gate\n"
 
-    announced = "OK\n{announcement}"
-    expect ann_after_restart(["--audible", "30"]) == "{announced}WORK gate\n"
-    expect ann_after_restart(["--audible", "30", "--lead", "30m"])
-      == "{announced}PAUSE gate TRY elm\n"
+    send_sigterm()
+    start_again(["--audible", "30"])
+    expect sign_in("ann") == "OK\n{announcement}WORK gate\n"
 
+    send_sigterm()
+    start_again(["--audible", "30", "--lead", "30m"])
+    expect sign_in("ann") == "OK\n{announcement}PAUSE gate TRY elm\n"
+
+    send_sigterm()
     write_file("site.csv", ",rose,gate\nrose,10,1000\ngate,2000,10\n")
-    expect ann_after_restart(["--audible", "30", "--lead", "30m"]) == "OK\nWORK gate\n"
+    start_again(["--audible", "30", "--lead", "30m"])
+    expect sign_in("ann") == "OK\nWORK gate\n"
   })
 }
 
@@ -1430,8 +1412,8 @@ test "if the disk hangs, the connections close within about ten seconds of a pau
     expect since.exit_codes() == [1]
 
     set_disk_fault(:ok)
-    start([])
-    expect send("radio", "CREW token-for-testing-mowers") == "OK\n{announcement}{mowers_pause}"
+    start_again()
+    expect sign_in("mowers") == "OK\n{announcement}{mowers_pause}"
   })
 }
 

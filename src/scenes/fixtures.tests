@@ -3,8 +3,8 @@
 import server/scenarios { move_clock, wait }
 import ../main
 import ./helpers {
-  hours, listed, moment, publish, receive, send, set_clock, sign_in, start_broker, subscribe,
-  under_way,
+  crew_names, hours, listed, moment, publish, receive, send, set_clock, sign_in, start_broker,
+  subscribe, under_way,
 }
 
 // From 100 m, a machine of 90 dB makes 50 dB. From 1000 m it makes 30 dB, and isn't heard.
@@ -19,12 +19,10 @@ pub const small_table = """
 
 pub const example_table = embed "../../example/distances.csv"
 
-const crews = ["ann", "bo", "cy", "diggers", "mowers"]
-
 // Runs `scenario` on a machine that has the tokens and this distance table, before the broker has
 // ever been started.
 pub fn with_new_machine(table: [u8], scenario: fn()) {
-  crew_tokens = crews.map(crew => "{crew}:token-for-testing-{crew}").join(",")
+  crew_tokens = crew_names.map(crew => "{crew}:token-for-testing-{crew}").join(",")
   scenarios.run(
     main.main,
     autostart: false,

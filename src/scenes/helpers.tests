@@ -1,6 +1,8 @@
 // The steps that scenes share. Each connection has a name: "office", or by default its crew's.
 import time
-import server/scenarios { move_clock, start, wait, write_bytes }
+import server/scenarios {
+  checkpoint, close, kill, move_clock, power_loss, start, wait, write_bytes,
+}
 
 // ## The clock
 
@@ -30,6 +32,9 @@ pub fn receive(connection: Str) -> Text { write_bytes(connection, "", 1s).bytes(
 pub fn is_closed(connection: Str) -> Bool { write_bytes(connection, "", 100ms).is_closed() }
 
 // ## Crews
+
+// The crews that have a token.
+pub const crew_names = ["ann", "bo", "cy", "diggers", "mowers"]
 
 // Signs in on a connection that's named after the crew, and returns what it's sent.
 pub fn sign_in(crew: Str) -> Text { send(crew, "CREW token-for-testing-{crew}") }
@@ -74,7 +79,7 @@ pub fn listed(diggers: Str, mowers: Str) -> Text {
   "OK 2\nCREW diggers {diggers}\nCREW mowers {mowers}\n"
 }
 
-// ## Starting the broker
+// ## Starting and stopping
 
 const required_flags: List<Text> = ["--listen", "127.0.0.1:8090", "--distances", "site.csv"]
 
@@ -82,4 +87,29 @@ const required_flags: List<Text> = ["--listen", "127.0.0.1:8090", "--distances",
 pub fn start_broker(flags: [Text] = []) {
   start(required_flags + copy flags)
   sign_in_office()
+}
+
+// Stops the broker without warning. The scene is run once for each way.
+pub fn crash() {
+  if each(true, false) { kill() } else { power_loss() }
+}
+
+// Starts a broker that has stopped, and frees each crew's connection to sign in again.
+pub fn start_again(flags: [Text] = []) {
+  hang_up("office")
+  for crew in crew_names { hang_up(crew) }
+  start_broker(flags)
+}
+
+// `close` fails on a connection that was never used, unless a write has just found it refused.
+fn hang_up(connection: Str) {
+  _ = receive(connection)
+  close(connection)
+}
+
+// Starts a broker that has stopped, and returns whether it exited at once with 2.
+pub fn refuses_to_start(variables: [Text] = []) -> Bool {
+  since = checkpoint()
+  start(variables)
+  since.exit_codes() == [2]
 }
