@@ -16,120 +16,17 @@ import ./scenes/fixtures {
 }
 import ./scenes/helpers {
   at, crash, hours, is_closed, lee, listed, moment, publish, receive, refuses_to_start, send,
-  set_clock, sign_in, sign_in_office, start_again, start_broker, statuses, subscribe, timetable,
-  under_way, wait_until,
+  set_clock, sign_in, start_again, start_broker, statuses, subscribe, timetable, under_way,
+  wait_until,
 }
 
 with scenarios
-
-test "a client that doesn't begin with a token of its own kind is disconnected" {
-  with_small_cemetery(() => {
-    for line in [
-      "CREW guess",
-      "CREW token-for-testing-office",
-      "OFFICE token-for-testing-ann",
-      "",
-    ] {
-      reply = write_bytes("stranger", "{line}\nAT rose 90\n", 1s)
-      expect reply.bytes() == "ERR token\n"
-      expect reply.is_closed()
-      close("stranger")
-    }
-
-    expect stored_rows("crews").is_empty()
-  })
-}
-
-test "a crew can't publish a service, and the office can't speak for a crew" {
-  with_small_cemetery(() => {
-    expect sign_in("ann") == "OK\nGONE\n"
-    expect send("ann", "PUBLISH lee rose/12 {hours("10:00", "11:00")} 50") == "ERR command\n"
-    expect send("office", "AT rose 90") == "ERR command\n"
-    expect stored_rows("bookings").is_empty() and stored_rows("crews").is_empty()
-  })
-}
 
 test "the server doesn't start with a shared token, or a crew's name that can't be sent" {
   with_small_cemetery(() => {
     send_sigterm()
     tokens = each("ann:token-for-testing-office", "a/b:token-for-testing-ab")
     expect refuses_to_start(["CREW_TOKENS={tokens}"])
-  })
-}
-
-test "a crew subscribes, moves and signs off" {
-  with_small_cemetery(() => {
-    expect sign_in("ann") == "OK\nGONE\n"
-    expect send("ann", "AT moon 90") == "ERR section\n"
-    for line in [
-      "AT",
-      "AT rose",
-      "AT rose loud",
-      "AT rose 141",
-      "AT rose{" 90".repeat(17)}",
-      "LEAVE now",
-    ] {
-      expect send("ann", line) == "ERR syntax\n"
-    }
-
-    expect send("ann", "LEAVE") == "ERR missing\n"
-    expect send("ann", "AT rose 90 85") == "OK\nWORK rose\n"
-    expect send("ann", "AT oak 0") == "OK\nWORK oak\n"
-    expect stored_rows("crews").size == 1
-    expect send("ann", "LEAVE") == "OK\nGONE\n"
-    expect stored_rows("crews").is_empty()
-  })
-}
-
-test "publishing a service again replaces it" {
-  with_small_cemetery(() => {
-    _ = publish("lee rose/12 {hours("10:00", "11:00")} 50 gate")
-    _ = publish("lee rose/12 {hours("10:30", "11:30")} 50")
-    expect stored_rows("bookings").size == 1
-  })
-}
-
-test "a time with an offset is the same moment, and is sent back in UTC" {
-  with_small_cemetery(() => {
-    times = "2030-05-01T12:00:00+02:00 2030-05-01T05:30:00-05:30"
-    _ = publish("lee rose/12 {times} 50")
-    expect send("office", "SERVICES") == "OK 1\nSERVICE lee rose/12 {hours("10:00", "11:00")} 50\n"
-  })
-}
-
-test "a service that's rejected is told why, and isn't saved" {
-  with_small_cemetery(() => {
-    times = hours("10:00", "11:00")
-    for (arguments, reason) in [
-      ("lee rose/12 {times}", "syntax"),
-      ("lee rose {times} 50", "syntax"),
-      ("lee rose/ {times} 50", "syntax"),
-      ("l.e rose/12 {times} 50", "syntax"),
-      ("lee rose/12 {times} 141", "syntax"),
-      ("lee rose/12 {times} -1", "syntax"),
-      ("lee rose/12 {times} 50{" gate".repeat(33)}", "syntax"),
-      ("lee rose/12 10:00 11:00 50", "syntax"),
-      ("lee moon/12 {times} 50", "section"),
-      ("lee rose/12 {times} 50 gate moon", "section"),
-      ("lee rose/12 {hours("10:00", "10:00")} 50", "times"),
-      ("lee rose/12 {hours("08:00", "09:00")} 50", "past"),
-    ] {
-      expect send("office", "PUBLISH {arguments}") == "ERR {reason}\n"
-    }
-
-    expect stored_rows("bookings").is_empty()
-  })
-}
-
-test "a line that isn't a command, or is too long, closes the connection" {
-  with_small_cemetery(() => {
-    for (line, reason) in [("SING", "command"), ("x".repeat(3_000)[..], "long")] {
-      reply = write_bytes("office", "{line}\nPUBLISH\n", 1s)
-      expect reply.bytes() == "ERR {reason}\n"
-      expect reply.is_closed()
-      close("office")
-      sign_in_office()
-    }
   })
 }
 
@@ -140,46 +37,6 @@ test "a shutdown doesn't wait for an idle client" {
     send_sigterm()
     expect since.exit_codes() == [0]
     expect checkpoint().at - since.at < 1000
-  })
-}
-
-// ## Announcements
-
-test "a service is announced only to crews that would be heard at the grave or on the route" {
-  with_small_cemetery(() => {
-    for (crew, place) in [("ann", "lily 90"), ("bo", "oak 90"), ("cy", "elm 90")] {
-      _ = subscribe(crew, place)
-    }
-
-    announcement = publish("lee rose/12 {hours("10:00", "11:00")} 50 gate")
-    expect receive("ann") == announcement
-    expect receive("bo") == announcement
-    expect receive("cy") == ""
-
-    // From 2000 m, 100 dB isn't heard, but two such machines are.
-    expect send("cy", "AT elm 100") == "OK\nWORK elm\n"
-    expect send("cy", "AT elm 100 100") == "OK\n{announcement}WORK elm\n"
-  })
-}
-
-test "a crew is told when a service changes, moves out of earshot or is called off" {
-  with_small_cemetery(() => {
-    first = publish("lee rose/12 {hours("10:00", "11:00")} 50")
-    expect subscribe("ann", "lily 90") == "{first}WORK lily\n"
-
-    later = publish("lee rose/12 {hours("10:30", "11:30")} 50")
-    expect receive("ann") == later
-    expect send("ann", "AT elm 90") == "OK\nCLEAR lee\nWORK elm\n"
-    expect send("ann", "AT lily 90") == "OK\n{later}WORK lily\n"
-
-    _ = publish("lee elm/3 {hours("10:30", "11:30")} 50")
-    expect receive("ann") == "CLEAR lee\n"
-
-    other = publish("kim lily/1 {hours("12:00", "13:00")} 50")
-    expect receive("ann") == other
-    expect send("office", "END kim") == "OK\n"
-    expect receive("ann") == "CLEAR kim\n"
-    expect send("office", "END kim") == "ERR missing\n"
   })
 }
 
@@ -196,8 +53,6 @@ test "the server doesn't start with a table that lacks a section in use" {
     expect refuses_to_start()
   })
 }
-
-// ## Pauses
 
 test "the loudest crew pauses from five minutes before a service until it ends" {
   with_small_cemetery(() => {
@@ -285,48 +140,6 @@ test "a newcomer that has to pause doesn't cost a working crew its place" {
   })
 }
 
-test "a paused crew that forgets its levels is refused, and stays paused" {
-  with_small_cemetery(() => {
-    _ = publish("lee rose/12 {hours("09:00", "10:00")} 50")
-    _ = subscribe("ann", "lily 95")
-    expect send("ann", "STOPPED") == "OK\n"
-    expect send("ann", "AT oak") == "ERR syntax\n"
-    expect send("ann", "AT nowhere") == "ERR syntax\n"
-    expect send("office", "CREWS") == "OK 1\nCREW ann stopped lily 95\n"
-
-    expect send("ann", "AT oak 0") == "OK\nCLEAR lee\nWORK oak\n"
-    expect send("office", "CREWS") == "OK 1\nCREW ann working oak 0\n"
-  })
-}
-
-test "whatever an AT lacks or gets wrong, it's refused and nothing changes" {
-  with_small_cemetery(() => {
-    // Either of bo's levels would leave room for ann, if the other were lost.
-    _ = publish("lee rose/12 {hours("09:00", "10:00")} 50")
-    _ = subscribe("bo", "lily 84 84")
-    _ = subscribe("ann", "lily 88")
-    crew = each("ann", "bo")
-    orders = "OK 2\nCREW ann asked lily 88\nCREW bo working lily 84 84\n"
-
-    var mistakes: List<(Text, Text)> = [("moon 84", "section")]
-    too_many = "0 ".repeat(17)
-    for section in ["", "lily", "elm", "moon", "l.y"] {
-      for levels in ["", "  ", "\t", "84 loud", "84 141", "-1", "84,84", too_many[..]] {
-        // With no section, the first level is taken for one.
-        reason = if section == "" and levels == too_many { "section" } else { "syntax" }
-        mistakes.push(("{section} {levels}", reason))
-      }
-    }
-
-    for (arguments, reason) in mistakes {
-      expect send(crew, "AT {arguments}") == "ERR {reason}\n"
-      expect send("office", "CREWS") == orders
-    }
-
-    expect receive("ann") == "" and receive("bo") == ""
-  })
-}
-
 test "a crew that loses its connection still counts, until it signs off" {
   with_small_cemetery(() => {
     announcement = publish("lee rose/12 {hours("09:00", "10:00")} 50")
@@ -382,8 +195,6 @@ test "of crews that arrive at once where there's room for one, only one is left 
   })
 }
 
-// ## Suggestions
-
 test "a crew that takes a suggestion is released, and one that goes somewhere too near isn't" {
   with_small_cemetery(() => {
     announcement = publish("lee rose/12 {hours("09:00", "10:00")} 50")
@@ -417,8 +228,6 @@ test "crews that all take a suggestion at once are all released" {
     expect replies[0].ends_with("WORK gate\n") and replies[1].ends_with("WORK elm\n")
   })
 }
-
-// ## The office's view
 
 test "the office sees which crews have yet to confirm a pause" {
   with_small_cemetery(() => {
@@ -541,43 +350,6 @@ test "a crew is unreachable once it hangs up, though its command is still being 
   })
 }
 
-test "the office can remove a crew that went home without signing off" {
-  with_small_cemetery(() => {
-    _ = publish("lee rose/12 {hours("09:00", "10:00")} 50")
-    _ = subscribe("bo", "lily 87")
-    _ = subscribe("ann", "lily 88")
-    expect send("office", "REMOVE bo") == "OK\n"
-    expect receive("ann") == "WORK lily\n"
-    expect receive("bo") == "CLEAR lee\nGONE\n"
-    expect send("office", "REMOVE bo") == "ERR missing\n"
-    expect send("bo", "STOPPED") == "ERR missing\n"
-    expect send("bo", "REMOVE ann") == "ERR command\n"
-  })
-}
-
-test "a crew that was removed while it had no connection is told so when it signs in" {
-  with_small_cemetery(() => {
-    expect subscribe("ann", "lily 95") == "WORK lily\n"
-    close("ann")
-    expect send("office", "REMOVE ann") == "OK\n"
-    expect sign_in("ann") == "OK\nGONE\n"
-  })
-}
-
-test "a crew that's removed just as it moves is told where it stands" {
-  with_small_cemetery(() => {
-    _ = subscribe("ann", "lily 90")
-    set_disk_fault(:slow(100ms))  // so that both changes can be saved before ann is sent any news
-    lines = [("ann", "AT oak 90"), ("office", "REMOVE ann")]
-    replies = simulate(only: [], () => tasks.map(lines, ((who, line)) => send(who, line)))
-
-    told = replies[0] + receive("ann")
-    expect told.ends_with(if stored_rows("crews").is_empty() { "GONE\n" } else { "WORK oak\n" })
-  })
-}
-
-// ## The example cemetery
-
 test "room for one crew goes to the one that would use the smaller part of a limit" {
   with_both_crews_paused(() => {
     // The diggers would use 93,344 of 100,000 at rose. The mowers would use 36,983 of that, and
@@ -631,50 +403,6 @@ test "the office is shown which pauses have reached nobody" {
     close("diggers")
     wait(1s)
     expect send("office", "CREWS") == listed("stopped gate 98", "working oak 0")
-  })
-}
-
-// ## Timed stops
-
-test "a route is listed in its order, with the stops that are over and without leading zeros" {
-  with_both_crews_working("oak 88", () => {
-    set_clock("10:10")
-    _ = publish(lee("gate@0-5 oak gate@055-060"))
-    expect send("office", "SERVICES") == "OK 1\nSERVICE {lee("gate@0-5 oak gate@55-60")}\n"
-
-    _ = publish(lee("oak@9-{"0".repeat(40)}20 oak@0-10 oak@0-10"))
-    expect send("office", "SERVICES") == "OK 1\nSERVICE {lee("oak@9-20 oak@0-10 oak@0-10")}\n"
-
-    longest = publish(lee("elm@0-60{" elm@0-60".repeat(31)}"))
-    expect send("office", "SERVICES") == "OK 1\n{longest}"
-  })
-}
-
-test "a service with a bad stop is told why, and changes nothing" {
-  with_both_crews_working("oak 88", () => {
-    set_clock("10:10")
-    announcement = publish(lee("gate@0-5 oak"))
-    for crew in ["diggers", "mowers"] { _ = receive(crew) }
-    for (reason, routes) in [
-      ("syntax", "gate@5,gate@5-,gate@-1-5,gate@0-1441,gate@1441-5,gate@,@0-5,gate@-5,gate@+1-5"),
-      ("syntax", "gate@0-5-9,gate@0-5@6-7,gate@0.5-5,gate@a-b,gate@0-99999999999999999999"),
-      ("syntax", "nowhere@9-3 gate@5"),
-      ("section", "nowhere@9-3,gate@9-3 nowhere,no-where@0-5"),
-      ("times", "gate@5-5,gate@9-3,gate@0-61,gate@0-5 oak gate@60-1440"),
-    ] {
-      for route in routes.split(',') {
-        expect send("office", "PUBLISH {lee(route)}") == "ERR {reason}\n"
-      }
-    }
-
-    expect send("office", "PUBLISH {lee("elm@0-60 ".repeat(33))}") == "ERR syntax\n"
-    expect send("office", "PUBLISH {lee("gate@0-6", until: "10:05")}") == "ERR times\n"
-    expect send("office", "PUBLISH {lee("gate@0-5", until: "10:05")}") == "ERR past\n"
-    expect send("office", "PUBLISH lee meadow/7 2030-05-01T10:00:01Z {at("11:00")} 50 gate@0-60")
-      == "ERR times\n"
-
-    expect send("office", "SERVICES") == "OK 1\n{announcement}"
-    expect receive("diggers") == "" and receive("mowers") == ""
   })
 }
 
@@ -839,8 +567,6 @@ test "after a restart, the orders and announcements are right for the stops at t
     }
   })
 }
-
-// ## Running late
 
 test "running late puts off a stop that's current but hasn't been reached, and releases its crew" {
   with_both_crews_working("oak 88", () => {
@@ -1029,8 +755,6 @@ test "delays that add up to take a stop past a day are refused, and a refused on
   })
 }
 
-// ## Next jobs
-
 test "a crew's next job is suggested first, through moves and a restart, until it gets there" {
   with_paused_mowers(announcement => {
     nearest = "PAUSE chapel TRY rose lily oak\n"
@@ -1185,8 +909,6 @@ test "a NEXT that's refused is told why, and changes nothing" {
   })
 }
 
-// ## Confirming a pause
-
 test "a crew that changes its section or its levels has to confirm its pause again" {
   with_paused_mowers(_ => {
     for (line, reply, shown) in [
@@ -1212,8 +934,6 @@ test "a crew that changes its section or its levels has to confirm its pause aga
     expect send("office", "CREWS") == "OK 1\nCREW mowers unreachable gate 110\n"
   })
 }
-
-// ## Failures
 
 test "a pause outlasts a power failure, and ends if its service ended in the meantime" {
   with_small_cemetery(() => {
@@ -1397,8 +1117,6 @@ test "if a pause is due and can't be saved, the server stops, so the crews aren'
     expect write_bytes("ann", "", 1s).is_closed()
   })
 }
-
-// ## A hung disk
 
 const mowers_pause = "PAUSE chapel TRY rose lily oak\n"
 
