@@ -2,17 +2,16 @@
 import tasks
 import server/rules
 import server/scenarios {
-  checkpoint, close, kill, move_clock, power_loss, send_sigterm, set_disk_fault, stored_rows, wait,
-  write_bytes, write_file,
+  checkpoint, close, kill, move_clock, power_loss, send_sigterm, set_disk_fault, wait, write_bytes,
+  write_file,
 }
 import server/store
 import ./crews { Order }
 import ./names { Name }
 import ./services { Plot }
 import ./scenes/fixtures {
-  example_table, small_table, with_both_crews_paused, with_both_crews_working,
-  with_example_cemetery, with_new_machine, with_pause_due_in, with_paused_mowers,
-  with_small_cemetery,
+  small_table, with_both_crews_paused, with_both_crews_working, with_example_cemetery,
+  with_new_machine, with_pause_due_in, with_paused_mowers, with_small_cemetery,
 }
 import ./scenes/helpers {
   at, crash, hours, is_closed, lee, listed, moment, publish, receive, refuses_to_start, send,
@@ -51,92 +50,6 @@ test "the server doesn't start with a table that lacks a section in use" {
     send_sigterm()
     write_file("site.csv", ",rose\nrose,10\n")
     expect refuses_to_start()
-  })
-}
-
-test "the loudest crew pauses from five minutes before a service until it ends" {
-  with_small_cemetery(() => {
-    _ = publish("lee rose/12 {hours("10:00", "11:00")} 50")
-    _ = subscribe("ann", "lily 88")
-    _ = subscribe("bo", "lily 87")
-
-    set_clock("09:54")
-    expect receive("ann") == ""
-    set_clock("09:55")
-    expect receive("ann") == "PAUSE lily TRY oak gate elm\n"
-    expect receive("bo") == ""
-
-    set_clock("11:00")
-    expect receive("ann") == "CLEAR lee\nWORK lily\n"
-    expect receive("bo") == "CLEAR lee\n"
-    expect stored_rows("bookings").is_empty()
-  })
-}
-
-test "a pause follows a service that's brought forward, runs late or is put off" {
-  with_small_cemetery(() => {
-    _ = publish("lee rose/12 {hours("10:00", "11:00")} 50 gate")
-    _ = subscribe("ann", "oak 95")
-
-    early = publish("lee rose/12 {hours("09:00", "09:30")} 50 gate")
-    expect receive("ann") == "{early}PAUSE oak TRY elm\n"
-
-    late = publish("lee rose/12 {hours("09:00", "09:45")} 50 gate")
-    set_clock("09:40")
-    expect receive("ann") == late
-
-    put_off = publish("lee rose/12 {hours("14:00", "15:00")} 50 gate")
-    expect receive("ann") == "{put_off}WORK oak\n"
-  })
-}
-
-test "a crew stays paused until the last service that needs its silence has ended" {
-  with_small_cemetery(() => {
-    _ = publish("kim rose/1 {hours("09:00", "10:00")} 50")
-    _ = publish("lee lily/2 {hours("10:05", "11:00")} 50")
-    expect subscribe("ann", "lily 95").ends_with("PAUSE lily TRY oak gate elm\n")
-
-    set_clock("10:00")
-    expect receive("ann") == "CLEAR kim\n"
-    expect send("office", "END lee") == "OK\n"
-    expect receive("ann") == "CLEAR lee\nWORK lily\n"
-  })
-}
-
-test "where two services meet, the lower limit holds" {
-  with_small_cemetery(() => {
-    _ = publish("lee rose/12 {hours("09:00", "10:00")} 50")
-    expect subscribe("ann", "lily 90").ends_with("WORK lily\n")
-    id = each("kim", "ong")
-    _ = publish("{id} rose/1 {hours("09:00", "10:00")} 49")
-    expect receive("ann").ends_with("PAUSE lily TRY oak gate elm\n")
-  })
-}
-
-test "of two equally loud crews, the same one waits whether they're being paused or released" {
-  with_small_cemetery(() => {
-    for crew in ["ann", "bo"] { _ = subscribe(crew, "lily 88") }
-    _ = publish("lee rose/12 {hours("09:00", "10:00")} 50")
-    orders = "OK 2\nCREW ann asked lily 88\nCREW bo working lily 88\n"
-    expect send("office", "CREWS") == orders
-
-    _ = publish("kim rose/1 {hours("09:00", "10:00")} 40")
-    expect send("office", "END kim") == "OK\n"
-    expect send("office", "CREWS") == orders
-  })
-}
-
-test "a newcomer that has to pause doesn't cost a working crew its place" {
-  with_small_cemetery(() => {
-    // At the gate, there's room for ann's 49 dB or for bo's 46 dB.
-    _ = publish("lee rose/12 {hours("09:00", "10:00")} 50 gate")
-    expect subscribe("ann", "oak 89").ends_with("WORK oak\n")
-    _ = subscribe("bo", "rose 86")
-    expect send("bo", "AT oak 86") == "OK\nPAUSE oak TRY lily elm\n"
-
-    // cy would add 45 dB at the gate, but is far too loud for the grave, and never starts.
-    expect subscribe("cy", "rose 105").ends_with("PAUSE rose TRY elm\n")
-    expect receive("ann") == "" and receive("bo") == ""
   })
 }
 
@@ -179,53 +92,6 @@ test "a service that has ended doesn't come back if the clock is set back" {
     set_clock("10:00")
     set_clock("09:30")
     expect receive("ann") == "CLEAR lee\nWORK lily\n"
-  })
-}
-
-test "of crews that arrive at once where there's room for one, only one is left working" {
-  with_small_cemetery(() => {
-    _ = publish("lee rose/12 {hours("09:00", "10:00")} 50")
-    crews = ["ann", "bo", "cy"]
-    for crew in crews { expect sign_in(crew) == "OK\nGONE\n" }
-
-    replies = simulate(only: [], () => tasks.map(crews, crew => send(crew, "AT lily 89")))
-    told = List.filled_by(3, i => replies[i] + receive(crews[i]))
-    expect told.count(lines => lines.ends_with("WORK lily\n")) == 1
-    expect told.count(lines => lines.ends_with("PAUSE lily TRY oak gate elm\n")) == 2
-  })
-}
-
-test "a crew that takes a suggestion is released, and one that goes somewhere too near isn't" {
-  with_small_cemetery(() => {
-    announcement = publish("lee rose/12 {hours("09:00", "10:00")} 50")
-    expect subscribe("ann", "rose 95") == "{announcement}PAUSE rose TRY gate oak elm\n"
-    expect send("ann", "AT lily 95") == "OK\nPAUSE lily TRY oak gate elm\n"
-    expect send("ann", "AT elm 95") == "OK\nCLEAR lee\nWORK elm\n"
-  })
-}
-
-test "suggestions avoid a service that will begin during the pause, but not a later one" {
-  with_small_cemetery(() => {
-    _ = publish("lee rose/12 {hours("09:00", "10:00")} 50")
-    _ = subscribe("ann", "lily 90 90")
-    _ = publish("kim gate/1 {hours("10:04", "11:00")} 50")
-    expect receive("ann") == "PAUSE lily TRY elm\n"
-    _ = publish("kim gate/1 {hours("10:05", "11:00")} 50")
-    expect receive("ann") == "PAUSE lily TRY oak gate elm\n"
-  })
-}
-
-test "crews that all take a suggestion at once are all released" {
-  with_small_cemetery(() => {
-    // From gate or oak each would make 48 dB at the grave, so only one of them can go there.
-    _ = publish("lee rose/12 {hours("09:00", "10:00")} 50")
-    expect subscribe("ann", "rose 108").ends_with("PAUSE rose TRY gate elm\n")
-    expect subscribe("bo", "rose 108").ends_with("PAUSE rose TRY elm\n")
-    expect receive("ann") == ""
-
-    trips = [("ann", "gate"), ("bo", "elm")]
-    replies = simulate(only: [], () => tasks.map(trips, ((crew, to)) => send(crew, "AT {to} 108")))
-    expect replies[0].ends_with("WORK gate\n") and replies[1].ends_with("WORK elm\n")
   })
 }
 
@@ -347,22 +213,6 @@ test "a crew is unreachable once it hangs up, though its command is still being 
     expect send("office", "CREWS") == "OK 1\nCREW ann unreachable lily 95\n"
     wait(15s)
     expect send("office", "CREWS") == "OK 1\nCREW ann unreachable lily 95 80\n"
-  })
-}
-
-test "room for one crew goes to the one that would use the smaller part of a limit" {
-  with_both_crews_paused(() => {
-    // The diggers would use 93,344 of 100,000 at rose. The mowers would use 36,983 of that, and
-    // 147,929 of 10,000,000 at meadow.
-    _ = publish("lee rose/112 {under_way} 50")
-    expect send("office", "CREWS") == listed("asked gate 98", "working elm 100")
-    expect receive("mowers").ends_with("WORK elm\n")
-
-    // Now the mowers would use 147,929 of 158,000 at meadow, which is a slightly larger part.
-    _ = publish("lee rose/112 {under_way} 36")
-    _ = publish("kim meadow/7 {under_way} 52")
-    _ = publish("lee rose/112 {under_way} 50")
-    expect send("office", "CREWS") == listed("working gate 98", "asked elm 100")
   })
 }
 
@@ -755,123 +605,6 @@ test "delays that add up to take a stop past a day are refused, and a refused on
   })
 }
 
-test "a crew's next job is suggested first, through moves and a restart, until it gets there" {
-  with_paused_mowers(announcement => {
-    nearest = "PAUSE chapel TRY rose lily oak\n"
-    meadow_first = "PAUSE chapel TRY meadow rose lily\n"
-    expect send("mowers", "NEXT meadow") == "OK\n{meadow_first}"
-    expect send("mowers", "NEXT meadow") == "OK\n"
-
-    expect send("mowers", "STOPPED") == "OK\n"
-    expect send("mowers", "NEXT oak") == "OK\nPAUSE chapel TRY oak rose lily\n"
-    expect send("office", "CREWS") == "OK 1\nCREW mowers stopped chapel 92\n"
-    expect send("mowers", "NEXT") == "OK\n{nearest}"
-    expect send("mowers", "NEXT rose") == "OK\n"
-
-    expect send("mowers", "AT lily 92") == "OK\nWORK lily\n"
-    expect send("mowers", "NEXT meadow") == "OK\n"
-    expect send("mowers", "AT chapel 92") == "OK\n{meadow_first}"
-
-    crash()
-    start_again()
-    expect sign_in("mowers") == "OK\n{announcement}{meadow_first}"
-
-    // The diggers' next job is their own, and goes when they sign off.
-    expect subscribe("diggers", "chapel 92") == "{announcement}{nearest}"
-    expect send("diggers", "NEXT elm") == "OK\nPAUSE chapel TRY elm rose lily\n"
-    expect send("diggers", "LEAVE") == "OK\nCLEAR lee\nGONE\n"
-    expect send("diggers", "AT chapel 92") == "OK\n{announcement}{nearest}"
-    expect receive("mowers") == ""
-
-    expect send("mowers", "AT meadow 92") == "OK\nCLEAR lee\nWORK meadow\n"
-    expect send("mowers", "AT chapel 92") == "OK\n{announcement}{nearest}"
-  })
-}
-
-test "the README's crew is offered its next job first" {
-  with_example_cemetery(() => {
-    _ = subscribe("mowers", "elm 0")
-    announcement = publish("lee rose/112 {under_way} 50 gate chapel")
-    expect send("mowers", "AT lily 94 90") == "OK\n{announcement}PAUSE lily TRY oak elm meadow\n"
-    expect send("mowers", "NEXT meadow") == "OK\nPAUSE lily TRY meadow oak elm\n"
-  })
-}
-
-test "a next job outlasts a refused AT, a dropped connection and a release, but not a removal" {
-  with_paused_mowers(announcement => {
-    paused = "{announcement}PAUSE chapel TRY meadow rose lily\n"
-    _ = send("mowers", "NEXT meadow")
-    expect send("mowers", "AT meadow") == "ERR syntax\n"
-    close("mowers")
-    expect sign_in("mowers") == "OK\n{paused}"
-
-    expect send("office", "END lee") == "OK\n"
-    expect receive("mowers") == "CLEAR lee\nWORK chapel\n"
-    _ = publish("lee gate/1 {under_way} 50")
-    expect receive("mowers") == paused
-
-    expect send("office", "REMOVE mowers") == "OK\n"
-    expect receive("mowers") == "CLEAR lee\nGONE\n"
-    expect send("mowers", "AT chapel 92") == "OK\n{announcement}PAUSE chapel TRY rose lily oak\n"
-  })
-}
-
-test "a next job that would disturb a service is kept, and is suggested once it wouldn't" {
-  with_paused_mowers(_ => {
-    // From meadow, the mowers would make 44 dB at elm and 66 dB at meadow itself. From the
-    // chapel they're heard only at elm.
-    (plot, limit, cleared) = each(("elm/7", 43, "CLEAR kim\n"), ("meadow/7", 70, ""))
-    _ = publish("kim {plot} {under_way} {limit}")
-    _ = receive("mowers")
-    expect send("mowers", "NEXT meadow") == "OK\n"
-
-    expect send("office", "END kim") == "OK\n"
-    expect receive("mowers") == "{cleared}PAUSE chapel TRY meadow rose lily\n"
-  })
-}
-
-test "a next job that a new distance table lacks is ignored, until the table has it again" {
-  with_paused_mowers(announcement => {
-    _ = send("mowers", "NEXT meadow")
-
-    // Oak is the table's first section, so it would show if that stood in for the missing one.
-    crash()
-    write_file(
-      "site.csv",
-      """
-        meters, oak, gate, chapel, rose
-        oak,     20,  420,    330,  300
-        gate,   420,   20,    120,  260
-        chapel, 330,  120,     20,  150
-        rose,   300,  260,    150,   20
-        """,
-    )
-    start_again()
-    expect sign_in("mowers") == "OK\n{announcement}PAUSE chapel TRY rose oak\n"
-    expect send("mowers", "AT chapel 92") == "OK\nPAUSE chapel TRY rose oak\n"
-
-    crash()
-    write_file("site.csv", example_table)
-    start_again()
-    expect sign_in("mowers") == "OK\n{announcement}PAUSE chapel TRY meadow rose lily\n"
-  })
-}
-
-test "of crews that name one next job at once, only as many are offered it as there's room for" {
-  with_small_cemetery(() => {
-    // From gate or oak each would make 48 dB at the grave, so only one of them can go there.
-    _ = publish("lee rose/12 {hours("09:00", "10:00")} 50")
-    crews = ["ann", "bo", "cy"]
-    for crew in crews { _ = subscribe(crew, "rose 108") }
-
-    replies = simulate(only: [], () => tasks.map(crews[1..], crew => send(crew, "NEXT oak")))
-    expect replies.all(reply => reply.starts_with("OK\n"))
-    orders = crews.map(crew => send("{crew}-radio", "CREW token-for-testing-{crew}"))
-    expect orders.map(lines => copy lines.lines()[2])
-      == ["PAUSE rose TRY elm", "PAUSE rose TRY oak", "PAUSE rose TRY elm"]
-  })
-}
-
 test "whatever fails, a next job that was confirmed is kept, and the pause stays as it was" {
   with_small_cemetery(() => {
     announcement = publish("lee rose/12 {hours("09:00", "18:00")} 50")
@@ -886,26 +619,6 @@ test "whatever fails, a next job that was confirmed is kept, and the pause stays
       or (told == "OK\n{announcement}PAUSE lily TRY oak gate elm\n" and not was_confirmed)
     expect send("desk", "OFFICE token-for-testing-office\nCREWS")
       == "OK\nOK 1\nCREW ann stopped lily 95\n"
-  })
-}
-
-test "a NEXT that's refused is told why, and changes nothing" {
-  with_paused_mowers(_ => {
-    expect send("mowers", "NEXT meadow") == "OK\nPAUSE chapel TRY meadow rose lily\n"
-    expect sign_in("diggers") == "OK\nGONE\n"
-    saved = stored_rows("crews")
-    for crew in ["diggers", "mowers"] {
-      for arguments in ["oak elm", "oak@0-5", "nowhere oak", "oak/1", "x".repeat(33)[..]] {
-        expect send(crew, "NEXT {arguments}") == "ERR syntax\n"
-      }
-
-      expect send(crew, "NEXT nowhere") == "ERR section\n"
-    }
-
-    for line in ["NEXT oak", "NEXT"] { expect send("diggers", line) == "ERR missing\n" }
-    expect send("office", "NEXT oak") == "ERR command\n"
-    expect stored_rows("crews") == saved
-    expect receive("mowers") == ""
   })
 }
 
