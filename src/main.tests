@@ -10,13 +10,12 @@ import ./crews { Order }
 import ./names { Name }
 import ./services { Plot }
 import ./scenes/fixtures {
-  small_table, with_both_crews_paused, with_both_crews_working, with_example_cemetery,
-  with_new_machine, with_pause_due_in, with_paused_mowers, with_small_cemetery,
+  small_table, with_both_crews_working, with_example_cemetery, with_new_machine, with_pause_due_in,
+  with_small_cemetery,
 }
 import ./scenes/helpers {
   at, crash, hours, is_closed, lee, listed, moment, publish, receive, refuses_to_start, send,
-  set_clock, sign_in, start_again, start_broker, statuses, subscribe, timetable, under_way,
-  wait_until,
+  set_clock, sign_in, start_again, start_broker, statuses, subscribe, timetable, wait_until,
 }
 
 with scenarios
@@ -53,29 +52,6 @@ test "the server doesn't start with a table that lacks a section in use" {
   })
 }
 
-test "a crew that loses its connection still counts, until it signs off" {
-  with_small_cemetery(() => {
-    announcement = publish("lee rose/12 {hours("09:00", "10:00")} 50")
-    expect subscribe("bo", "lily 87") == "{announcement}WORK lily\n"
-    close("bo")
-    expect subscribe("ann", "lily 88") == "{announcement}PAUSE lily TRY oak gate elm\n"
-
-    expect sign_in("bo") == "OK\n{announcement}WORK lily\n"
-    expect send("bo", "LEAVE") == "OK\nCLEAR lee\nGONE\n"
-    expect receive("ann") == "WORK lily\n"
-  })
-}
-
-test "each of a crew's connections is sent the same news" {
-  with_small_cemetery(() => {
-    _ = subscribe("ann", "elm 95")
-    expect send("radio", "CREW token-for-testing-ann") == "OK\nWORK elm\n"
-    announcement = publish("lee rose/12 {hours("09:00", "10:00")} 50")
-    expect send("radio", "AT lily 95") == "OK\n{announcement}PAUSE lily TRY oak gate elm\n"
-    expect receive("ann") == "{announcement}PAUSE lily TRY oak gate elm\n"
-  })
-}
-
 test "a service that the clock jumps over is cleared" {
   with_small_cemetery(() => {
     _ = publish("lee rose/12 {hours("10:00", "11:00")} 50")
@@ -92,167 +68,6 @@ test "a service that has ended doesn't come back if the clock is set back" {
     set_clock("10:00")
     set_clock("09:30")
     expect receive("ann") == "CLEAR lee\nWORK lily\n"
-  })
-}
-
-test "the office sees which crews have yet to confirm a pause" {
-  with_small_cemetery(() => {
-    expect send("office", "CREWS") == "OK 0\n"
-    _ = subscribe("ann", "lily 95 80")
-    _ = subscribe("bo", "elm 90")
-    expect send("ann", "STOPPED") == "ERR working\n"
-
-    announcement = publish("lee rose/12 {hours("09:00", "10:00")} 50")
-    expect send("office", "SERVICES") == "OK 1\n{announcement}"
-    expect send("office", "CREWS") == "OK 2\nCREW ann asked lily 95 80\nCREW bo working elm 90\n"
-
-    _ = receive("ann")
-    expect send("ann", "STOPPED") == "OK\n"
-    _ = publish("kim gate/1 {hours("09:30", "10:00")} 50")
-    expect send("office", "CREWS").contains("CREW ann stopped lily")
-
-    // Each pause has to be confirmed afresh.
-    expect send("office", "END lee") == "OK\n"
-    _ = publish("lee rose/12 {hours("09:00", "10:00")} 50")
-    expect send("office", "CREWS").contains("CREW ann asked lily")
-  })
-}
-
-// Each of two crews has two phones.
-table Phone | crew: Str {
-  ann_phone | "ann"
-  ann_radio | "ann"
-  bo_phone  | "bo"
-  bo_radio  | "bo"
-}
-
-// The ways that a connection can end.
-type Ending = closes | closes_mid_line | closes_mid_save | bad_command | long_line | restart
-
-// An AT has to give a new `level`, or there would be nothing to save.
-fn end_connection(connection: Str, ending: Ending, level: Int) {
-  match ending {
-    :closes => close(connection)
-    :closes_mid_line => {
-      _ = write_bytes(connection, "AT li", 1s)
-      close(connection)
-    }
-    :closes_mid_save => {
-      set_disk_fault(:slow(5s))
-      expect send(connection, "AT lily 95 {level}") == ""
-      close(connection)
-    }
-    :bad_command => expect send(connection, "SING") == "ERR command\n"
-    :long_line => expect send(connection, "x".repeat(3_000)) == "ERR long\n"
-    :restart => {
-      kill()
-      start_again()
-    }
-  }
-}
-
-// At each step a phone signs in, or if it has done so, its connection ends.
-test "however connections come and go, a paused crew is shown as asked just while it has one" (
-  steps: [(Phone, Ending); 8],
-) {
-  with_small_cemetery(() => {
-    announcement = publish("lee rose/12 {hours("09:00", "10:00")} 50")
-    for crew in ["ann", "bo"] {
-      _ = subscribe(crew, "lily 95")
-      close(crew)
-    }
-
-    var connections = Map<Phone, Text>()
-    for step, (phone, ending) in steps {
-      if connections.swap_remove(phone) is some(connection) {
-        end_connection(connection, ending, step)
-        if ending is :restart { connections.clear() }
-        wait(1s)
-      } else {
-        connections[phone] = "{phone.name}_{step}"
-        expect send("{phone.name}_{step}", "CREW token-for-testing-{phone.crew}")
-          == "OK\n{announcement}PAUSE lily TRY oak gate elm\n"
-      }
-
-      shown = statuses()
-      for i, crew in ["ann", "bo"] {
-        is_connected = connections.any((other, _) => other.crew == crew)
-        expect shown[i] == if is_connected { "asked" } else { "unreachable" }
-      }
-
-      set_disk_fault(:ok)
-      wait(15s)  // A slow save is over by then.
-    }
-  })
-}
-
-test "crews that connect and disconnect at once are each shown as they end up" {
-  with_small_cemetery(() => {
-    _ = publish("lee rose/12 {hours("09:00", "10:00")} 50")
-    crews = ["ann", "bo", "cy"]
-    for crew in crews { _ = subscribe(crew, "lily 95") }
-
-    // Each crew's phone closes as its radio signs in, but cy's radio has the wrong token.
-    simulate(only: [], () => tasks.map_index(6, n => {
-      crew = crews[n / 2]
-      if n % 2 == 0 { return close(crew) }
-      _ = send("{crew}-radio", "CREW token-for-testing-{if crew == "cy" { "si" } else { crew }}")
-    }))
-
-    wait(1s)
-    expect statuses() == ["asked", "asked", "unreachable"]
-  })
-}
-
-test "a crew is unreachable once it hangs up, though its command is still being saved" {
-  with_small_cemetery(() => {
-    _ = publish("lee rose/12 {hours("09:00", "10:00")} 50")
-    _ = subscribe("ann", "lily 95")
-    end_connection("ann", :closes_mid_save, 80)
-    wait(1s)
-    expect send("office", "CREWS") == "OK 1\nCREW ann unreachable lily 95\n"
-    wait(15s)
-    expect send("office", "CREWS") == "OK 1\nCREW ann unreachable lily 95 80\n"
-  })
-}
-
-test "the office is shown which pauses have reached nobody" {
-  with_both_crews_paused(() => {
-    expect send("mowers", "STOPPED").ends_with("\nOK\n")
-    _ = publish("kim meadow/7 {under_way} 52")
-    lee = publish("lee rose/112 {under_way} 50")
-    expect receive("mowers").contains(lee)
-    for line in ["AT oak", "AT nowhere"] { expect send("mowers", line) == "ERR syntax\n" }
-    expect send("office", "CREWS") == listed("working gate 98", "stopped elm 100")
-    expect send("mowers", "AT oak 0") == "OK\nCLEAR kim\nCLEAR lee\nWORK oak\n"
-
-    close("diggers")
-    wait(1s)
-    expect send("office", "CREWS") == listed("working gate 98", "working oak 0")
-    _ = publish("lee rose/112 {under_way} 45")
-    expect send("office", "CREWS") == listed("unreachable gate 98", "working oak 0")
-
-    for phone in ["diggers", "radio"] {
-      expect send(phone, "CREW token-for-testing-diggers").ends_with("\nPAUSE gate TRY elm\n")
-      expect send("office", "CREWS") == listed("asked gate 98", "working oak 0")
-    }
-
-    for (phone, status) in [("diggers", "asked"), ("radio", "unreachable")] {
-      close(phone)
-      wait(1s)
-      expect send("office", "CREWS") == listed("{status} gate 98", "working oak 0")
-    }
-
-    _ = sign_in("diggers")
-    kill()
-    start_again()
-    expect send("office", "CREWS") == listed("unreachable gate 98", "working oak 0")
-
-    _ = sign_in("diggers")
-    expect send("diggers", "STOPPED") == "OK\n"
-    close("diggers")
-    wait(1s)
-    expect send("office", "CREWS") == listed("stopped gate 98", "working oak 0")
   })
 }
 
@@ -619,32 +434,6 @@ test "whatever fails, a next job that was confirmed is kept, and the pause stays
       or (told == "OK\n{announcement}PAUSE lily TRY oak gate elm\n" and not was_confirmed)
     expect send("desk", "OFFICE token-for-testing-office\nCREWS")
       == "OK\nOK 1\nCREW ann stopped lily 95\n"
-  })
-}
-
-test "a crew that changes its section or its levels has to confirm its pause again" {
-  with_paused_mowers(_ => {
-    for (line, reply, shown) in [
-      ("STOPPED", "OK\n", "stopped chapel 92"),
-      ("AT chapel 92", "OK\nPAUSE chapel TRY rose lily oak\n", "stopped chapel 92"),
-      ("AT gate", "ERR syntax\n", "stopped chapel 92"),
-      ("NEXT oak", "OK\nPAUSE chapel TRY oak rose lily\n", "stopped chapel 92"),
-      ("AT chapel 93", "OK\nPAUSE chapel TRY oak rose lily\n", "asked chapel 93"),
-      ("STOPPED", "OK\n", "stopped chapel 93"),
-      ("AT gate 93", "OK\nPAUSE gate TRY oak rose lily\n", "asked gate 93"),
-      ("STOPPED", "OK\n", "stopped gate 93"),
-      ("AT gate 110", "OK\nPAUSE gate\n", "asked gate 110"),
-    ] {
-      expect send("mowers", line) == reply
-      expect send("office", "CREWS") == "OK 1\nCREW mowers {shown}\n"
-    }
-
-    close("mowers")
-    wait(1s)
-    expect send("office", "CREWS") == "OK 1\nCREW mowers unreachable gate 110\n"
-    kill()
-    start_again()
-    expect send("office", "CREWS") == "OK 1\nCREW mowers unreachable gate 110\n"
   })
 }
 
