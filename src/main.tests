@@ -14,7 +14,7 @@ import ./scenes/fixtures {
   with_small_cemetery,
 }
 import ./scenes/helpers {
-  at, crash, hours, is_closed, lee, listed, moment, publish, receive, refuses_to_start, send,
+  at, hours, is_closed, lee, moment, pass_the_last_stop, publish, receive, refuses_to_start, send,
   set_clock, sign_in, start_again, start_broker, statuses, subscribe, timetable, wait_until,
 }
 
@@ -68,100 +68,6 @@ test "a service that has ended doesn't come back if the clock is set back" {
     set_clock("10:00")
     set_clock("09:30")
     expect receive("ann") == "CLEAR lee\nWORK lily\n"
-  })
-}
-
-test "only a current stop pauses a crew, but one that's coming limits the suggestions" {
-  with_both_crews_working("oak 88", () => {
-    set_clock("10:10")
-
-    // The mowers are too loud for oak already, and the diggers would be heard there from anywhere.
-    announcement = publish(lee(timetable))
-    expect receive("diggers") == "{announcement}PAUSE gate\n"
-    expect receive("mowers") == announcement
-
-    _ = publish(lee("gate chapel lily oak"))
-    expect statuses() == ["asked", "asked"]
-  })
-}
-
-test "a stop that's over pauses nobody, and its section can be suggested" {
-  with_both_crews_working("oak 88", () => {
-    set_clock("10:10")
-    _ = publish(lee(timetable))
-    for crew in ["diggers", "mowers"] { _ = receive(crew) }
-
-    // The funeral is moved back, so that no time passes.
-    earlier = publish("lee meadow/7 {hours("09:32", "10:32")} 50 {timetable}")
-    expect receive("diggers") == "{earlier}WORK gate\n"
-    expect receive("mowers") == "{earlier}PAUSE oak TRY lily rose elm\n"
-  })
-}
-
-test "each stop counts by itself, beside a plain section or another stop in the same place" {
-  with_both_crews_working("oak 88", () => {
-    set_clock("10:10")
-    _ = publish(lee("gate@0-5 oak gate@055-060"))
-    expect statuses() == ["working", "asked"]
-    set_clock("10:52")
-    _ = publish(lee("gate@0-5 oak gate@055-060"))
-    expect statuses() == ["asked", "asked"]
-    _ = publish(lee("gate@50-55 gate@0-5 oak oak@0-5"))
-    expect statuses() == ["asked", "asked"]
-  })
-}
-
-test "the orders follow the procession, with no command sent" {
-  with_both_crews_working("oak 88", () => {
-    set_clock("09:00")
-    _ = publish(lee(timetable))
-    for (time_of_day, before, after) in [
-      ("09:55", "working working", "asked working"),
-      ("10:30", "asked working", "working working"),
-      ("10:35", "working working", "working asked"),
-      ("10:45", "working asked", "working working"),
-    ] {
-      move_clock(moment(time_of_day) - 3s - Clock.now())
-      wait(2s)
-      expect statuses().join(" ") == before
-      wait(2s)
-      expect statuses().join(" ") == after
-    }
-  })
-}
-
-// Publishes the funeral three seconds before its last stop is over, and waits until it is.
-fn pass_the_last_stop() -> Text {
-  move_clock(moment("10:45") - 3s - Clock.now())
-  announcement = publish(lee(timetable))
-  expect receive("mowers") == "{announcement}PAUSE oak TRY lily rose elm\n"
-  expect receive("diggers") == announcement
-  expect receive("mowers") == ""
-  wait(moment("10:45") + 1s - Clock.now())
-  announcement
-}
-
-test "a crew is cleared once the last stop where it would be heard is over" {
-  with_both_crews_working("oak 88", () => {
-    announcement = pass_the_last_stop()
-    expect receive("mowers") == "CLEAR lee\nWORK oak\n"
-    expect receive("diggers") == ""  // They can be heard at the grave.
-    expect send("office", "SERVICES") == "OK 1\n{announcement}"
-    expect send("radio", "CREW token-for-testing-mowers") == "OK\nWORK oak\n"
-  })
-}
-
-test "a working crew is cleared too, and no stop's beginning or end repeats a service" {
-  with_small_cemetery(() => {
-    announcement = publish("lee rose/12 {hours("10:00", "11:00")} 50 gate@0-5 gate@20-25")
-    expect subscribe("ann", "oak 85") == "{announcement}WORK oak\n"
-    for time_of_day in ["09:55", "10:05", "10:15", "10:24"] {
-      set_clock(time_of_day)
-      expect receive("ann") == ""
-    }
-
-    set_clock("10:25")
-    expect receive("ann") == "CLEAR lee\n"
   })
 }
 
@@ -230,193 +136,6 @@ test "after a restart, the orders and announcements are right for the stops at t
       expect sign_in("mowers") == told
       expect sign_in("diggers") == "OK\n{announcement}WORK gate\n"
     }
-  })
-}
-
-test "running late puts off a stop that's current but hasn't been reached, and releases its crew" {
-  with_both_crews_working("oak 88", () => {
-    set_clock("10:38")
-    announcement = publish(lee(timetable))
-    expect receive("diggers") == announcement
-    expect receive("mowers") == "{announcement}PAUSE oak TRY lily rose elm\n"
-
-    expect send("office", "LATE lee 4") == "OK\n"
-    late = "SERVICE {lee("gate@0-5 chapel@5-30 lily@30-33 oak@44-49", until: "11:04")}\n"
-    expect receive("diggers") == late
-    expect receive("mowers") == "{late}WORK oak\n"
-  })
-}
-
-test "the README's timed funeral runs on to its end" {
-  with_both_crews_working("oak 88", () => {
-    set_clock("09:00")
-    announcement = publish(lee(timetable))
-    set_clock("10:35")
-    expect receive("mowers") == "{announcement}PAUSE oak TRY lily rose elm\n"
-    set_clock("10:38")
-    expect send("office", "LATE lee 4") == "OK\n"
-    expect receive("mowers").ends_with("oak@44-49\nWORK oak\n")
-    set_clock("10:39")
-    expect receive("mowers") == "PAUSE oak TRY lily rose elm\n"
-    set_clock("10:49")
-    expect receive("mowers") == "CLEAR lee\nWORK oak\n"
-  })
-}
-
-test "running late brings back a stop that's just over, and tells the crew that was cleared" {
-  with_both_crews_working("oak 88", () => {
-    _ = pass_the_last_stop()
-    expect receive("mowers") == "CLEAR lee\nWORK oak\n"
-
-    expect send("office", "LATE lee 5") == "OK\n"
-    late = "SERVICE {lee("gate@0-5 chapel@5-30 lily@30-33 oak@40-50", until: "11:05")}\n"
-    expect receive("mowers") == "{late}PAUSE oak TRY lily rose elm\n"
-    expect receive("diggers") == late
-  })
-}
-
-test "lateness and the pause that it makes outlast a restart" {
-  with_both_crews_working("oak 88", () => {
-    set_clock("10:32")
-    announcement = publish(lee(timetable))
-    expect receive("diggers") == announcement and receive("mowers") == announcement
-    expect statuses() == ["working", "working"]
-
-    expect send("office", "LATE lee 10") == "OK\n"
-    late = "SERVICE {lee("gate@0-5 chapel@5-40 lily@30-43 oak@50-55", until: "11:10")}\n"
-    expect receive("diggers") == "{late}PAUSE gate\n"
-
-    crash()
-    start_again()
-    expect sign_in("diggers") == "OK\n{late}PAUSE gate\n"
-    expect sign_in("mowers") == "OK\n{late}WORK oak\n"
-    expect send("office", "SERVICES") == "OK 1\n{late}"
-    expect send("office", "CREWS") == listed("asked gate 98", "working oak 88")
-  })
-}
-
-test "a service with no stops runs late too, and each delay adds to the last" {
-  with_small_cemetery(() => {
-    _ = publish("lee rose/12 {hours("09:00", "10:00")} 50 gate")
-    _ = subscribe("ann", "oak 95")
-    for (minutes, until) in [("120", "12:00"), ("01", "12:01")] {
-      expect send("office", "LATE lee {minutes}") == "OK\n"
-      expect receive("ann") == "SERVICE lee rose/12 {hours("09:00", until)} 50 gate\n"
-    }
-
-    set_clock("12:00")
-    expect receive("ann") == ""
-    set_clock("12:01")
-    expect receive("ann") == "CLEAR lee\nWORK oak\n"
-    expect send("office", "LATE lee 5") == "ERR missing\n"
-  })
-}
-
-test "a LATE that's malformed, is for no service or comes from a crew changes nothing" {
-  with_both_crews_working("oak 88", () => {
-    set_clock("10:10")
-    announcement = publish(lee(timetable))
-    for crew in ["diggers", "mowers"] { _ = receive(crew) }
-    for arguments in [
-      "", "lee", "lee 0", "kim 121", "lee -5", "lee +5", "lee 5m", "lee 5 5", "l.e 5",
-    ] {
-      expect send("office", "LATE {arguments}") == "ERR syntax\n"
-    }
-
-    expect send("office", "LATE kim 5") == "ERR missing\n"
-    expect send("mowers", "LATE lee 5") == "ERR command\n"
-    expect send("office", "SERVICES") == "OK 1\n{announcement}"
-    expect receive("diggers") == ""
-  })
-}
-
-test "before a service begins, its start stays, and no stop can be put off past a day" {
-  with_both_crews_working("oak 88", () => {
-    set_clock("09:00")
-    kim = "kim rose/112 {at("11:00")} 2030-05-02T11"
-    _ = publish("{kim}:00:00Z 50 gate@0-5 chapel gate@1400-1430")
-    listing = "OK 1\nSERVICE {kim}:10:00Z 50 gate@10-15 chapel gate@1410-1440\n"
-    for (minutes, reply) in [(10, "OK\n"), (1, "ERR times\n")] {
-      expect send("office", "LATE kim {minutes}") == reply
-      expect send("office", "SERVICES") == listing
-    }
-  })
-}
-
-test "a service can be made to end as late as one can be published, and no later" {
-  with_small_cemetery(() => {
-    details = "lee rose/12 {at("09:00")} 9999-12-31T23"
-    expect send("office", "PUBLISH {details}:59:00-00:01 50") == "ERR syntax\n"
-    _ = publish("{details}:59:00Z 50")
-    expect send("office", "LATE lee 1") == "ERR times\n"
-
-    _ = publish("{details}:58:59.999999Z 50")
-    expect send("office", "LATE lee 1") == "OK\n"
-    expect send("office", "SERVICES") == "OK 1\nSERVICE {details}:59:59.999999Z 50\n"
-  })
-}
-
-test "delays that two desks send at once both count, while a crew moves" {
-  with_both_crews_working("elm 88", () => {
-    set_clock("10:32")
-    _ = publish(lee(timetable))
-    expect send("desk", "OFFICE token-for-testing-office") == "OK\n"
-    lines = [("office", "LATE lee 4"), ("desk", "LATE lee 6"), ("mowers", "AT lily 88")]
-    replies = simulate(only: [], () => tasks.map(lines, ((who, line)) => send(who, line)))
-    expect replies[..2] == ["OK\n", "OK\n"]
-
-    late = "SERVICE {lee("gate@0-5 chapel@5-40 lily@30-43 oak@50-55", until: "11:10")}\n"
-    expect send("office", "SERVICES") == "OK 1\n{late}"
-    expect (replies[2] + receive("mowers")).contains(late)
-    expect send("office", "CREWS") == listed("asked gate 98", "asked lily 88")
-  })
-}
-
-// Sends a LATE at 10:10:30, and returns the service's line as it then stands.
-fn run_late(minutes: Int) -> Text {
-  move_clock(moment("10:10") + 30s - Clock.now())
-  expect send("office", "LATE lee {minutes}") == "OK\n"
-  send("office", "SERVICES").trim_prefix("OK 1\n")
-}
-
-test "short delays add up to bring a stop back, until the service is published again" {
-  with_example_cemetery(() => {
-    route = "gate@0-5 elm@40-45"
-    set_clock("10:10")
-    _ = publish(lee(route))
-    expect subscribe("mowers", "gate 88") == "WORK gate\n"
-    expect run_late(4) == "SERVICE {lee("gate@0-5 elm@44-49", until: "11:04")}\n"
-    expect receive("mowers") == ""
-
-    late = "SERVICE {lee("gate@0-13 elm@48-53", until: "11:08")}\n"
-    expect run_late(4) == late
-    expect receive("mowers") == "{late}PAUSE gate TRY chapel rose lily\n"
-    later = "SERVICE {lee("gate@0-14 elm@49-54", until: "11:09")}\n"
-    expect run_late(1) == later
-    expect receive("mowers") == later
-
-    set_clock("10:10")
-    _ = publish(lee(route))
-    expect receive("mowers") == "CLEAR lee\nWORK gate\n"
-    expect run_late(2) == "SERVICE {lee("gate@0-5 elm@42-47", until: "11:02")}\n"
-    kill()
-    start_again()
-    expect run_late(3) == "SERVICE {lee("gate@0-5 elm@45-50", until: "11:05")}\n"
-    expect run_late(1) == "SERVICE {lee("gate@0-11 elm@46-51", until: "11:06")}\n"
-    expect send("office", "CREWS") == "OK 1\nCREW mowers unreachable gate 88\n"
-  })
-}
-
-test "delays that add up to take a stop past a day are refused, and a refused one adds nothing" {
-  with_example_cemetery(() => {
-    move_clock(moment("10:05") + 30s - Clock.now())
-    details = "lee meadow/7 2030-04-30T10:00:00Z"
-    _ = publish("{details} {at("11:05")} 50 gate@1420-1430")
-    for (minutes, reply) in [(10, "OK\n"), (10, "ERR times\n"), (5, "OK\n")] {
-      expect send("office", "LATE lee {minutes}") == reply
-    }
-
-    expect send("office", "SERVICES") == "OK 1\nSERVICE {details} {at("11:20")} 50 gate@1420-1430\n"
   })
 }
 

@@ -63,13 +63,6 @@ pub fn hours(from: Str, until: Str) -> Text { "{at(from)} {at(until)}" }
 // The start and end of a service that's under way, wherever a scene sets the clock.
 pub const under_way = "2020-01-01T10:00:00Z 2099-01-01T11:00:00Z"
 
-pub const timetable = "gate@0-5 chapel@5-30 lily@30-33 oak@40-45"
-
-// A funeral in the example cemetery that starts at ten.
-pub fn lee(route: Str, until: Str = "11:00") -> Text {
-  "lee meadow/7 {hours("10:00", until)} 50 {route}"
-}
-
 // The status that the office is shown for each crew.
 pub fn statuses() -> List<Text> {
   send("office", "CREWS").lines()[1..].map(line => copy line.words().list()[2])
@@ -77,6 +70,27 @@ pub fn statuses() -> List<Text> {
 
 pub fn listed(diggers: Str, mowers: Str) -> Text {
   "OK 2\nCREW diggers {diggers}\nCREW mowers {mowers}\n"
+}
+
+// ## A timed funeral
+
+pub const timetable = "gate@0-5 chapel@5-30 lily@30-33 oak@40-45"
+
+// A funeral in the example cemetery that starts at ten.
+pub fn lee(route: Str, until: Str = "11:00") -> Text {
+  "lee meadow/7 {hours("10:00", until)} 50 {route}"
+}
+
+// Publishes the funeral three seconds before its last stop is over, and waits until it is. The
+// mowers have to be at `oak 88`, and the diggers at the gate. Returns the line that announces it.
+pub fn pass_the_last_stop() -> Text {
+  move_clock(moment("10:45") - 3s - Clock.now())
+  announcement = publish(lee(timetable))
+  expect receive("mowers") == "{announcement}PAUSE oak TRY lily rose elm\n"
+  expect receive("diggers") == announcement
+  expect receive("mowers") == ""
+  wait(moment("10:45") + 1s - Clock.now())
+  announcement
 }
 
 // ## Starting and stopping
