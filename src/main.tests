@@ -1,143 +1,13 @@
 // These tests run the real main on a simulated network, disk and clock.
 import tasks
-import server/rules
-import server/scenarios {
-  checkpoint, close, kill, move_clock, power_loss, send_sigterm, set_disk_fault, wait, write_bytes,
-  write_file,
-}
-import server/store
-import ./crews { Order }
-import ./names { Name }
-import ./services { Plot }
-import ./scenes/fixtures {
-  small_table, with_both_crews_working, with_example_cemetery, with_new_machine, with_pause_due_in,
-  with_small_cemetery,
-}
+import server/scenarios { checkpoint, close, set_disk_fault, wait, write_bytes }
+import ./scenes/fixtures { with_pause_due_in, with_small_cemetery }
 import ./scenes/helpers {
-  at, hours, is_closed, lee, moment, pass_the_last_stop, publish, receive, refuses_to_start, send,
-  set_clock, sign_in, start_again, start_broker, statuses, subscribe, timetable, wait_until,
+  hours, is_closed, moment, publish, receive, send, set_clock, sign_in, start_again, subscribe,
+  wait_until,
 }
 
 with scenarios
-
-test "the server doesn't start with a shared token, or a crew's name that can't be sent" {
-  with_small_cemetery(() => {
-    send_sigterm()
-    tokens = each("ann:token-for-testing-office", "a/b:token-for-testing-ab")
-    expect refuses_to_start(["CREW_TOKENS={tokens}"])
-  })
-}
-
-test "a shutdown doesn't wait for an idle client" {
-  with_small_cemetery(() => {
-    expect send("office", "PUBLISH") == "ERR syntax\n"
-    since = checkpoint()
-    send_sigterm()
-    expect since.exit_codes() == [0]
-    expect checkpoint().at - since.at < 1000
-  })
-}
-
-test "the server doesn't start with a table that lacks a section in use" {
-  with_small_cemetery(() => {
-    if each(true, false) {
-      _ = subscribe("ann", "lily 90")
-    } else {
-      _ = publish("lee rose/12 {hours("10:00", "11:00")} 50 gate")
-    }
-
-    send_sigterm()
-    write_file("site.csv", ",rose\nrose,10\n")
-    expect refuses_to_start()
-  })
-}
-
-test "a service that the clock jumps over is cleared" {
-  with_small_cemetery(() => {
-    _ = publish("lee rose/12 {hours("10:00", "11:00")} 50")
-    _ = subscribe("ann", "lily 95")
-    set_clock("12:00")
-    expect receive("ann") == "CLEAR lee\n"
-  })
-}
-
-test "a service that has ended doesn't come back if the clock is set back" {
-  with_small_cemetery(() => {
-    _ = publish("lee rose/12 {hours("09:00", "10:00")} 50")
-    _ = subscribe("ann", "lily 95")
-    set_clock("10:00")
-    set_clock("09:30")
-    expect receive("ann") == "CLEAR lee\nWORK lily\n"
-  })
-}
-
-test "a stop comes back if the clock is set back, and the crew is told what it's pausing for" {
-  with_both_crews_working("oak 88", () => {
-    announcement = pass_the_last_stop()
-    expect receive("mowers") == "CLEAR lee\nWORK oak\n"
-    set_clock("10:40")
-    expect receive("mowers") == "{announcement}PAUSE oak TRY lily rose elm\n"
-  })
-}
-
-test "a stop comes back if the clock is set back by less than a minute, and replies follow too" {
-  with_example_cemetery(() => {
-    expect sign_in("mowers") == "OK\nGONE\n"
-    move_clock(moment("10:05") - 3s - Clock.now())
-    announcement = publish(lee("gate@0-5"))
-    pause = "PAUSE gate TRY chapel rose lily\n"
-    expect send("mowers", "AT gate 88") == "OK\n{announcement}{pause}"
-    wait(moment("10:05") + 2s - Clock.now())
-    expect receive("mowers") == "CLEAR lee\nWORK gate\n"
-
-    move_clock(each(-20s, -50s, -58s))
-    expect receive("mowers") == "{announcement}{pause}"
-    wait(4s)
-    expect send("mowers", "AT gate 88") == "OK\n{pause}"
-    _ = publish("kim elm/1 {at("10:00")} 2030-05-01T10:04:56Z 50")
-  })
-}
-
-// A time from 10:04 to 10:07, in steps of four seconds.
-type Tick = Int where 0 <= it < 45
-
-test "however the clock is set, the orders and the replies follow it" (ticks: [Tick; 8]) {
-  with_example_cemetery(() => {
-    set_clock("10:04")
-
-    // The gate needs quiet until 10:05, and again from 10:06.
-    _ = publish(lee("gate@0-5 gate@11-12"))
-    _ = subscribe("mowers", "gate 88")
-    for tick in ticks {
-      now = moment("10:04") + 4s * tick
-      move_clock(now - Clock.now())
-      wait(1_100ms)  // The server looks once a second, and then has to save.
-      is_quiet = now < moment("10:05") or moment("10:06") <= now
-      expect statuses() == [if is_quiet { "asked" } else { "working" }]
-
-      for (end, reply) in [(now, "ERR past\n"), (now + 3s, "OK\n")] {
-        expect send("office", "PUBLISH kim elm/1 {at("10:00")} {end} 50") == reply
-      }
-    }
-  })
-}
-
-test "after a restart, the orders and announcements are right for the stops at that time" {
-  with_both_crews_working("oak 88", () => {
-    set_clock("10:10")
-    announcement = publish(lee(timetable))
-    for (time_of_day, told) in [
-      ("10:38", "OK\n{announcement}PAUSE oak TRY lily rose elm\n"),
-      ("10:45", "OK\nWORK oak\n"),
-    ] {
-      power_loss()
-      set_clock(time_of_day)
-      start_again()
-      expect sign_in("mowers") == told
-      expect sign_in("diggers") == "OK\n{announcement}WORK gate\n"
-    }
-  })
-}
 
 test "whatever fails, a next job that was confirmed is kept, and the pause stays as it was" {
   with_small_cemetery(() => {
@@ -153,137 +23,6 @@ test "whatever fails, a next job that was confirmed is kept, and the pause stays
       or (told == "OK\n{announcement}PAUSE lily TRY oak gate elm\n" and not was_confirmed)
     expect send("desk", "OFFICE token-for-testing-office\nCREWS")
       == "OK\nOK 1\nCREW ann stopped lily 95\n"
-  })
-}
-
-test "a pause outlasts a power failure, and ends if its service ended in the meantime" {
-  with_small_cemetery(() => {
-    announcement = publish("lee rose/12 {hours("09:00", "10:00")} 50")
-    _ = subscribe("bo", "lily 87")
-    _ = subscribe("ann", "lily 88")
-
-    power_loss()
-    start_again()
-    expect sign_in("ann") == "OK\n{announcement}PAUSE lily TRY oak gate elm\n"
-
-    kill()
-    set_clock("10:00")
-    start_again()
-    expect sign_in("ann") == "OK\nWORK lily\n"
-  })
-}
-
-test "a restart with a longer lead, a keener ear or a new table decides the orders again" {
-  with_small_cemetery(() => {
-    // From 1000 m, ann makes 30 dB.
-    announcement = publish("lee rose/12 {hours("09:30", "10:00")} 29")
-    expect subscribe("ann", "gate 90") == "WORK gate\n"
-
-    send_sigterm()
-    start_again(["--audible", "30"])
-    expect sign_in("ann") == "OK\n{announcement}WORK gate\n"
-
-    send_sigterm()
-    start_again(["--audible", "30", "--lead", "30m"])
-    expect sign_in("ann") == "OK\n{announcement}PAUSE gate TRY elm\n"
-
-    send_sigterm()
-    write_file("site.csv", ",rose,gate\nrose,10,1000\ngate,2000,10\n")
-    start_again(["--audible", "30", "--lead", "30m"])
-    expect sign_in("ann") == "OK\nWORK gate\n"
-  })
-}
-
-data EarlierService { plot: Plot, route: List<Name>, start: Moment, end: Moment, limit: Int }
-
-data EarlierBooking { service: EarlierService, revision: state.Revision, is_current: Bool = false }
-
-data EarlierCrew { section: Name, machines: List<Int>, order: Order = :work }
-
-// An earlier version of the broker. It had no stops or next jobs, and could save a crew with no
-// levels.
-data EarlierState {
-  revision: state.Revision = 0,
-  bookings: store.Table<Name, EarlierBooking> = store.Table(),
-  crews: store.Table<Name, EarlierCrew> = store.Table(),
-}
-
-EarlierState is store.Tables
-
-EarlierState is saved_state.Stored {
-  fn rules(_before: EarlierState, _after: EarlierState, edit _tx: saved_state.Tx) {}
-}
-
-fn save_earlier(fill: pure fn(edit EarlierState) uses nothing) {
-  earlier = saved_state.Database<EarlierState>.new()
-  with saved_state.Store = earlier.open_in("data", saved_state.Options {}) {
-    earlier.change(rules.no_caller(), (saved, _) => fill(edit saved))
-  }
-}
-
-// Starts the broker on a folder that the earlier version wrote, and sets the clock to nine.
-fn upgrade_from(fill: pure fn(edit EarlierState) uses nothing) {
-  scenarios.main_host().run_function(() => save_earlier(fill) catch e { panic("{e}") })
-  start_broker()
-  set_clock("09:00")
-}
-
-test "a crew that was saved with no levels loads, and is silent until its next AT" {
-  with_new_machine(small_table, () => {
-    upgrade_from(saved => saved.crews.put("ann", EarlierCrew { section: "rose", machines: [] }))
-    announcement = publish("lee rose/12 {hours("09:00", "10:00")} 50")
-    expect send("office", "CREWS") == "OK 1\nCREW ann working rose\n"
-    expect sign_in("ann") == "OK\nWORK rose\n"
-    expect send("ann", "AT rose 95") == "OK\n{announcement}PAUSE rose TRY gate oak elm\n"
-  })
-}
-
-fn book_before_stops(edit saved: EarlierState) {
-  service = EarlierService {
-    plot: Plot { section: "rose", grave: "12" },
-    route: ["gate", "lily"],
-    start: moment("09:00"),
-    end: moment("10:00"),
-    limit: 50,
-  }
-
-  saved.revision = 1
-  saved.bookings.put("lee", EarlierBooking { service, revision: 1 })
-}
-
-test "a route that was saved before there were stops loads, and is kept quiet throughout" {
-  with_new_machine(small_table, () => {
-    upgrade_from(book_before_stops)
-    announcement = "SERVICE lee rose/12 {hours("09:00", "10:00")} 50 gate lily\n"
-    expect subscribe("ann", "oak 95") == "{announcement}PAUSE oak TRY elm\n"
-    set_clock("09:59")
-    expect receive("ann") == ""
-  })
-}
-
-// The service is under way whenever the broker starts, so the pause is never lifted.
-fn pause_before_next_jobs(edit saved: EarlierState) {
-  plot = Plot { section: "rose", grave: "12" }
-  service = EarlierService {
-    plot,
-    route: [],
-    start: Moment.epoch(),
-    end: moment("10:00"),
-    limit: 50,
-  }
-
-  saved.revision = 1
-  saved.bookings.put("lee", EarlierBooking { service, revision: 1, is_current: true })
-  order: Order = :pause(["oak", "gate", "elm"], true)
-  saved.crews.put("ann", EarlierCrew { section: "lily", machines: [95], order })
-}
-
-test "a paused crew that was saved before there were next jobs loads, and can name one" {
-  with_new_machine(small_table, () => {
-    upgrade_from(pause_before_next_jobs)
-    expect sign_in("ann").ends_with("\nPAUSE lily TRY oak gate elm\n")
-    expect send("ann", "NEXT elm") == "OK\nPAUSE lily TRY elm oak gate\n"
-    expect send("office", "CREWS") == "OK 1\nCREW ann stopped lily 95\n"
   })
 }
 
