@@ -1,30 +1,17 @@
-// These tests run the real main on a simulated network, disk and clock.
+// A disk that fails, is slow or hangs.
 import tasks
 import server/scenarios { checkpoint, close, set_disk_fault, wait, write_bytes }
-import ./scenes/fixtures { with_pause_due_in, with_small_cemetery }
-import ./scenes/helpers {
+import ./fixtures { with_pause_due_in, with_small_cemetery }
+import ./helpers {
   hours, is_closed, moment, publish, receive, send, set_clock, sign_in, start_again, subscribe,
   wait_until,
 }
 
 with scenarios
 
-test "whatever fails, a next job that was confirmed is kept, and the pause stays as it was" {
-  with_small_cemetery(() => {
-    announcement = publish("lee rose/12 {hours("09:00", "18:00")} 50")
-    _ = subscribe("ann", "lily 95")
-    expect send("ann", "STOPPED") == "OK\n"
-    reply = simulate(() => send("ann", "NEXT elm"))
-    was_confirmed = reply.starts_with("OK\n")
-    if not was_confirmed { wait(5s) }  // The save may still be under way.
+const mowers_pause = "PAUSE chapel TRY rose lily oak\n"
 
-    told = send("radio", "CREW token-for-testing-ann")
-    expect told == "OK\n{announcement}PAUSE lily TRY elm oak gate\n"
-      or (told == "OK\n{announcement}PAUSE lily TRY oak gate elm\n" and not was_confirmed)
-    expect send("desk", "OFFICE token-for-testing-office\nCREWS")
-      == "OK\nOK 1\nCREW ann stopped lily 95\n"
-  })
-}
+// ## A disk that fails
 
 test "whatever fails, a service and its pause are saved together, and a confirmed one is kept" {
   with_small_cemetery(() => {
@@ -40,18 +27,20 @@ test "whatever fails, a service and its pause are saved together, and a confirme
   })
 }
 
-test "a crew that signs in during a save is told its old order, and then the new one" {
+test "whatever fails, a next job that was confirmed is kept, and the pause stays as it was" {
   with_small_cemetery(() => {
+    announcement = publish("lee rose/12 {hours("09:00", "18:00")} 50")
     _ = subscribe("ann", "lily 95")
-    close("ann")
-    details = "lee rose/12 {hours("09:00", "18:00")} 50"
-    set_disk_fault(:slow(2s))
-    expect send("office", "PUBLISH {details}") == ""
-    close("office")
+    expect send("ann", "STOPPED") == "OK\n"
+    reply = simulate(() => send("ann", "NEXT elm"))
+    was_confirmed = reply.starts_with("OK\n")
+    if not was_confirmed { wait(5s) }  // The save may still be under way.
 
-    expect sign_in("ann") == "OK\nWORK lily\n"
-    wait(5s)
-    expect receive("ann") == "SERVICE {details}\nPAUSE lily TRY oak gate elm\n"
+    told = send("radio", "CREW token-for-testing-ann")
+    expect told == "OK\n{announcement}PAUSE lily TRY elm oak gate\n"
+      or (told == "OK\n{announcement}PAUSE lily TRY oak gate elm\n" and not was_confirmed)
+    expect send("desk", "OFFICE token-for-testing-office\nCREWS")
+      == "OK\nOK 1\nCREW ann stopped lily 95\n"
   })
 }
 
@@ -78,7 +67,55 @@ test "if a pause is due and can't be saved, the server stops, so the crews aren'
   })
 }
 
-const mowers_pause = "PAUSE chapel TRY rose lily oak\n"
+// ## A slow disk
+
+test "a crew that signs in during a save is told its old order, and then the new one" {
+  with_small_cemetery(() => {
+    _ = subscribe("ann", "lily 95")
+    close("ann")
+    details = "lee rose/12 {hours("09:00", "18:00")} 50"
+    set_disk_fault(:slow(2s))
+    expect send("office", "PUBLISH {details}") == ""
+    close("office")
+
+    expect sign_in("ann") == "OK\nWORK lily\n"
+    wait(5s)
+    expect receive("ann") == "SERVICE {details}\nPAUSE lily TRY oak gate elm\n"
+  })
+}
+
+test "a save that's held for five seconds closes no connection, and delays no later pause" {
+  with_pause_due_in(each(90s, 55s, 20s), _ => {
+    set_disk_fault(:slow(5s))
+    expect send("diggers", "AT meadow 80") == ""
+    set_disk_fault(:ok)
+    wait(5s)
+    expect receive("diggers") == "OK\nWORK meadow\n"
+
+    wait_until(moment("09:55") + 100ms)
+    expect receive("mowers") == mowers_pause
+    wait(30s)
+    expect not (is_closed("mowers") or is_closed("diggers") or is_closed("office"))
+  })
+}
+
+test "commands that keep a slow disk busy don't stop the server, and a pause gets through" {
+  with_pause_due_in(20s, _ => {
+    expect send("desk", "OFFICE token-for-testing-office") == "OK\n"
+    set_disk_fault(:slow(2s))
+    tasks.map(["office", "desk"], desk => {
+      for _ in 0..12 {
+        reply = write_bytes(desk, "LATE lee 1\n", 5s)
+        expect reply.bytes() == "OK\n"
+      }
+    })
+
+    expect receive("mowers").contains(mowers_pause)
+    expect send("office", "SERVICES") == "OK 1\nSERVICE lee gate/1 {hours("10:00", "11:24")} 50\n"
+  })
+}
+
+// ## A hung disk
 
 test "if the disk hangs, the connections close within about ten seconds of a pause being due" {
   with_pause_due_in(each(90s, 55s, 20s), announcement => {
@@ -105,21 +142,6 @@ test "if a command's save hangs, the connections close ten seconds on, with no p
     wait(1s)
     expect is_closed("mowers") and since.exit_codes() == [1]
     expect receive("office") == "ERR down\n"
-  })
-}
-
-test "a save that's held for five seconds closes no connection, and delays no later pause" {
-  with_pause_due_in(each(90s, 55s, 20s), _ => {
-    set_disk_fault(:slow(5s))
-    expect send("diggers", "AT meadow 80") == ""
-    set_disk_fault(:ok)
-    wait(5s)
-    expect receive("diggers") == "OK\nWORK meadow\n"
-
-    wait_until(moment("09:55") + 100ms)
-    expect receive("mowers") == mowers_pause
-    wait(30s)
-    expect not (is_closed("mowers") or is_closed("diggers") or is_closed("office"))
   })
 }
 
@@ -171,21 +193,5 @@ test "whenever the disk hangs, a crew has its pause or a closed connection ten s
     expect told.is_closed() or told.bytes().ends_with(mowers_pause)
     expect since.exit_codes() == if told.is_closed() { [1] } else { [] }
     set_disk_fault(:ok)
-  })
-}
-
-test "commands that keep a slow disk busy don't stop the server, and a pause gets through" {
-  with_pause_due_in(20s, _ => {
-    expect send("desk", "OFFICE token-for-testing-office") == "OK\n"
-    set_disk_fault(:slow(2s))
-    tasks.map(["office", "desk"], desk => {
-      for _ in 0..12 {
-        reply = write_bytes(desk, "LATE lee 1\n", 5s)
-        expect reply.bytes() == "OK\n"
-      }
-    })
-
-    expect receive("mowers").contains(mowers_pause)
-    expect send("office", "SERVICES") == "OK 1\nSERVICE lee gate/1 {hours("10:00", "11:24")} 50\n"
   })
 }
