@@ -53,3 +53,14 @@ test "a crew that changes its section or its levels has to confirm its pause aga
     expect send("office", "CREWS") == "OK 1\nCREW mowers unreachable gate 110\n"
   })
 }
+
+test "a crew may confirm its pause twice, and the same levels in another order take that back" {
+  with_paused_mowers(_ => {
+    expect send("mowers", "AT chapel 92 80").starts_with("OK\n")
+    for _ in 0..2 { expect send("mowers", "STOPPED") == "OK\n" }
+    expect send("office", "CREWS") == "OK 1\nCREW mowers stopped chapel 92 80\n"
+
+    expect send("mowers", "AT chapel 80 92").starts_with("OK\n")
+    expect send("office", "CREWS") == "OK 1\nCREW mowers asked chapel 80 92\n"
+  })
+}

@@ -1,18 +1,32 @@
 // Folders that earlier builds saved.
 import server/rules
 import server/saved_state
-import server/scenarios
+import server/scenarios { move_clock }
 import server/store
-import ../crews { Order }
+import ../crews { Crew, Order }
 import ../names { Name }
 import ../services { Plot }
 import ../state { Revision }
-import ./fixtures { small_table, with_new_machine }
+import ./fixtures { example_table, small_table, with_new_machine }
 import ./helpers {
-  hours, moment, publish, receive, send, set_clock, sign_in, start_broker, subscribe,
+  hours, lee, moment, publish, receive, run_late, send, set_clock, sign_in, start_broker, subscribe,
 }
 
 with scenarios
+
+// Saves what `fill` writes in the broker's folder, as a build whose state is an `S` would.
+fn save_as<S: saved_state.Stored>(fill: pure fn(edit S) uses nothing) {
+  scenarios.main_host().run_function(() => save_here(fill) catch e { panic("{e}") })
+}
+
+fn save_here<S: saved_state.Stored>(fill: pure fn(edit S) uses nothing) {
+  earlier = saved_state.Database<S>.new()
+  with saved_state.Store = earlier.open_in("data", saved_state.Options {}) {
+    earlier.change(rules.no_caller(), (saved, _) => fill(edit saved))
+  }
+}
+
+// ## Before there were stops or next jobs
 
 data EarlierService { plot: Plot, route: List<Name>, start: Moment, end: Moment, limit: Int }
 
@@ -34,16 +48,9 @@ EarlierState is saved_state.Stored {
   fn rules(_before: EarlierState, _after: EarlierState, edit _tx: saved_state.Tx) {}
 }
 
-fn save_earlier(fill: pure fn(edit EarlierState) uses nothing) {
-  earlier = saved_state.Database<EarlierState>.new()
-  with saved_state.Store = earlier.open_in("data", saved_state.Options {}) {
-    earlier.change(rules.no_caller(), (saved, _) => fill(edit saved))
-  }
-}
-
 // Starts the broker on a folder that the earlier version wrote, and sets the clock to nine.
 fn upgrade_from(fill: pure fn(edit EarlierState) uses nothing) {
-  scenarios.main_host().run_function(() => save_earlier(fill) catch e { panic("{e}") })
+  save_as<EarlierState>(fill)
   start_broker()
   set_clock("09:00")
 }
@@ -104,5 +111,83 @@ test "a paused crew that was saved before there were next jobs loads, and can na
     expect sign_in("ann").ends_with("\nPAUSE lily TRY oak gate elm\n")
     expect send("ann", "NEXT elm") == "OK\nPAUSE lily TRY elm oak gate\n"
     expect send("office", "CREWS") == "OK 1\nCREW ann stopped lily 95\n"
+  })
+}
+
+// ## Before LATEs were totaled
+
+data UntotaledStop { from: Int, to: Int }
+
+data UntotaledWaypoint { section: Name, stop: UntotaledStop? = none }
+
+UntotaledWaypoint is store.Row {
+  version = 2
+
+  fn upgrade(take section: Name) -> UntotaledWaypoint { UntotaledWaypoint { section } }
+}
+
+data UntotaledService {
+  plot: Plot,
+  route: List<UntotaledWaypoint>,
+  start: Moment,
+  end: Moment,
+  limit: Int,
+}
+
+data UntotaledBooking {
+  service: UntotaledService,
+  revision: Revision,
+  is_current: Bool = false,
+  stops_as_of: Moment = Moment.epoch(),
+}
+
+// A version of the broker whose stops didn't keep the minutes of LATE that they had yet to take.
+data UntotaledState {
+  revision: Revision = 0,
+  bookings: store.Table<Name, UntotaledBooking> = store.Table(),
+  crews: store.Table<Name, Crew> = store.Table(),
+}
+
+UntotaledState is store.Tables
+
+UntotaledState is saved_state.Stored {
+  fn rules(_before: UntotaledState, _after: UntotaledState, edit _tx: saved_state.Tx) {}
+}
+
+// The service was published with `gate@0-5 elm@40-45`, and has run four minutes late since.
+fn run_late_before_totals(edit saved: UntotaledState) {
+  service = UntotaledService {
+    plot: Plot { section: "meadow", grave: "7" },
+    route: [
+      UntotaledWaypoint { section: "gate", stop: UntotaledStop { from: 0, to: 5 } },
+      UntotaledWaypoint { section: "elm", stop: UntotaledStop { from: 44, to: 49 } },
+    ],
+    start: moment("10:00"),
+    end: moment("11:04"),
+    limit: 50,
+  }
+
+  saved.revision = 2
+  booking = UntotaledBooking {
+    service,
+    revision: 2,
+    is_current: true,
+    stops_as_of: moment("10:10"),
+  }
+
+  saved.bookings.put("lee", booking)
+  saved.crews.put("mowers", Crew { section: "gate", machines: [88], next_job: "oak" })
+}
+
+test "a service that was saved before LATEs were totaled counts as published as it stands" {
+  with_new_machine(example_table, () => {
+    move_clock(moment("10:10") + 30s - Clock.now())
+    save_as<UntotaledState>(run_late_before_totals)
+    start_broker()
+    expect run_late(4) == "SERVICE {lee("gate@0-5 elm@48-53", until: "11:08")}\n"
+
+    late = "SERVICE {lee("gate@0-11 elm@50-55", until: "11:10")}\n"
+    expect run_late(2) == late
+    expect sign_in("mowers") == "OK\n{late}PAUSE gate TRY oak chapel rose\n"
   })
 }

@@ -34,7 +34,7 @@ pub fn is_closed(connection: Str) -> Bool { write_bytes(connection, "", 100ms).i
 // ## Crews
 
 // The crews that have a token.
-pub const crew_names = ["ann", "bo", "cy", "diggers", "mowers"]
+pub const crew_names = ["ann", "bo", "cy", "diggers", "mowers", "a", "b", "c", "d", "e"]
 
 // Signs in on a connection that's named after the crew, and returns what it's sent.
 pub fn sign_in(crew: Str) -> Text { send(crew, "CREW token-for-testing-{crew}") }
@@ -91,6 +91,13 @@ pub fn pass_the_last_stop() -> Text {
   expect receive("mowers") == ""
   wait(moment("10:45") + 1s - Clock.now())
   announcement
+}
+
+// Sends a LATE at 10:10:30, and returns the service's line as it then stands.
+pub fn run_late(minutes: Int) -> Text {
+  move_clock(moment("10:10") + 30s - Clock.now())
+  expect send("office", "LATE lee {minutes}") == "OK\n"
+  send("office", "SERVICES").trim_prefix("OK 1\n")
 }
 
 // ## Starting and stopping

@@ -1,8 +1,14 @@
 // Who is asked to pause and when, and the order in which crews are released.
 import tasks
-import server/scenarios { stored_rows }
-import ./fixtures { with_both_crews_paused, with_small_cemetery }
-import ./helpers { hours, listed, publish, receive, send, set_clock, sign_in, subscribe, under_way }
+import server/scenarios { move_clock, stored_rows, write_bytes }
+import ./fixtures {
+  example_table, with_both_crews_paused, with_example_cemetery, with_new_machine,
+  with_small_cemetery,
+}
+import ./helpers {
+  hours, listed, moment, publish, receive, send, set_clock, sign_in, start_broker, statuses,
+  subscribe, under_way,
+}
 
 with scenarios
 
@@ -22,6 +28,19 @@ test "the loudest crew pauses from five minutes before a service until it ends" 
     expect receive("ann") == "CLEAR lee\nWORK lily\n"
     expect receive("bo") == "CLEAR lee\n"
     expect stored_rows("bookings").is_empty()
+  })
+}
+
+test "with no lead, a pause comes within about a second of the start, and not before" {
+  with_new_machine(example_table, () => {
+    start_broker(["--lead", "0s"])
+    move_clock(moment("10:00") - 4s - Clock.now())
+    announcement = publish("lee gate/1 {hours("10:00", "11:00")} 50")
+    expect subscribe("mowers", "chapel 92") == "{announcement}WORK chapel\n"
+
+    expect write_bytes("mowers", "", 10s).bytes() == "PAUSE chapel TRY rose lily oak\n"
+    arrived = Clock.now() - 100ms  // `write_bytes` waits that long for more.
+    expect moment("10:00") <= arrived <= moment("10:00") + 1_100ms
   })
 }
 
@@ -76,6 +95,31 @@ test "of crews that arrive at once where there's room for one, only one is left 
     told = List.filled_by(3, i => replies[i] + receive(crews[i]))
     expect told.count(lines => lines.ends_with("WORK lily\n")) == 1
     expect told.count(lines => lines.ends_with("PAUSE lily TRY oak gate elm\n")) == 2
+  })
+}
+
+// ## Faint noises
+
+// From the chapel, each of five crews at 76 dB makes 34 dB at the gate.
+const faint_crews = ["a", "b", "c", "d", "e"]
+
+test "noises that are too faint to be heard aren't added up, however many there are" {
+  with_example_cemetery(() => {
+    _ = publish("lee gate/1 {under_way} 40")
+    for crew in faint_crews { expect subscribe(crew, "chapel 76") == "WORK chapel\n" }
+    for crew in faint_crews { expect receive(crew) == "" }
+  })
+}
+
+test "with a lower audible level the same noises count, and the first names are paused" {
+  with_new_machine(example_table, () => {
+    start_broker(["--audible", "30"])
+    announcement = publish("lee gate/1 {under_way} 40")
+    for crew in faint_crews {
+      expect subscribe(crew, "chapel 76").starts_with(announcement)
+    }
+
+    expect statuses() == ["asked", "asked", "working", "working", "working"]
   })
 }
 

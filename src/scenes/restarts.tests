@@ -1,8 +1,8 @@
 // Stopping the broker, what it decides when it starts again, and when it refuses to.
-import server/scenarios { checkpoint, kill, power_loss, send_sigterm, write_file }
-import ./fixtures { with_both_crews_working, with_small_cemetery }
+import server/scenarios { checkpoint, kill, move_clock, power_loss, send_sigterm, write_file }
+import ./fixtures { with_both_crews_working, with_example_cemetery, with_small_cemetery }
 import ./helpers {
-  hours, lee, publish, refuses_to_start, send, set_clock, sign_in, start_again, subscribe,
+  hours, lee, moment, publish, refuses_to_start, send, set_clock, sign_in, start_again, subscribe,
   timetable,
 }
 
@@ -94,5 +94,20 @@ test "the server doesn't start with a table that lacks a section in use" {
     send_sigterm()
     write_file("site.csv", ",rose\nrose,10\n")
     expect refuses_to_start()
+  })
+}
+
+test "the table needs the section of a stop that's over, until its service has ended" {
+  with_example_cemetery(() => {
+    set_clock("10:00")
+    _ = publish(lee("oak@0-5"))
+    kill()
+    write_file("site.csv", ",meadow\nmeadow,20\n")
+    move_clock(moment("11:00") - 3s - Clock.now())
+    expect refuses_to_start()
+
+    set_clock("11:00")
+    start_again()
+    expect send("office", "SERVICES") == "OK 0\n"
   })
 }

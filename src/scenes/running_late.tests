@@ -3,8 +3,8 @@ import tasks
 import server/scenarios { kill, move_clock }
 import ./fixtures { with_both_crews_working, with_example_cemetery, with_small_cemetery }
 import ./helpers {
-  at, crash, hours, lee, listed, moment, pass_the_last_stop, publish, receive, send, set_clock,
-  sign_in, start_again, statuses, subscribe, timetable,
+  at, crash, hours, lee, listed, moment, pass_the_last_stop, publish, receive, run_late, send,
+  set_clock, sign_in, start_again, statuses, subscribe, timetable,
 }
 
 with scenarios
@@ -150,13 +150,6 @@ test "delays that two desks send at once both count, while a crew moves" {
     expect (replies[2] + receive("mowers")).contains(late)
     expect send("office", "CREWS") == listed("asked gate 98", "asked lily 88")
   })
-}
-
-// Sends a LATE at 10:10:30, and returns the service's line as it then stands.
-fn run_late(minutes: Int) -> Text {
-  move_clock(moment("10:10") + 30s - Clock.now())
-  expect send("office", "LATE lee {minutes}") == "OK\n"
-  send("office", "SERVICES").trim_prefix("OK 1\n")
 }
 
 test "short delays add up to bring a stop back, until the service is published again" {

@@ -1,8 +1,8 @@
 // Where a paused crew is told that it could work instead.
 import tasks
-import server/scenarios
-import ./fixtures { with_small_cemetery }
-import ./helpers { hours, publish, receive, send, subscribe }
+import server/scenarios { close, wait }
+import ./fixtures { with_example_cemetery, with_small_cemetery }
+import ./helpers { hours, listed, publish, receive, send, subscribe, under_way }
 
 with scenarios
 
@@ -38,4 +38,28 @@ test "crews that all take a suggestion at once are all released" {
     replies = simulate(only: [], () => tasks.map(trips, ((crew, to)) => send(crew, "AT {to} 108")))
     expect replies[0].ends_with("WORK gate\n") and replies[1].ends_with("WORK elm\n")
   })
+}
+
+test "an unreachable crew's suggestions keep their room, until it's removed" {
+  with_example_cemetery(() => {
+    _ = publish("lee gate/1 {under_way} 50")
+    _ = subscribe("diggers", "chapel 96")
+    to_diggers = send("diggers", "NEXT rose")
+    to_mowers = subscribe("mowers", "chapel 96") + send("mowers", "NEXT rose")
+    expect latest_order(to_diggers + receive("diggers")) == "PAUSE chapel TRY rose meadow"
+    expect latest_order(to_mowers) == "PAUSE chapel TRY lily"
+
+    close("diggers")
+    wait(1s)
+    expect send("office", "CREWS") == listed("unreachable chapel 96", "asked chapel 96")
+    expect receive("mowers") == ""
+
+    expect send("office", "REMOVE diggers") == "OK\n"
+    expect receive("mowers") == "PAUSE chapel TRY rose lily meadow\n"
+  })
+}
+
+fn latest_order(told: Str) -> Text {
+  told.lines().last_where(line => line.starts_with("PAUSE") or line.starts_with("WORK"))
+    else panic("no order was sent")
 }
