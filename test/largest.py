@@ -1,16 +1,11 @@
 #!/usr/bin/env python3
-"""Runs the built broker at its quotas over real sockets, kills it, and starts it again.
-
-The test runner sets PROGRAM and PORT, and starts this in an empty folder.
-"""
+"""Runs the built broker at its quotas over real sockets, kills it, and starts it again."""
 import datetime
-import os
-import socket
-import subprocess
 import time
 
+from harness import Broker
+
 SECTIONS, CREWS, SERVICES, ROUTE = 500, 500, 1000, 32
-ADDRESS = ("127.0.0.1", int(os.environ["PORT"]))
 NOW = datetime.datetime.now(datetime.timezone.utc).replace(microsecond=0)
 
 
@@ -27,40 +22,8 @@ def write_distances():
             print(long_name(row), *meters, sep=",", file=table)
 
 
-def start_server(data="data"):
-    tokens = {
-        "OFFICE_TOKENS": f"records:office-{long_name(0)}",
-        "CREW_TOKENS": ",".join(f"{long_name(n)}:crew-{long_name(n)}" for n in range(CREWS)),
-    }
-    command = [os.environ["PROGRAM"], "--listen", "%s:%d" % ADDRESS, "--distances", "distances.csv"]
-    command += ["--data", data]
-    server = subprocess.Popen(command, env=os.environ | tokens, stdout=subprocess.PIPE)
-    assert server.stdout.readline().startswith(b"listening on")
-    return server
-
-
-class Client:
-    def __init__(self, kind, number=0):
-        self.stream = socket.create_connection(ADDRESS, timeout=60).makefile("rw")
-        assert self.ask(f"{kind} {kind.lower()}-{long_name(number)}") == "OK"
-
-    def read(self):
-        line = self.stream.readline()
-        assert line, "the connection closed"
-        return line.rstrip("\n")
-
-    def ask(self, line):
-        print(line, file=self.stream, flush=True)
-        return self.read()
-
-    def listing(self, command):
-        return [self.read() for _ in range(int(self.ask(command).removeprefix("OK ")))]
-
-    def read_until(self, verb):
-        lines = [self.read()]
-        while not lines[-1].startswith(verb):
-            lines.append(self.read())
-        return lines
+def start_broker(data):
+    return Broker(map(long_name, range(CREWS)), data=data, timeout=60)
 
 
 def publish(office, number, hours_from_now, first_section, stop=""):
@@ -73,32 +36,35 @@ def publish(office, number, hours_from_now, first_section, stop=""):
     )
 
 
-def fill(office, stop=""):
+def fill(broker, office, stop=""):
     """Books every service for tomorrow, and puts every crew where it would be heard at all of them."""
     for number in range(SERVICES):
         assert publish(office, number, 24, number % 200, stop) == "OK"
     assert publish(office, SERVICES, 24, 0) == "ERR full"
 
     for number in range(CREWS):
-        crew = Client("CREW", number)
-        assert crew.read() == "GONE"
+        crew = broker.sign_in(long_name(number)).expect("GONE")
         assert crew.ask(f"AT {long_name(number % 200)}" + " 120" * 16) == "OK"
         assert len(crew.read_until("WORK")) == SERVICES + 1
 
 
-def check_largest(server):
-    office = Client("OFFICE")
-    fill(office)
-    crews = [Client("CREW", number) for number in range(CREWS)]
+def connect_crews(broker):
+    crews = [broker.sign_in(long_name(number)) for number in range(CREWS)]
     for crew in crews:
         crew.read_until("WORK")
+    return crews
 
+
+def check_announcement(office, crews):
+    """A service that's brought forward to now is announced to every crew."""
     began = time.monotonic()
     assert publish(office, 0, 0, 0) == "OK"
     for crew in crews:
         assert crew.read().startswith(f"SERVICE {long_name(0)} ")
     print(f"telling every crew took {time.monotonic() - began:.2f} s")
 
+
+def check_pauses(office, crews):
     orders = office.listing("CREWS")
     assert len(orders) == CREWS
 
@@ -107,15 +73,17 @@ def check_largest(server):
     for crew, line in zip(crews, orders):
         assert " working " in line or (" asked " in line and crew.read().startswith("PAUSE "))
 
-    name_next_jobs(crews)
-    assert office.listing("CREWS") == orders
 
-    check_burst(office, crews)
+def check_next_jobs(office, crews):
+    """The first crew and the last both want the farthest section, which has room for them."""
     orders = office.listing("CREWS")
-
-    server.kill()
-    server.wait()
-    return orders
+    job = long_name(SECTIONS - 1)
+    for crew in (crews[0], crews[-1]):
+        began = time.monotonic()
+        crew.send(f"NEXT {job}").read_until("OK")
+        assert crew.read().split()[2:4] == ["TRY", job]
+    print(f"suggesting a next job took {time.monotonic() - began:.2f} s")
+    assert office.listing("CREWS") == orders
 
 
 def check_burst(office, crews):
@@ -123,7 +91,7 @@ def check_burst(office, crews):
     assert publish(office, 1, 0, 199) == "OK"  # This pauses every crew, and slows each change.
     began = time.monotonic()
     for crew in crews:
-        print("STOPPED", file=crew.stream, flush=True)
+        crew.send("STOPPED")
     for crew in crews:
         crew.read_until("OK")
     print(f"a burst of {CREWS} commands took {time.monotonic() - began:.2f} s")
@@ -131,40 +99,27 @@ def check_burst(office, crews):
     assert publish(office, 1, 24, 1) == "OK"
 
 
-def name_next_jobs(crews):
-    """The first crew and the last both want the farthest section, which has room for them."""
-    job = long_name(SECTIONS - 1)
-    for crew in (crews[0], crews[-1]):
-        began = time.monotonic()
-        print(f"NEXT {job}", file=crew.stream, flush=True)
-        crew.read_until("OK")
-        assert crew.read().split()[2:4] == ["TRY", job]
-    print(f"suggesting a next job took {time.monotonic() - began:.2f} s")
-
-
-def check_restart(server, orders):
-    office = Client("OFFICE")
+def check_restart(broker, office, orders):
     assert office.listing("CREWS") == [line.replace(" asked ", " unreachable ") for line in orders]
     assert len(office.listing("SERVICES")) == SERVICES
 
-    crew = Client("CREW")
+    crew = broker.sign_in(long_name(0))
     told = crew.read_until("PAUSE")
     assert len(told) == SERVICES + 1 and told[-1].split()[3] == long_name(SECTIONS - 1)
     assert office.ask(f"END {long_name(0)}") == "OK"
     assert crew.read_until("WORK") == [f"CLEAR {long_name(0)}", f"WORK {long_name(0)}"]
 
-    server.terminate()
-    assert server.wait(timeout=20) == 0
+
+def check_shutdown(broker):
+    """Clients that are only listening don't hold it up."""
+    crew = broker.sign_in(long_name(0))
+    crew.read_until("WORK")
+    broker.process.terminate()
+    assert broker.process.wait(timeout=20) == 0
 
 
-def check_stops():
-    """Every word of every route is a stop, with the longest times that can be written."""
-    office = Client("OFFICE")
-    fill(office, "@1000-1320")
-    crews = [Client("CREW", number) for number in range(CREWS)]
-    for crew in crews:
-        crew.read_until("WORK")
-
+def check_delay(office, crews):
+    """A delay takes every stop of a service to the longest times that can be written."""
     began = time.monotonic()
     assert office.ask(f"LATE {long_name(0)} 120") == "OK"
     for crew in crews:
@@ -173,7 +128,9 @@ def check_stops():
     assert office.ask(f"LATE {long_name(0)} 1") == "ERR times"
     assert len(office.listing("SERVICES")) == SERVICES
 
-    # The crews are faint at this grave, so they pause just for stops that are about to be over.
+
+def check_end_of_stops(office, crews):
+    """The crews are faint at this grave, so they pause just for stops that are about to be over."""
     over = datetime.datetime.now(datetime.timezone.utc) + datetime.timedelta(seconds=5)
     times = (over + datetime.timedelta(minutes=minutes) for minutes in (-1, 60))
     details = f"{long_name(0)} {long_name(SECTIONS - 1)}/1 " + " ".join(t.isoformat() for t in times)
@@ -186,12 +143,29 @@ def check_stops():
 
 
 write_distances()
-server = start_server()
-try:
-    orders = check_largest(server)
-    server = start_server()
-    check_restart(server, orders)
-    server = start_server("timed")
-    check_stops()
-finally:
-    server.kill()
+
+with start_broker("plain") as broker:
+    office = broker.sign_in_office()
+    fill(broker, office)
+    crews = connect_crews(broker)
+    check_announcement(office, crews)
+    check_pauses(office, crews)
+    check_next_jobs(office, crews)
+    check_burst(office, crews)
+    orders = office.listing("CREWS")
+
+del crews  # Their sockets would count against this script's limit on open files.
+
+# That broker was killed, and this one starts on its folder.
+with start_broker("plain") as broker:
+    office = broker.sign_in_office()
+    check_restart(broker, office, orders)
+    check_shutdown(broker)
+
+# Here every word of every route is a stop.
+with start_broker("timed") as broker:
+    office = broker.sign_in_office()
+    fill(broker, office, "@1000-1320")
+    crews = connect_crews(broker)
+    check_delay(office, crews)
+    check_end_of_stops(office, crews)
