@@ -1,3 +1,5 @@
+import ./quiet { paused, working }
+
 // Sections 0 to 5 lie along a path, ten meters apart. A noise of less than 10 isn't heard.
 fn path() -> Site {
   var table = ",s0,s1,s2,s3,s4,s5\n"
@@ -7,14 +9,6 @@ fn path() -> Site {
   }
 
   Site.read(table, 10) catch _ { panic("a bad table") }
-}
-
-fn paused(section: Section, loudness: Size) -> Source {
-  Source { section, loudness, is_paused: true }
-}
-
-fn working(section: Section, loudness: Size) -> Source {
-  Source { section, loudness, is_paused: false }
 }
 
 fn suggested(spots: [Spot], crews: [Source]) -> List<List<Section>> {

@@ -3,11 +3,11 @@ fn two_sections() -> Site {
   Site.read(",a,b\na,1,2\nb,2,1\n", 0) catch _ { panic("a bad table") }
 }
 
-fn working(section: Section, loudness: Energy) -> Source {
+pub fn working(section: Section, loudness: Energy) -> Source {
   Source { section, loudness, is_paused: false }
 }
 
-fn paused(section: Section, loudness: Energy) -> Source {
+pub fn paused(section: Section, loudness: Energy) -> Source {
   Source { section, loudness, is_paused: true }
 }
 

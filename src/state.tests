@@ -22,6 +22,12 @@ fn path() -> Site {
 
 fn minute(count: Int) -> Moment { Moment.epoch() + 1m * count }
 
+// A service with no route, from the first minute to the second.
+fn short_service() -> Service {
+  plot = Plot { section: "0", grave: "1" }
+  Service { plot, route: [], start: minute(1), end: minute(2), limit: 50 }
+}
+
 // ## The model
 
 table Machine | level: Int | energy: Int {
@@ -451,8 +457,7 @@ test "a crew that's removed before its order is repeated is told that it's gone"
 }
 
 test "a service can't be saved, changed or removed without a new revision" {
-  plot = Plot { section: "0", grave: "1" }
-  service = Service { plot, route: [], start: minute(1), end: minute(2), limit: 50 }
+  service = short_service()
   var before = State {}
   before.publish(path(), "lee", service, minute(0))
 
@@ -476,8 +481,7 @@ test "a service can't be saved, changed or removed without a new revision" {
 // ## Running late
 
 test "a service can run late until the moment of its end, even if it hasn't been removed by then" {
-  plot = Plot { section: "0", grave: "1" }
-  service = Service { plot, route: [], start: minute(1), end: minute(2), limit: 50 }
+  service = short_service()
   var state = State {}
   state.publish(path(), "lee", service, minute(0))
   expect state.run_late(path(), "lee", 5, minute(2)) fails :missing
@@ -532,8 +536,7 @@ test "a crew can't be saved as stopped unless it was paused there, with those le
 
 test "a full broker takes no new service or crew, but still takes changes to those that it has" {
   site = path()
-  plot = Plot { section: "0", grave: "1" }
-  service = Service { plot, route: [], start: minute(1), end: minute(2), limit: 50 }
+  service = short_service()
   var state = State {}
   for id in 0..max_services { state.publish(site, name_of(id), service, minute(0)) }
   for id in 0..max_crews { state.place_crew(site, name_of(id), "1", [90]) }
