@@ -1,4 +1,4 @@
-// The names of services, sections and graves. Each is sent as part of one word in a line.
+// The names of services, crews, sections and graves. Each is sent as part of one word in a line.
 
 pub type Name = Text where is_name(it)
 

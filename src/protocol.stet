@@ -1,5 +1,5 @@
-// Parses the lines that clients send, and writes the ones that describe a service or a crew.
-// README.md lists the commands.
+// Parses the lines that clients send, and writes the ones that describe a service or a crew, or
+// give a crew its news. README.md lists them.
 import time
 import ./crews { Crew }
 import ./names { Name }
