@@ -10,6 +10,14 @@ import ./site { Section, Site }
 // present levels.
 pub type Order = work | pause(suggestions: List<Name>, has_stopped: Bool)
 
+// The same order, with any STOPPED taken back.
+pub fn Order.unconfirmed(self) -> Order {
+  match self {
+    :work => :work
+    :pause(suggestions, _) => :pause(suggestions, has_stopped: false)
+  }
+}
+
 pub data Crew {
   section: Name,
   machines: Machines,
@@ -18,6 +26,17 @@ pub data Crew {
 }
 
 pub spec fn Crew.is_paused(self) -> Bool { @order is not :work }
+
+// Whether the crew is paused and has sent STOPPED. Both the rules and the code that they check ask
+// this, so it has a claim of its own.
+pub fn Crew.has_confirmed_pause(self) -> Bool {
+  claim result == (@order is :pause(_, true))
+
+  match @order {
+    :work => false
+    :pause(_, has_stopped) => has_stopped
+  }
+}
 
 pub spec fn Crew.suggestions(self) -> [Name] {
   if @order is :pause(suggestions, _) { suggestions } else { [] }
@@ -34,7 +53,7 @@ pub spec fn Crew.is_reordered(self, earlier: Crew) -> Bool {
   @section == earlier.section
     and @machines == earlier.machines
     and @next_job == earlier.next_job
-    and (@order is :pause(_, true)) == (@is_paused() and earlier.order is :pause(_, true))
+    and @has_confirmed_pause() == (@is_paused() and earlier.has_confirmed_pause())
 }
 
 // The crew as the rules see it. This means nothing unless its section is in the table.

@@ -94,7 +94,7 @@ fn with_offer(site: Site, crew: Crew, offer: Offer) -> Crew {
   }
 
   suggestions = offer.sections.map(section => site.names[section])
-  has_stopped = crew.order is :pause(_, true)
+  has_stopped = crew.has_confirmed_pause()
   order: Order = if offer.crew.is_paused { :pause(suggestions, has_stopped) } else { :work }
   Crew { ..crew, order }
 }

@@ -134,8 +134,8 @@ pub fn notice_line(notice: Notice) -> Text {
 pub fn crew_line(name: Name, crew: Crew, is_connected: Bool) -> Text {
   status = match crew.order {
     :work => "working"
-    :pause(_, false) => if is_connected { "asked" } else { "unreachable" }
-    :pause(_, true) => "stopped"
+    :pause(_, _) if crew.has_confirmed_pause() => "stopped"
+    :pause(_, _) => if is_connected { "asked" } else { "unreachable" }
   }
 
   var line = "CREW {name} {status} {crew.section}"

@@ -2,7 +2,7 @@
 import server/rules
 import server/saved_state
 import server/store
-import ./crews { Crew, Order }
+import ./crews { Crew }
 import ./names { Name }
 import ./noise { Levels }
 import ./orders
@@ -50,7 +50,7 @@ pub State is saved_state.Stored {
 fn State.holds_still(self, before: State) -> Bool {
   @crews.all_changes(before.crews, (_, earlier, row) => {
     crew = row else return true
-    crew.order is not :pause(_, true)
+    not crew.has_confirmed_pause()
       or (earlier is some(was)
         and was.order is :pause(_, _)
         and was.section == crew.section
@@ -203,8 +203,7 @@ pub fn State.place_crew(edit self, site: Site, name: Name, section: Name, machin
 
   claim if succeeds and (old @crews).row(name) is some(was) {
     is_repeat = was.section == section and was.machines == machines
-    (@crews.row(name)?.order is some(:pause(_, true)))
-      == (was.order is :pause(_, true) and is_repeat)
+    @crews.row(name)?.has_confirmed_pause() == (was.has_confirmed_pause() and is_repeat)
   }
 
   if site.find(section) is none { fail Rejection.section }
@@ -212,11 +211,7 @@ pub fn State.place_crew(edit self, site: Site, name: Name, section: Name, machin
   crew = @crews.get(name) else Crew { section, machines }
   next_job = if crew.next_job == section { none } else { crew.next_job }
   has_changed = crew.section != section or crew.machines != machines
-  order: Order = match crew.order {
-    :pause(suggestions, _) if has_changed => :pause(suggestions, false)
-    else => crew.order
-  }
-
+  order = if has_changed { crew.order.unconfirmed() } else { crew.order }
   @crews.put(name, Crew { ..crew, section, machines, order, next_job })
 }
 
@@ -247,7 +242,7 @@ pub fn State.confirm_pause(edit self, name: Name) {
 
   crew = @crews.get(name) else fail Rejection.missing
   :pause(suggestions, _) = crew.order else fail Rejection.working
-  @crews.put(name, Crew { ..crew, order: :pause(suggestions, true) })
+  @crews.put(name, Crew { ..crew, order: :pause(suggestions, has_stopped: true) })
 }
 
 pub fn State.remove_crew(edit self, name: Name) {
