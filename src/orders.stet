@@ -25,8 +25,7 @@ pub spec fn offers_of(site: Site, crews: [Crew]) -> [Offer] {
 pub spec fn keep_rules(site: Site, services: [Service], now: Moment, crews: [Crew]) -> Bool {
   (sources, offers) = (sources_of(site, crews), offers_of(site, crews))
   every crew in crews { crew.is_on(site) }
-    and plan.keeps_quiet(site, services, now, sources)
-    and plan.idles_nobody(site, services, now, sources)
+    and are_rightly_paused(site, services, now, crews)
     and plan.spares_services(site, services, now, sources, offers)
     and plan.offers_open_sections(site, services, now, offers)
     and plan.withholds_nothing(site, services, now, sources, offers)
@@ -44,37 +43,28 @@ pub spec fn are_rightly_paused(
   plan.keeps_quiet(site, services, now, sources) and plan.idles_nobody(site, services, now, sources)
 }
 
+// Whether the right crews were chosen to pause and to be released, between two sets of orders.
+pub spec fn change_fairly(
+  site: Site,
+  services: [Service],
+  now: Moment,
+  earlier: [Crew],
+  crews: [Crew],
+) -> Bool {
+  (before, after) = (sources_of(site, earlier), sources_of(site, crews))
+  plan.pauses_loudest_first(site, services, now, before, after)
+    and plan.displaces_nobody(site, services, now, before, after)
+    and plan.releases_smallest_first(site, services, now, before, after)
+}
+
 // Returns the same crews, with their new orders.
 pub fn decide(site: Site, services: [Service], now: Moment, crews: [Crew]) -> List<Crew> {
   claim result.size == crews.size and every i in 0..crews.size { result[i].is_reordered(crews[i]) }
   claim keep_rules(site, services, now, result)
+  claim change_fairly(site, services, now, crews, result)
   claim if are_rightly_paused(site, services, now, crews) {
     sources_of(site, result) == sources_of(site, crews)
   }
-
-  claim plan.pauses_loudest_first(
-    site,
-    services,
-    now,
-    sources_of(site, crews),
-    sources_of(site, result),
-  )
-
-  claim plan.displaces_nobody(
-    site,
-    services,
-    now,
-    sources_of(site, crews),
-    sources_of(site, result),
-  )
-
-  claim plan.releases_smallest_first(
-    site,
-    services,
-    now,
-    sources_of(site, crews),
-    sources_of(site, result),
-  )
 
   var sources = crews.map(crew => crew.as_source(site))
   plan.decide(site, services, now, edit sources)

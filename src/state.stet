@@ -332,29 +332,7 @@ pub proof fn orders_last(state: State, site: Site, decided: Moment, now: Moment)
 
 fn State.decide_orders(edit self, site: Site, now: Moment) {
   claim @is_settled(site, now)
-  claim plan.pauses_loudest_first(
-    site,
-    @service_list(),
-    now,
-    orders.sources_of(site, (old self).crew_list()),
-    orders.sources_of(site, @crew_list()),
-  )
-
-  claim plan.displaces_nobody(
-    site,
-    @service_list(),
-    now,
-    orders.sources_of(site, (old self).crew_list()),
-    orders.sources_of(site, @crew_list()),
-  )
-
-  claim plan.releases_smallest_first(
-    site,
-    @service_list(),
-    now,
-    orders.sources_of(site, (old self).crew_list()),
-    orders.sources_of(site, @crew_list()),
-  )
+  claim orders.change_fairly(site, @service_list(), now, (old self).crew_list(), @crew_list())
 
   // Pauses that are right already stay just as they are.
   claim if (old self).has_right_pauses(site, now) {
