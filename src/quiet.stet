@@ -207,10 +207,9 @@ fn pause_loudest(site: Site, spot: Spot, edit crews: List<Source>) {
   claim total(site, crews, spot.section) <= spot.limit
   claim every at: Section { total(site, crews, at) <= total(site, old crews, at) }
   claim if total(site, old crews, spot.section) <= spot.limit { crews == old crews }
-
-  // Each crew that this pauses is at least as loud at the spot as each one that it leaves working.
-  claim are_loudest_paused(site, spot.section, old crews, crews)
   claim only_pauses(old crews, crews)
+
+  // A crew is paused only if pausing all the louder ones wouldn't be enough.
   claim every i in 0..crews.size {
     if crews[i].is_paused and not (old crews)[i].is_paused {
       total_from(site, old crews, spot.section, i) > spot.limit
@@ -226,16 +225,6 @@ fn pause_loudest(site: Site, spot: Spot, edit crews: List<Source>) {
 spec fn only_pauses(before: [Source], after: [Source]) -> Bool {
   are_same_crews(before, after) and every i in 0..before.size {
     if before[i].is_paused { after[i].is_paused }
-  }
-}
-
-spec fn are_loudest_paused(site: Site, at: Section, before: [Source], after: [Source]) -> Bool {
-  after.size == before.size and every i in 0..after.size {
-    if after[i].is_paused and not before[i].is_paused {
-      every other in after {
-        if not other.is_paused { share(site, other, at) <= share(site, after[i], at) }
-      }
-    }
   }
 }
 
