@@ -7,8 +7,9 @@ import server/mailbox
 import ./names { Name }
 import ./protocol { CrewCommand, OfficeChange }
 import ./rejection { Rejection }
+import ./saving { Receipt, change, database }
 import ./site { Site }
-import ./state { State, change, database }
+import ./state { State }
 import ./watchdog { Saves, Watched }
 
 pub type Request = office(OfficeChange) | crew(Name, CrewCommand) | refresh
@@ -85,7 +86,7 @@ pub fn run(site: Site) {
 }
 
 fn answer(site: Site, request: Request) -> Outcome {
-  decided = carry_out(site, request) catch e {
+  receipt = carry_out(site, request) catch e {
     match e {
       Rejection(reason) => return :rejected(reason)
       error.Error(failure) => {
@@ -96,12 +97,11 @@ fn answer(site: Site, request: Request) -> Outcome {
   }
 
   Saved.update(database.state())
-  Saves.note_saved(decided)
+  Saves.note_saved(receipt.orders_decided_at)
   :saved
 }
 
-// Returns when the orders were decided.
-fn carry_out(site: Site, request: Request) -> MonotonicTime {
+fn carry_out(site: Site, request: Request) -> Receipt {
   match request {
     :office(command) => change(site, (state, now) => match command {
       :publish(id, service) => state.publish(site, id, service, now)
@@ -123,6 +123,6 @@ fn carry_out(site: Site, request: Request) -> MonotonicTime {
         :leave => state.remove_crew(name)
       }
     })
-    :refresh => state.refresh(site)
+    :refresh => saving.new_orders(site)
   }
 }

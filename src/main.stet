@@ -17,19 +17,19 @@ import ./access { Access }
 import ./keeper { Requests, Saved, Snapshot }
 import ./noise { Decibels }
 import ./presence { Connections, Presence }
+import ./saving { database }
 import ./site { Site }
-import ./state { database }
 import ./talk
 import ./timer
 import ./watchdog { Progress, Saves, patience }
 
-// Nothing is saved but by `state.save`, which is proved to leave the orders within the rules.
-claim never uses saved_state.Database.change except [state.save]
+// Nothing is saved but by `saving.save`, which is proved to leave the orders within the rules.
+claim never uses saved_state.Database.change except [saving.save]
 claim never uses saved_state.Database.write
 
 // Nothing is edited but by a command, and talk.stet says who may give which.
-claim never uses state.save except [state.change, state.refresh]
-claim never uses state.change except [keeper.carry_out]
+claim never uses saving.save except [saving.change, saving.new_orders]
+claim never uses saving.change except [keeper.carry_out]
 claim never uses keeper.carry_out except [keeper.run]
 claim never uses mailbox.call except [keeper.ask, keeper.refresh]
 claim never uses keeper.ask except [talk.handle_connection]
@@ -83,7 +83,7 @@ fn main() {
     }
 
     // The table, the settings or the time may have changed since the last run.
-    _ = state.refresh(site)
+    _ = saving.new_orders(site)
     with Requests = mailbox.new(),
         Saved = Snapshot(),
         Saves = Progress(),

@@ -1,8 +1,7 @@
-// The types that are saved, and the rules that every change to them keeps. Only this module can
-// edit them, and each of its parts has one reason to.
+// The types that are saved, and the rules that every change to them keeps. No other module can
+// edit them, so the code that does is in this one's parts.
 part state/aging, state/commands, state/deciding, state/over_time
 
-import server/rules
 import server/saved_state
 import server/store
 import ./crews { Crew }
@@ -37,20 +36,21 @@ pub type State {
 pub State is store.Tables
 
 pub State is saved_state.Stored {
-  // The rules about orders need the Site, which isn't saved, so they're claimed in `save`.
+  // The rules about orders need the Site, which isn't saved, so saving.stet claims them.
   fn rules(before: State, after: State, edit tx: saved_state.Tx) {
     kept = tx.keeps_rule("a change to a service gets a new revision", after.counts_changes(before))
     proved require kept
     proved require after.follows(before)
 
-    confirmed = tx.keeps_rule("a STOPPED is for one place and levels", after.holds_still(before))
+    is_fresh = after.has_no_stale_stopped(before)
+    confirmed = tx.keeps_rule("a STOPPED is for one place and levels", is_fresh)
     proved require confirmed
   }
 }
 
 // Whether each crew that's shown as stopped was paused already, in the same section and with the
 // same levels. Otherwise the office would trust a STOPPED that was about something else.
-fn State.holds_still(self, before: State) -> Bool {
+fn State.has_no_stale_stopped(self, before: State) -> Bool {
   @crews.all_changes(before.crews, (_, earlier, row) => {
     crew = row else return true
     not crew.has_confirmed_pause()
@@ -78,43 +78,6 @@ pub spec fn State.follows(self, earlier: State) -> Bool {
     (is_same or earlier.revision < (booking?.revision else @revision) <= @revision)
       and (booking?.stops_as_of == was?.stops_as_of or earlier.revision < @revision)
   }
-}
-
-pub const database = saved_state.Database<State>.new()
-
-// Applies a command.
-pub fn change(
-  site: Site,
-  apply: pure fn(edit State, Moment) fails Rejection uses nothing,
-) -> MonotonicTime {
-  save(site, (state, _, now) => apply(edit state, now))
-}
-
-// Decides the orders again, when only the time or the settings have changed.
-pub fn refresh(site: Site) -> MonotonicTime {
-  save(site, (state, tx, _) => {
-    claim identical(state, old state)
-
-    tx.allow_when_full()
-  })
-}
-
-// Every change goes through here, so it's saved together with the orders that follow from it. A
-// claim in main.stet rules out any other way to save. Returns when the orders were decided.
-fn save<E: Copy + Owned>(
-  site: Site,
-  apply: pure fn(edit State, edit saved_state.Tx, Moment) fails E uses nothing,
-) -> MonotonicTime {
-  database.change(rules.no_caller(), (state, tx) => {
-    claim if succeeds {
-      last Clock.now returned time and state.is_settled(site, time)
-    }
-
-    now = Clock.now()  // `tx.now` stands still if the clock is set back by up to a minute.
-    apply(edit state, edit tx, now)
-    state.decide_orders(site, now)
-    Clock.monotonic()
-  })
 }
 
 // Returns a section that the distance table lacks, if a crew is there or an unfinished service

@@ -15,7 +15,7 @@ pub spec fn State.has_right_pauses(self, site: Site, now: Moment) -> Bool {
   @is_as_of(site, now) and orders.are_rightly_paused(site, @service_list(), now, @crew_list())
 }
 
-fn State.decide_orders(edit self, site: Site, now: Moment) {
+pub fn State.decide_orders(edit self, site: Site, now: Moment) {
   claim @is_settled(site, now)
   claim orders.change_fairly(site, @service_list(), now, (old self).crew_list(), @crew_list())
 
