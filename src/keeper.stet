@@ -1,6 +1,6 @@
 // Keeps the store on a core of its own, since a hung disk can block that whole core, and any other
 // that asks the store for anything. The connections' core sends it changes, and reads what's saved
-// from `Saved`.
+// from `Snapshot`.
 import error
 import tasks
 import server/mailbox
@@ -9,7 +9,7 @@ import ./protocol { CrewCommand, OfficeChange }
 import ./rejection { Rejection }
 import ./saving { Receipt, change, database }
 import ./site { Site }
-import ./state { State }
+import ./snapshot { Snapshot }
 import ./watchdog { Saves, Watched }
 
 pub type Request = office(OfficeChange) | crew(Name, CrewCommand) | refresh
@@ -22,35 +22,9 @@ pub data Down {}
 // Each request comes with the id that the watchdog knows it by.
 pub locked port Requests = mailbox.Mailbox<(Int, Request), Outcome>
 
-pub locked port Saved = Snapshot { state, update }
-
-pub type Snapshot { latest: Frozen<State> }
-
-const updated = tasks.Notify.new()
-
-// This is woken when a crew's row changes in `Saved`, or it's counted and the services change.
-pub fn news_for(crew: Name) -> tasks.Notify { updated.derive_from_text(crew) }
-
-pub fn Snapshot.new() -> Snapshot { Snapshot { latest: database.state() } }
-
-fn Snapshot.state(self) -> Frozen<State> { @latest }
-
-fn Snapshot.update(edit self, take latest: Frozen<State>) {
-  earlier = replace(edit @latest, latest)
-  for row in earlier.crews.all() {
-    if @latest.revision != earlier.revision or @latest.crews.get(row.key()) != row.value() {
-      news_for(row.key()).wake_all()
-    }
-  }
-
-  for row in @latest.crews.all() {
-    if not earlier.crews.has(row.key()) { news_for(row.key()).wake_all() }
-  }
-}
-
 // ## On the connections' core
 
-// Returns once the change is on disk, and in `Saved`.
+// Returns once the change is on disk, and in `Snapshot`.
 pub fn ask(request: Request) {
   match send(watchdog.watch(), request) {
     :saved => {}
@@ -81,7 +55,7 @@ pub fn run(site: Site) {
       outcome
     }),
     // The store may finish a save by itself, if the task that began it was stopped.
-    () => while tasks.sleep(1s) is :woke { Saved.update(database.state()) },
+    () => while tasks.sleep(1s) is :woke { Snapshot.update(database.state()) },
   )
 }
 
@@ -96,7 +70,7 @@ fn answer(site: Site, request: Request) -> Outcome {
     }
   }
 
-  Saved.update(database.state())
+  Snapshot.update(database.state())
   Saves.note_saved(receipt.orders_decided_at)
   :saved
 }

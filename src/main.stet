@@ -14,11 +14,12 @@ import server/listener
 import server/mailbox
 import server/saved_state
 import ./access { Access }
-import ./keeper { Requests, Saved, Snapshot }
+import ./keeper { Requests }
 import ./noise { Decibels }
 import ./presence { Connections, Presence }
 import ./saving { database }
 import ./site { Site }
+import ./snapshot { LatestState, Snapshot }
 import ./talk
 import ./timer
 import ./watchdog { Progress, Saves, patience }
@@ -85,7 +86,7 @@ fn main() {
     // The table, the settings or the time may have changed since the last run.
     _ = saving.new_orders(site)
     with Requests = mailbox.new(),
-        Saved = Snapshot(),
+        Snapshot = LatestState(database.state()),
         Saves = Progress(),
         Presence = Connections() {
       // The upkeep stays on core 0, with the rest of the store's work.

@@ -3,12 +3,14 @@ import net
 import server/listener
 import ./access { Access }
 import ./feed { Feed }
-import ./keeper { Down, Saved }
+import ./keeper { Down }
 import ./names { Name }
 import ./presence { Presence }
 import ./protocol { crew_line, service_line }
 import ./rejection { Rejection }
 import ./site { Site }
+import ./snapshot { Snapshot }
+import ./wakeups
 
 const max_line_size = 2_048
 
@@ -46,11 +48,11 @@ pub fn handle_connection(edit connection: listener.Connection, site: Site, acces
 fn serve_crew(edit connection: listener.Connection, site: Site, name: Name) {
   connection.send("OK\n")  // By now, the office can see that the crew is connected.
   var feed = Feed(name)
-  news = keeper.news_for(name)
+  news = wakeups.news_for(name)
   loop {
     send_news(edit connection, site, edit feed)
     connection.mark_idle()
-    line = connection.read_line_or(max_line_size, news, () => feed.is_behind(Saved.state()))
+    line = connection.read_line_or(max_line_size, news, () => feed.is_behind(Snapshot.state()))
       else continue
     stays_open = answer(edit connection, () => {
       command = protocol.parse_crew_command(line.utf8_lossy())
@@ -65,7 +67,7 @@ fn serve_crew(edit connection: listener.Connection, site: Site, name: Name) {
 
 // The lines can take over a megabyte. This frees them before the connection waits for its client.
 fn send_news(edit connection: listener.Connection, site: Site, edit feed: Feed) {
-  lines = feed.update(site, Saved.state())
+  lines = feed.update(site, Snapshot.state())
   connection.send(lines)
 }
 
@@ -102,11 +104,12 @@ fn run_office_command(line: Str) -> Text {
       keeper.ask(:office(change))
       "OK\n"
     }
-    :list_services =>
-      listing(Saved.state().bookings.all().map(row => service_line(row.key(), row.value().service)))
+    :list_services => listing(
+      Snapshot.state().bookings.all().map(row => service_line(row.key(), row.value().service))
+    )
     :list_crews => {
       connected = Presence.crews()
-      rows = Saved.state().crews.all().to_list()
+      rows = Snapshot.state().crews.all().to_list()
       listing(rows.map(((name, crew)) => crew_line(name, crew, connected.has(name))))
     }
   }
