@@ -1,56 +1,22 @@
-// Keeps the store on a core of its own, since a hung disk can block that whole core, and any other
-// that asks the store for anything. The connections' core sends it changes, and reads what's saved
-// from `Snapshot`.
+// Answers requests on the store's core. The store has a core to itself, since a hung disk can block
+// that whole core, and any other that asks the store for anything.
 import error
 import tasks
 import server/mailbox
 import ./names { Name }
-import ./protocol { CrewCommand, OfficeChange }
 import ./rejection { Rejection }
+import ./requests { Outcome, Request, Requests }
 import ./saving { Receipt, change, database }
 import ./site { Site }
 import ./snapshot { Snapshot }
-import ./watchdog { Saves, Watched }
-
-pub type Request = office(OfficeChange) | crew(Name, CrewCommand) | refresh
-
-pub type Outcome = saved | rejected(Rejection) | down
-
-// A change may or may not have been saved.
-pub data Down {}
-
-// Each request comes with the id that the watchdog knows it by.
-pub locked port Requests = mailbox.Mailbox<(Int, Request), Outcome>
-
-// ## On the connections' core
-
-// Returns once the change is on disk, and in `Snapshot`.
-pub fn ask(request: Request) {
-  match send(watchdog.watch(), request) {
-    :saved => {}
-    :rejected(reason) => fail reason
-    :down => fail Down {}
-  }
-}
-
-// Has the orders decided again. However that fails, it counts as stuck until they're saved.
-pub fn refresh() {
-  watched = watchdog.watch()
-  while send(watched, :refresh) is :down and tasks.sleep(1s) is :woke {}
-}
-
-fn send(watched: Watched, request: Request) -> Outcome {
-  mailbox.call(Requests, (watched.id, request)) catch _ { :down }
-}
-
-// ## On the store's core
+import ./watchdog { Saves }
 
 // Carries out requests until `Requests` is closed.
 pub fn run(site: Site) {
   tasks.cancel_when(
     () => mailbox.serve_each(Requests, ((id, request)) => {
       outcome = answer(site, request)
-      will_be_retried = request is :refresh and outcome is :down
+      will_be_retried = request is :new_orders and outcome is :down
       if not will_be_retried { Saves.end(id) }
       outcome
     }),
@@ -72,7 +38,7 @@ fn answer(site: Site, request: Request) -> Outcome {
 
   Snapshot.update(database.state())
   Saves.note_saved(receipt.orders_decided_at)
-  :saved
+  :done
 }
 
 fn carry_out(site: Site, request: Request) -> Receipt {
@@ -97,6 +63,6 @@ fn carry_out(site: Site, request: Request) -> Receipt {
         :leave => state.remove_crew(name)
       }
     })
-    :refresh => saving.new_orders(site)
+    :new_orders => saving.new_orders(site)
   }
 }

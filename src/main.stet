@@ -14,9 +14,10 @@ import server/listener
 import server/mailbox
 import server/saved_state
 import ./access { Access }
-import ./keeper { Requests }
+import ./keeper
 import ./noise { Decibels }
 import ./presence { Connections, Presence }
+import ./requests { Requests }
 import ./saving { database }
 import ./site { Site }
 import ./snapshot { LatestState, Snapshot }
@@ -32,8 +33,8 @@ claim never uses saved_state.Database.write
 claim never uses saving.save except [saving.change, saving.new_orders]
 claim never uses saving.change except [keeper.carry_out]
 claim never uses keeper.carry_out except [keeper.run]
-claim never uses mailbox.call except [keeper.ask, keeper.refresh]
-claim never uses keeper.ask except [talk.handle_connection]
+claim never uses mailbox.call except [requests.ask, requests.ask_for_new_orders]
+claim never uses requests.ask except [talk.handle_connection]
 
 data Options is cli.Cli {
   listen: net.Address,     // where the office and the crews connect

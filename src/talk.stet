@@ -3,11 +3,11 @@ import net
 import server/listener
 import ./access { Access }
 import ./feed { Feed }
-import ./keeper { Down }
 import ./names { Name }
 import ./presence { Presence }
 import ./protocol { crew_line, service_line }
 import ./rejection { Rejection }
+import ./requests { Down }
 import ./site { Site }
 import ./snapshot { Snapshot }
 import ./wakeups
@@ -23,11 +23,11 @@ pub const options: listener.Options = listener.Options {
 
 pub fn handle_connection(edit connection: listener.Connection, site: Site, access: Access) {
   // A command runs only as the caller who signed in on this connection.
-  claim before keeper.ask(request) {
+  claim before requests.ask(request) {
     last Access.sign_in returned caller and match request {
       :office(_) => caller is :office
       :crew(name, _) => caller is :crew(signed_in) and signed_in == name
-      :refresh => false
+      :new_orders => false
     }
   }
 
@@ -56,7 +56,7 @@ fn serve_crew(edit connection: listener.Connection, site: Site, name: Name) {
       else continue
     stays_open = answer(edit connection, () => {
       command = protocol.parse_crew_command(line.utf8_lossy())
-      keeper.ask(:crew(name, command))
+      requests.ask(:crew(name, command))
       if command is :at(_, _) { feed.repeat_order() }
       "OK\n"
     })
@@ -101,7 +101,7 @@ fn answer(edit connection: listener.Connection, run: fn() -> Text fails Rejectio
 fn run_office_command(line: Str) -> Text {
   match protocol.parse_office_command(line) {
     :change(change) => {
-      keeper.ask(:office(change))
+      requests.ask(:office(change))
       "OK\n"
     }
     :list_services => listing(

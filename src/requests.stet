@@ -1,0 +1,36 @@
+// How the connections' core asks for a change. keeper.stet answers, on the store's core.
+import tasks
+import server/mailbox
+import ./names { Name }
+import ./protocol { CrewCommand, OfficeChange }
+import ./rejection { Rejection }
+import ./watchdog { Watched }
+
+pub type Request = office(OfficeChange) | crew(Name, CrewCommand) | new_orders
+
+pub type Outcome = done | rejected(Rejection) | down
+
+// A change may or may not have been saved.
+pub data Down {}
+
+// Each request comes with the id that the watchdog knows it by.
+pub locked port Requests = mailbox.Mailbox<(Int, Request), Outcome>
+
+// Returns once the change is on disk, and in `Snapshot`.
+pub fn ask(request: Request) {
+  match send(watchdog.watch(), request) {
+    :done => {}
+    :rejected(reason) => fail reason
+    :down => fail Down {}
+  }
+}
+
+// Has the orders decided again. However that fails, it counts as stuck until they're saved.
+pub fn ask_for_new_orders() {
+  watched = watchdog.watch()
+  while send(watched, :new_orders) is :down and tasks.sleep(1s) is :woke {}
+}
+
+fn send(watched: Watched, request: Request) -> Outcome {
+  mailbox.call(Requests, (watched.id, request)) catch _ { :down }
+}
