@@ -9,24 +9,20 @@ import ./requests { Outcome, Request, Requests }
 import ./saving { Receipt, change, database }
 import ./site { Site }
 import ./snapshot { Snapshot }
-import ./watchdog { Saves }
+import ./watchdog { Watchdog }
 
 // Carries out requests until `Requests` is closed.
 pub fn run(site: Site) {
   tasks.cancel_when(
-    () => mailbox.serve_each(Requests, ((id, request)) => {
-      outcome = answer(site, request)
-      will_be_retried = request is :new_orders and outcome is :down
-      if not will_be_retried { Saves.end(id) }
-      outcome
-    }),
+    () => mailbox.serve_each(Requests, ((id, request)) => answer(site, id, request)),
     // The store may finish a save by itself, if the task that began it was stopped.
     () => while tasks.sleep(1s) is :woke { Snapshot.update(database.state()) },
   )
 }
 
-fn answer(site: Site, request: Request) -> Outcome {
+fn answer(site: Site, id: Int, request: Request) -> Outcome {
   receipt = carry_out(site, request) catch e {
+    Watchdog.note_failure(id)
     match e {
       Rejection(reason) => return :rejected(reason)
       error.Error(failure) => {
@@ -37,7 +33,7 @@ fn answer(site: Site, request: Request) -> Outcome {
   }
 
   Snapshot.update(database.state())
-  Saves.note_saved(receipt.orders_decided_at)
+  Watchdog.note_success(id, receipt.orders_decided_at)
   :done
 }
 

@@ -23,7 +23,7 @@ import ./site { Site }
 import ./snapshot { LatestState, Snapshot }
 import ./talk
 import ./timer
-import ./watchdog { Progress, Saves, patience }
+import ./watchdog { Progress, Watchdog, patience }
 
 // Nothing is saved but by `saving.save`, which is proved to leave the orders within the rules.
 claim never uses saved_state.Database.change except [saving.save]
@@ -88,7 +88,7 @@ fn main() {
     _ = saving.new_orders(site)
     with Requests = mailbox.new(),
         Snapshot = LatestState(database.state()),
-        Saves = Progress(),
+        Watchdog = Progress(),
         Presence = Connections() {
       // The upkeep stays on core 0, with the rest of the store's work.
       database.upkeep().run(() => cores.each(2, core => {

@@ -18,7 +18,7 @@ pub locked port Requests = mailbox.Mailbox<(Int, Request), Outcome>
 
 // Returns once the change is on disk, and in `Snapshot`.
 pub fn ask(request: Request) {
-  match send(watchdog.watch(), request) {
+  match send(watchdog.watch(until: :any_answer), request) {
     :done => {}
     :rejected(reason) => fail reason
     :down => fail Down {}
@@ -27,7 +27,7 @@ pub fn ask(request: Request) {
 
 // Has the orders decided again. However that fails, it counts as stuck until they're saved.
 pub fn ask_for_new_orders() {
-  watched = watchdog.watch()
+  watched = watchdog.watch(until: :success)
   while send(watched, :new_orders) is :down and tasks.sleep(1s) is :woke {}
 }
 
