@@ -22,14 +22,16 @@ pub fn run(site: Site) {
 
 fn answer(site: Site, id: Int, request: Request) -> Outcome {
   receipt = carry_out(site, request) catch e {
-    Watchdog.note_failure(id)
-    match e {
-      Rejection(reason) => return :rejected(reason)
+    outcome: Outcome = match e {
+      Rejection(reason) => :rejected(reason)
       error.Error(failure) => {
         Log.line("can't save a change: {failure}")
-        return :down
+        :down
       }
     }
+
+    Watchdog.note_failure(id)
+    return outcome
   }
 
   Snapshot.update(database.state())
