@@ -3,10 +3,9 @@
 import error
 import tasks
 import server/mailbox
-import ./names { Name }
 import ./rejection { Rejection }
 import ./requests { Outcome, Request, Requests }
-import ./saving { Receipt, change, database }
+import ./saving { Receipt, database }
 import ./site { Site }
 import ./snapshot { Snapshot }
 import ./watchdog { Watchdog }
@@ -41,26 +40,7 @@ fn answer(site: Site, id: Int, request: Request) -> Outcome {
 
 fn carry_out(site: Site, request: Request) -> Receipt {
   match request {
-    :office(command) => change(site, (state, now) => match command {
-      :publish(id, service) => state.publish(site, id, service, now)
-      :late(id, minutes) => state.run_late(site, id, minutes, now)
-      :end(id) => state.end_service(id)
-      :remove(crew) => state.remove_crew(crew)
-    })
-    :crew(name, command) => change(site, (state, _) => {
-      // A crew speaks only for itself.
-      claim identical(state.bookings, (old state).bookings)
-      claim every other: Name {
-        other == name or state.crews.row(other) == (old state).crews.row(other)
-      }
-
-      match command {
-        :at(section, machines) => state.place_crew(site, name, section, machines)
-        :next(section) => state.set_next_job(site, name, section)
-        :stopped => state.confirm_pause(name)
-        :leave => state.remove_crew(name)
-      }
-    })
+    :command(command) => saving.change(site, command)
     :new_orders => saving.new_orders(site)
   }
 }

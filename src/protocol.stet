@@ -7,19 +7,11 @@ import ./news { News, Notice }
 import ./noise { Decibels, Levels }
 import ./rejection { Rejection }
 import ./services { Delay, Minute, Plot, Route, Service, Stop, Waypoint }
+import ./state { CrewCommand, OfficeChange }
 
 // ## Reading
 
-pub type OfficeChange =
-  | publish(id: Name, service: Service)
-  | late(id: Name, minutes: Delay)
-  | end(id: Name)
-  | remove(crew: Name)
-
 pub type OfficeCommand = change(OfficeChange) | list_services | list_crews
-
-// A crew's commands name no crew. They're always about the one that signed in.
-pub type CrewCommand = at(section: Name, machines: Levels) | next(section: Name?) | stopped | leave
 
 pub fn parse_office_command(line: Str) -> OfficeCommand {
   words = line.words().list()

@@ -1,12 +1,11 @@
 // How the connections' core asks for a change. keeper.stet answers, on the store's core.
 import tasks
 import server/mailbox
-import ./names { Name }
-import ./protocol { CrewCommand, OfficeChange }
 import ./rejection { Rejection }
+import ./state { Command }
 import ./watchdog { Watched }
 
-pub type Request = office(OfficeChange) | crew(Name, CrewCommand) | new_orders
+pub type Request = command(Command) | new_orders
 
 pub type Outcome = done | rejected(Rejection) | down
 
@@ -17,8 +16,8 @@ pub data Down {}
 pub locked port Requests = mailbox.Mailbox<(Int, Request), Outcome>
 
 // Returns once the change is on disk, and in `Snapshot`.
-pub fn ask(request: Request) {
-  match send(watchdog.watch(until: :any_answer), request) {
+pub fn ask(command: Command) {
+  match send(watchdog.watch(until: :any_answer), :command(command)) {
     :done => {}
     :rejected(reason) => fail reason
     :down => fail Down {}

@@ -1,9 +1,8 @@
 // Saves each change to the state, together with the orders that follow from it.
 import server/rules
 import server/saved_state
-import ./rejection { Rejection }
 import ./site { Site }
-import ./state { State }
+import ./state { Command, State }
 
 pub const database = saved_state.Database<State>.new()
 
@@ -12,11 +11,12 @@ pub const database = saved_state.Database<State>.new()
 pub data Receipt { orders_decided_at: MonotonicTime }
 
 // Applies a command.
-pub fn change(
-  site: Site,
-  apply: pure fn(edit State, Moment) fails Rejection uses nothing,
-) -> Receipt {
-  save(site, (state, _, now) => apply(edit state, now))
+pub fn change(site: Site, command: Command) -> Receipt {
+  save(site, (state, _, now) => {
+    claim state.differs_only_by(old state, command)
+
+    state.apply(site, command, now)
+  })
 }
 
 // Decides the orders again, when only the time or the settings have changed.

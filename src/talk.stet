@@ -23,11 +23,10 @@ pub const options: listener.Options = listener.Options {
 
 pub fn handle_connection(edit connection: listener.Connection, site: Site, access: Access) {
   // A command runs only as the caller who signed in on this connection.
-  claim before requests.ask(request) {
-    last Access.sign_in returned caller and match request {
+  claim before requests.ask(command) {
+    last Access.sign_in returned caller and match command {
       :office(_) => caller is :office
       :crew(name, _) => caller is :crew(signed_in) and signed_in == name
-      :new_orders => false
     }
   }
 

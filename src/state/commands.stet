@@ -1,10 +1,46 @@
 // What each command does to the state. It edits a draft, which is discarded if it's rejected.
 part of state
 
+pub type OfficeChange =
+  | publish(id: Name, service: Service)
+  | late(id: Name, minutes: Delay)
+  | end(id: Name)
+  | remove(crew: Name)
+
+// A crew's commands name no crew. They're always about the one that signed in.
+pub type CrewCommand = at(section: Name, machines: Levels) | next(section: Name?) | stopped | leave
+
+pub type Command = office(OfficeChange) | crew(Name, CrewCommand)
+
+// Other modules have no other way to edit a service or a crew, apart from `decide_orders`.
+pub fn State.apply(edit self, site: Site, command: Command, now: Moment) {
+  match command {
+    :office(:publish(id, service)) => @publish(site, id, service, now)
+    :office(:late(id, minutes)) => @run_late(site, id, minutes, now)
+    :office(:end(id)) => @end_service(id)
+    :office(:remove(crew)) => @remove_crew(crew)
+    :crew(name, :at(section, machines)) => @place_crew(site, name, section, machines)
+    :crew(name, :next(section)) => @set_next_job(site, name, section)
+    :crew(name, :stopped) => @confirm_pause(name)
+    :crew(name, :leave) => @remove_crew(name)
+  }
+}
+
+// Whether this is `earlier`, apart from the one service or crew that the command is about. So a
+// crew speaks only for itself.
+pub spec fn State.differs_only_by(self, earlier: State, command: Command) -> Bool {
+  match command {
+    :office(:publish(id, _)) | :office(:late(id, _)) | :office(:end(id)) =>
+      identical(@crews, earlier.crews) and @bookings.differs_only_at(earlier.bookings, id)
+    :office(:remove(name)) | :crew(name, _) =>
+      identical(@bookings, earlier.bookings) and @crews.differs_only_at(earlier.crews, name)
+  }
+}
+
 // ## Services
 
 // Adds a service, or replaces the one that has this id.
-pub fn State.publish(edit self, site: Site, id: Name, service: Service, now: Moment) {
+fn State.publish(edit self, site: Site, id: Name, service: Service, now: Moment) {
   claim if succeeds {
     @bookings.row(id)?.service == service and @bookings.differs_only_at(old @bookings, id)
   }
@@ -23,7 +59,7 @@ pub fn State.publish(edit self, site: Site, id: Name, service: Service, now: Mom
   @bookings.put(id, Booking { service, revision: @revision, stops_as_of: now })
 }
 
-pub fn State.run_late(edit self, site: Site, id: Name, minutes: Delay, now: Moment) {
+fn State.run_late(edit self, site: Site, id: Name, minutes: Delay, now: Moment) {
   claim if fails { identical(self, old self) }
   claim if succeeds {
     @bookings.differs_only_at(old @bookings, id)
@@ -43,7 +79,7 @@ pub fn State.run_late(edit self, site: Site, id: Name, minutes: Delay, now: Mome
   @publish(site, id, service.delayed(minutes, now) else fail Rejection.times, now)
 }
 
-pub fn State.end_service(edit self, id: Name) {
+fn State.end_service(edit self, id: Name) {
   claim if succeeds {
     @bookings.row(id) is none and @bookings.differs_only_at(old @bookings, id)
   }
@@ -61,7 +97,7 @@ fn State.remove_booking(edit self, id: Name) {
 
 // Records where a crew is, and which machines it has. A pause goes with it, until it's released,
 // and so does its next job, until it gets there. Its STOPPED doesn't.
-pub fn State.place_crew(edit self, site: Site, name: Name, section: Name, machines: Levels) {
+fn State.place_crew(edit self, site: Site, name: Name, section: Name, machines: Levels) {
   claim if fails { identical(self, old self) }
   claim if succeeds {
     @crews.row(name) is some(crew)
@@ -89,7 +125,7 @@ pub fn State.place_crew(edit self, site: Site, name: Name, section: Name, machin
   @crews.put(name, Crew { ..crew, section, machines, order, next_job })
 }
 
-pub fn State.set_next_job(edit self, site: Site, name: Name, section: Name?) {
+fn State.set_next_job(edit self, site: Site, name: Name, section: Name?) {
   claim succeeds
     == ((old @crews).row(name) is not none
       and (section is not some(it) or site.find(it) is not none))
@@ -111,7 +147,7 @@ pub fn State.set_next_job(edit self, site: Site, name: Name, section: Name?) {
   @crews.put(name, Crew { ..crew, next_job: if section == crew.section { none } else { section } })
 }
 
-pub fn State.confirm_pause(edit self, name: Name) {
+fn State.confirm_pause(edit self, name: Name) {
   claim @crews.row(name)?.next_job == (old @crews).row(name)?.next_job
 
   crew = @crews.get(name) else fail Rejection.missing
@@ -119,7 +155,7 @@ pub fn State.confirm_pause(edit self, name: Name) {
   @crews.put(name, Crew { ..crew, order: :pause(suggestions, has_stopped: true) })
 }
 
-pub fn State.remove_crew(edit self, name: Name) {
+fn State.remove_crew(edit self, name: Name) {
   if not @crews.has(name) { fail Rejection.missing }
   @crews.remove(name)
 }
