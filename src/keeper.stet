@@ -4,23 +4,36 @@ import error
 import tasks
 import server/mailbox
 import ./rejection { Rejection }
-import ./requests { Outcome, Request, Requests }
+import ./requests { Envelope, Outcome, Request, Requests }
 import ./saving { Receipt, database }
 import ./site { Site }
 import ./snapshot { Snapshot }
+import ./state { State }
 import ./watchdog { Watchdog }
 
 // Carries out requests until `Requests` is closed.
 pub fn run(site: Site) {
   tasks.cancel_when(
-    () => mailbox.serve_each(Requests, ((id, request)) => answer(site, id, request)),
+    () => answer_requests(site),
     // The store may finish a save by itself, if the task that began it was stopped.
     () => while tasks.sleep(1s) is :woke { Snapshot.update(database.state()) },
   )
 }
 
-fn answer(site: Site, id: Int, request: Request) -> Outcome {
-  receipt = carry_out(site, request) catch e {
+fn answer_requests(site: Site) {
+  // Otherwise a second handler could escape the claim below.
+  claim mailbox.serve_each.calls.size <= 1
+
+  mailbox.serve_each(Requests, envelope => {
+    // The only command that's applied is the one that the mailbox delivered.
+    claim before State.apply(command: command) { envelope.request == :command(command) }
+
+    answer(site, envelope)
+  })
+}
+
+fn answer(site: Site, envelope: Envelope) -> Outcome {
+  receipt = carry_out(site, envelope.request) catch e {
     outcome: Outcome = match e {
       Rejection(reason) => :rejected(reason)
       error.Error(failure) => {
@@ -29,12 +42,12 @@ fn answer(site: Site, id: Int, request: Request) -> Outcome {
       }
     }
 
-    Watchdog.note_failure(id)
+    Watchdog.note_failure(envelope.watch_id)
     return outcome
   }
 
   Snapshot.update(database.state())
-  Watchdog.note_success(id, receipt.orders_decided_at)
+  Watchdog.note_success(envelope.watch_id, receipt.orders_decided_at)
   :done
 }
 

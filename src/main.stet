@@ -24,17 +24,23 @@ import ./snapshot { LatestState, Snapshot }
 import ./talk
 import ./timer
 import ./watchdog { Progress, Watchdog, patience }
+import ./state
 
 // Nothing is saved but by `saving.save`, which is proved to leave the orders within the rules.
 claim never uses saved_state.Database.change except [saving.save]
 claim never uses saved_state.Database.write
 
-// Nothing is edited but by a command, and talk.stet says who may give which.
+// A service or a crew is edited only by the command that its signed-in caller gave. On the way into
+// the mailbox, that's because just two functions send, and each claims what it hands over.
+claim never uses Requests except [requests.send, keeper.answer_requests, Requests.close]
+claim never uses mailbox.call except [talk.handle_connection, requests.ask_for_new_orders]
+
+// On the way out, a command is applied only inside the mailbox's one handler, which claims that
+// it's the command that was delivered. saving.stet claims that nothing else is edited with it.
+claim never uses mailbox.serve_each except [keeper.answer_requests]
+claim never uses state.State.apply except [keeper.answer_requests]
+claim before state.State.apply(_) inside mailbox.serve_each { true }
 claim never uses saving.save except [saving.change, saving.new_orders]
-claim never uses saving.change except [keeper.carry_out]
-claim never uses keeper.carry_out except [keeper.run]
-claim never uses mailbox.call except [requests.ask, requests.ask_for_new_orders]
-claim never uses requests.ask except [talk.handle_connection]
 
 data Options is cli.Cli {
   listen: net.Address,     // where the office and the crews connect

@@ -12,8 +12,10 @@ pub type Outcome = done | rejected(Rejection) | down
 // A change may or may not have been saved.
 pub data Down {}
 
-// Each request comes with the id that the watchdog knows it by.
-pub locked port Requests = mailbox.Mailbox<(Int, Request), Outcome>
+// A request, and the id that the watchdog knows it by.
+pub data Envelope { request: Request, watch_id: Int }
+
+pub locked port Requests = mailbox.Mailbox<Envelope, Outcome>
 
 // Returns once the change is on disk, and in `Snapshot`.
 pub fn ask(command: Command) {
@@ -26,10 +28,13 @@ pub fn ask(command: Command) {
 
 // Has the orders decided again. However that fails, it counts as stuck until they're saved.
 pub fn ask_for_new_orders() {
+  // Nobody has signed in here, so this sends no command.
+  claim before mailbox.call<Envelope, Outcome>(request: sent) { sent.request is :new_orders }
+
   watched = watchdog.watch(until: :success)
   while send(watched, :new_orders) is :down and tasks.sleep(1s) is :woke {}
 }
 
 fn send(watched: Watched, request: Request) -> Outcome {
-  mailbox.call(Requests, (watched.id, request)) catch _ { :down }
+  mailbox.call(Requests, Envelope { request, watch_id: watched.id }) catch _ { :down }
 }

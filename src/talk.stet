@@ -1,13 +1,14 @@
 // Handles one connection. A change gets its reply only once it's on disk.
 import net
 import server/listener
+import server/mailbox
 import ./access { Access }
 import ./feed { Feed }
 import ./names { Name }
 import ./presence { Presence }
 import ./protocol { crew_line, service_line }
 import ./rejection { Rejection }
-import ./requests { Down }
+import ./requests { Down, Envelope, Outcome }
 import ./site { Site }
 import ./snapshot { Snapshot }
 import ./wakeups
@@ -22,12 +23,24 @@ pub const options: listener.Options = listener.Options {
 }
 
 pub fn handle_connection(edit connection: listener.Connection, site: Site, access: Access) {
-  // A command runs only as the caller who signed in on this connection.
-  claim before requests.ask(command) {
-    last Access.sign_in returned caller and match command {
-      :office(_) => caller is :office
-      :crew(name, _) => caller is :crew(signed_in) and signed_in == name
+  // The mailbox is handed only the command that was just read, as the caller who signed in here.
+  claim before mailbox.call<Envelope, Outcome>(request: sent) {
+    sent.request is :command(command) and last Access.sign_in returned caller and match command {
+      :office(change) => caller is :office
+        and last protocol.parse_office_command returned :change(given)
+        and given == change
+      :crew(name, asked) =>
+        caller == :crew(name) and last protocol.parse_crew_command returned given and given == asked
     }
+  }
+
+  // Each of those is parsed from the line that this connection last sent.
+  claim before protocol.parse_office_command(line) {
+    last listener.Connection.read_line returned sent and line == sent.utf8_lossy()
+  }
+
+  claim before protocol.parse_crew_command(line) {
+    last listener.Connection.read_line_or returned some(sent) and line == sent.utf8_lossy()
   }
 
   connection.mark_idle()  // A shutdown doesn't wait for a connection that is between requests.
