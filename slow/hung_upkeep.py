@@ -1,8 +1,7 @@
 #!/usr/bin/env python3
 """Hangs the disk around the time that the store tidies its files, a minute after it starts.
 
-This takes two minutes. Run it as the test runner does test/hung_disk.py: in an empty folder, with
-PROGRAM, PORT and SKIP_FILE set.
+This takes over three minutes, so the test runner leaves it out. README.md has a command to run it.
 """
 import pathlib
 import sys

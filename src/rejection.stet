@@ -1,4 +1,4 @@
-// Why a request was rejected. The client gets "ERR" and the case's name.
+// Why a request was rejected. The client gets "ERR" and the case's name, which README.md explains.
 pub type Rejection =
   | token    // The first line didn't sign the client in.
   | busy     // The client's address has tried too many wrong tokens.

@@ -43,10 +43,10 @@ test "a crew's next job is suggested first, through moves and a restart, until i
 
 test "the README's crew is offered its next job first" {
   with_example_cemetery(() => {
-    _ = subscribe("mowers", "elm 0")
     announcement = publish("lee rose/112 {under_way} 50 gate chapel")
-    expect send("mowers", "AT lily 94 90") == "OK\n{announcement}PAUSE lily TRY oak elm meadow\n"
+    expect subscribe("mowers", "lily 94 90") == "{announcement}PAUSE lily TRY oak elm meadow\n"
     expect send("mowers", "NEXT meadow") == "OK\nPAUSE lily TRY meadow oak elm\n"
+    expect send("mowers", "AT meadow 94 90") == "OK\nWORK meadow\n"
   })
 }
 

@@ -23,7 +23,7 @@ test "running late puts off a stop that's current but hasn't been reached, and r
   })
 }
 
-test "the README's timed funeral runs on to its end" {
+test "a timed funeral that runs late pauses a crew twice, and then clears it" {
   with_both_crews_working("oak 88", () => {
     set_clock("09:00")
     announcement = publish(lee(timetable))
