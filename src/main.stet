@@ -21,10 +21,10 @@ import ./requests { Requests }
 import ./saving { database }
 import ./site { Site }
 import ./snapshot { LatestState, Snapshot }
+import ./state
 import ./talk
 import ./timer
 import ./watchdog { Progress, Watchdog, patience }
-import ./state
 
 // Nothing is saved but by `saving.save`, which is proved to leave the orders within the rules.
 claim never uses saved_state.Database.change except [saving.save]
